@@ -1,0 +1,71 @@
+// A phrase is a row of pulses, each a spoken syllable or a pause. It has no speed of its own.
+import json { Json }
+import unicode
+
+pub const max_pulses = 32
+pub const max_letters = 10
+
+pub type Syllable = Text where 1 <= it.char_count() <= max_letters
+
+// A pause is none.
+pub type Pulse = Syllable?
+
+pub data Phrase { pulses: List<Pulse> } where 1 <= pulses.size <= max_pulses
+
+pub Phrase is Json
+
+pub type Misspelling = no_syllables | too_many_pulses(Int) | long_syllable(Text)
+
+// Reads the usual notation, in which a comma is a pause of one pulse and a semicolon is two.
+// Teachers also write a dot for a pause, and hyphens between syllables.
+pub fn parse(text: Str) -> Phrase {
+  var pulses = List<Pulse>()
+  for word in spaced_out(text).words() {
+    if word == "," {
+      pulses.push(none)
+    } else {
+      pulses.push(Syllable.of(word) else fail Misspelling.long_syllable(word))
+    }
+  }
+
+  if pulses.all(pulse => pulse is none) { fail Misspelling.no_syllables }
+  if pulses.size > max_pulses { fail Misspelling.too_many_pulses(pulses.size) }
+  Phrase { pulses }
+}
+
+// Leaves only syllables and commas, with plain spaces between them.
+fn spaced_out(text: Str) -> Text {
+  var spaced = ""
+  for letter in text.chars {
+    match letter {
+      ',' | '.' => spaced.add(" , ")
+      ';' => spaced.add(" , , ")
+      '…' => spaced.add(" , , , ")
+      '-' | '–' | '|' => spaced.add(" ")
+      else => if unicode.trim("{letter}").is_empty() {
+        spaced.add(" ")
+      } else {
+        spaced.push_char(letter)
+      }
+    }
+  }
+
+  spaced
+}
+
+pub fn Misspelling.advice(self) -> Text {
+  match self {
+    :no_syllables => "Write at least one syllable, such as “ta”."
+    :too_many_pulses(count) => "That is {count} pulses, and a phrase can have {max_pulses}."
+    :long_syllable(word) => "“{word}” is too long for one syllable. Put spaces between syllables."
+  }
+}
+
+// For phrases that are written in the source, where a mistake is a bug.
+pub fn written(text: Str) -> Phrase {
+  parse(text) catch _ { panic("a built-in phrase is misspelled") }
+}
+
+pub fn Phrase.size(self) -> Int { @pulses.size }
+
+pub fn Phrase.text(self) -> Text { @pulses.map(pulse => pulse else ",").join(" ") }
