@@ -1,0 +1,34 @@
+// A passage is a phrase or a gap that has been given a speed and a place in time.
+import ./beats { Nadai, ticks_per_beat }
+import ./phrase { Pulse }
+
+// The three statements of an ending are numbered from 1.
+pub type Role = clip(id: Int) | statement(number: Int) | gap
+
+pub data Passage { role: Role, start: Int, nadai: Nadai, pulses: List<Pulse> }
+
+pub fn Passage.end(self) -> Int { @start + @pulses.size * @nadai.pulse }
+
+// One pulse of a passage, which is what's drawn and played.
+pub data Note { role: Role, start: Int, end: Int, syllable: Pulse }
+
+pub fn Passage.notes(self) -> List<Note> {
+  // Every pulse is kept, in its order, and lasts exactly its share of a beat.
+  claim result.size == @pulses.size
+  claim every i, note in result {
+    note.syllable == @pulses[i]
+      and note.role == @role
+      and (note.end - note.start) * @nadai.per_beat == ticks_per_beat
+  }
+
+  // The notes fill the passage from end to end.
+  claim every i in 1..result.size { result[i].start == result[i - 1].end }
+  claim if result.size > 0 {
+    result[0].start == @start and result[result.size - 1].end == @end()
+  }
+
+  List.filled_by(@pulses.size, i => {
+    start = @start + i * @nadai.pulse
+    Note { role: @role, start, end: start + @nadai.pulse, syllable: @pulses[i] }
+  })
+}
