@@ -40,6 +40,14 @@ pub fn Trio.is_from(self, phrases: [Phrase]) -> Bool {
   [@first, @second, @third].all(phrase => phrases.has(phrase))
 }
 
+// Returns none if the new wording would make the lengths uneven.
+pub fn Trio.reworded(self, before: Phrase, after: Phrase) -> Trio? {
+  first = if @first == before { after } else { @first }
+  second = if @second == before { after } else { @second }
+  third = if @third == before { after } else { @third }
+  if are_even(first, second, third) { Trio { first, second, third } } else { none }
+}
+
 pub data Ending { trio: Trio, gap: Gap, nadai: Nadai }
 
 pub Ending is Json

@@ -1,0 +1,140 @@
+// A lesson is everything that the teacher enters. Only the methods here can change one, and they
+// keep it sound. So does reading one from storage or from a link.
+import json { Json }
+import ./beats { Nadai, ticks_per_beat }
+import ./ending { Ending }
+import ./phrase { Phrase }
+import ./tala { Tala }
+
+pub const max_cycles = 8
+pub const max_phrases = 20
+pub const max_clips = 40
+pub const max_repeats = 16
+
+pub type Cycle = Int where 0 <= it < max_cycles
+pub type ClipId = Int where 0 <= it < max_clips
+pub type Repeats = Int where 1 <= it <= max_repeats
+
+// A landing may fall on any pulse of any subdivision.
+pub type Offset = Int
+  where 0 <= it < ticks_per_beat and Nadai.all.any(nadai => it % nadai.pulse == 0)
+
+// Where the song returns. The cycle and the beat count from 0.
+pub data Landing { cycle: Cycle, beat: Size, offset: Offset }
+
+// Endings are made only of the phrases that are marked as closing ones.
+pub data Entry { phrase: Phrase, is_closing: Bool }
+
+pub data Clip { key id: ClipId, phrase: Phrase, nadai: Nadai, repeats: Repeats }
+
+pub fn Clip.length(self) -> Int { @repeats * @phrase.size() * @nadai.pulse }
+
+pub type Refusal = phrase_exists | phrases_full | clips_full
+
+pub fn Refusal.advice(self) -> Text {
+  match self {
+    :phrase_exists => "You already have that phrase."
+    :phrases_full => "A lesson can have {max_phrases} phrases. Remove one first."
+    :clips_full => "A lesson can have {max_clips} clips. Remove one, or repeat one more often."
+  }
+}
+
+pub type Lesson {
+  pub readonly tala: Tala,
+  pub readonly landing: Landing,
+  pub readonly entries: List<Entry>,
+  pub readonly clips: List<Clip>,
+  pub readonly ending: Ending?,
+}
+  claim @landing.beat < @tala.size
+  claim @entries.size <= max_phrases
+  // allow(slow-guard): the claim above keeps this list short.
+  claim every later in 0..@entries.size {
+    every earlier in 0..later { @entries[earlier].phrase != @entries[later].phrase }
+  }
+  // allow(slow-guard): there are few ids, so a long list soon repeats one.
+  claim every later in 0..@clips.size {
+    every earlier in 0..later { @clips[earlier].id != @clips[later].id }
+  }
+
+pub Lesson is Json
+
+// An empty lesson, whose song returns at the start of the second cycle.
+pub fn Lesson.new(take tala: Tala) -> Lesson {
+  landing = Landing { cycle: 1, beat: 0, offset: 0 }
+  Lesson { tala, landing, entries: [], clips: [], ending: none }
+}
+
+pub fn Lesson.closing_phrases(self) -> List<Phrase> {
+  claim every phrase in result { @entries.has(Entry { phrase, is_closing: true }) }
+  claim every entry in @entries {
+    if entry.is_closing { result.has(entry.phrase) }
+  }
+
+  @entries.filter(entry => entry.is_closing).map(entry => entry.phrase)
+}
+
+// If the landing's beat is gone from the cycle, it moves to the last one.
+pub fn Lesson.set_tala(edit self, take tala: Tala) {
+  @landing.beat = min(@landing.beat, tala.size - 1)
+  @tala = tala
+}
+
+pub fn Lesson.set_landing(edit self, landing: Landing) {
+  @landing = Landing { ..landing, beat: min(landing.beat, @tala.size - 1) }
+}
+
+pub fn Lesson.choose(edit self, take ending: Ending?) { @ending = ending }
+
+pub fn Lesson.add_phrase(edit self, take phrase: Phrase, is_closing: Bool = true) {
+  if @entries.any(entry => entry.phrase == phrase) { fail Refusal.phrase_exists }
+  if @entries.size == max_phrases { fail Refusal.phrases_full }
+  @entries.push(Entry { phrase, is_closing })
+}
+
+// The clips that say the phrase keep it.
+pub fn Lesson.remove_phrase(edit self, phrase: Phrase) {
+  if @entries.find_where(entry => entry.phrase == phrase) is some(at) { _ = @entries.remove(at) }
+}
+
+pub fn Lesson.set_closing(edit self, phrase: Phrase, is_closing: Bool) {
+  at = @entries.find_where(entry => entry.phrase == phrase) else return
+  @entries[at].is_closing = is_closing
+}
+
+// The clips that say the phrase follow it, and so does the ending if it stays even.
+pub fn Lesson.reword(edit self, before: Phrase, after: Phrase) {
+  if before == after { return }
+  if @entries.any(entry => entry.phrase == after) { fail Refusal.phrase_exists }
+  at = @entries.find_where(entry => entry.phrase == before) else return
+  @entries[at].phrase = after
+  @clips =
+    @clips.map(clip => if clip.phrase == before { Clip { ..clip, phrase: after } } else { clip })
+  if edit @ending is some(ending) and ending.trio.reworded(before, after) is some(trio) {
+    ending.trio = trio
+  }
+}
+
+pub fn Lesson.add_clip(edit self, take phrase: Phrase, nadai: Nadai, repeats: Repeats = 1) {
+  for id in 0..max_clips {
+    if @clips.all(clip => clip.id != id) { return @clips.push(Clip { id, phrase, nadai, repeats }) }
+  }
+
+  fail Refusal.clips_full
+}
+
+pub fn Lesson.adjust_clip(edit self, id: ClipId, nadai: Nadai, repeats: Repeats) {
+  at = @clips.find_where(clip => clip.id == id) else return
+  @clips[at].nadai = nadai
+  @clips[at].repeats = repeats
+}
+
+pub fn Lesson.remove_clip(edit self, id: ClipId) {
+  if @clips.find_where(clip => clip.id == id) is some(at) { _ = @clips.remove(at) }
+}
+
+pub fn Lesson.move_clip(edit self, id: ClipId, to: Size) {
+  from = @clips.find_where(clip => clip.id == id) else return
+  clip = @clips.remove(from)
+  @clips.insert(min(to, @clips.size), clip)
+}
