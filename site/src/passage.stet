@@ -22,6 +22,7 @@ pub fn Passage.notes(self) -> List<Note> {
   }
 
   // The notes fill the passage from end to end.
+  claim every note in result { @start <= note.start < note.end <= @end() }
   claim every i in 1..result.size { result[i].start == result[i - 1].end }
   claim if result.size > 0 {
     result[0].start == @start and result[result.size - 1].end == @end()
