@@ -1,0 +1,6 @@
+import test_tabs { BrowserTab, css }
+
+// The syllables and pauses on the timeline that have this tone, such as "statement-1" or "clip".
+pub fn spoken(tab: BrowserTab, tone: Str) -> Text {
+  tab.texts(css(".tile[data-tone^='{tone}']")).filter(text => not text.is_empty()).join(" ")
+}

@@ -1,0 +1,90 @@
+// Breaks a score into lines, as music is printed. A cycle always begins a new line.
+import ./beats { length_text, ticks_per_beat }
+import ./passage { Note, Passage, Role }
+import ./score { Score }
+
+// The narrowest that a pulse and a beat can be drawn and still be read, in pixels.
+const pulse_width = 27
+const beat_width = 64
+
+// A stretch of a line, in ticks from the line's start.
+pub data Span { from: Int, to: Int }
+
+// A note that's split by a line break has a tile on each line, and its syllable on the first.
+pub data Tile { span: Span, note: Note, is_continued: Bool }
+
+pub type Stretch = passage(Role) | rest | song
+
+// A labeled bracket under the tiles.
+pub data Band { span: Span, stretch: Stretch, caption: Text }
+
+pub data Line { key start: Int, end: Int, tiles: List<Tile>, bands: List<Band> }
+
+// As many beats as can be read in this width, evened out so that Adi breaks as 4 and 4.
+pub fn beats_per_line(score: Score, width: Int) -> Int {
+  claim 1 <= result <= score.tala.size
+
+  densest = score.passages.map(passage => passage.nadai.per_beat).max() else 1
+  most = max(1, width / max(beat_width, densest * pulse_width))
+  score.tala.size.ceil_div(score.tala.size.ceil_div(most))
+}
+
+pub fn lines_of(score: Score, beats_per_line: Int) -> List<Line> {
+  bands = bands_of(score)
+  var lines = List<Line>(), start = 0
+  while start < score.end {
+    cycle_end = (start / score.cycle_length() + 1) * score.cycle_length()
+    line = Span { from: start, to: min(start + beats_per_line * ticks_per_beat, cycle_end) }
+    lines.push(Line {
+      start,
+      end: line.to,
+      tiles: score.notes.filter_map(note => tile_on(line, note)),
+      bands: bands.filter_map(band => Band { ..band, span: try line.part_of(band.span) }),
+    })
+
+    start = line.to
+  }
+
+  lines
+}
+
+// The part of the other span that's on this line, if any is.
+fn Span.part_of(self, other: Span) -> Span? {
+  (from, to) = (max(@from, other.from), min(@to, other.to))
+  if from < to { Span { from: from - @from, to: to - @from } } else { none }
+}
+
+fn tile_on(line: Span, note: Note) -> Tile? {
+  span = try line.part_of(Span { from: note.start, to: note.end })
+  Tile { span, note, is_continued: note.start < line.from }
+}
+
+// The bands of the whole score, as if it were one long line.
+fn bands_of(score: Score) -> List<Band> {
+  var bands = List<Band>(), reached = 0
+  for passage in score.passages {
+    bands.push(rest_between(reached, passage.start))
+    reached = passage.end()
+    span = Span { from: passage.start, to: min(reached, score.landing) }
+    bands.push(Band { span, stretch: :passage(passage.role), caption: caption_of(passage) })
+  }
+
+  bands.push(rest_between(reached, score.landing))
+  song = Span { from: score.landing, to: score.end }
+  bands.push(Band { span: song, stretch: :song, caption: "the song returns" })
+  bands
+}
+
+// It's empty, and so on no line, unless time passes between the two.
+fn rest_between(from: Int, to: Int) -> Band {
+  caption = "rest {length_text(max(0, to - from))}"
+  Band { span: Span { from, to }, stretch: :rest, caption }
+}
+
+fn caption_of(passage: Passage) -> Text {
+  match passage.role {
+    :clip(_) => passage.nadai.label
+    :statement(number) => "{["1st", "2nd", "3rd"][number - 1]} · {passage.pulses.size}"
+    :gap => "({passage.pulses.size})"
+  }
+}

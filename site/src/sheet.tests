@@ -1,0 +1,28 @@
+import ./examples { Example }
+import ./phrase { written }
+import ./score { score_of }
+
+test "a cycle breaks evenly, and sooner when its pulses are dense" {
+  score = score_of(Example.adi.lesson())
+  expect [1100, 1000, 500, 300, 0].map(width => beats_per_line(score, width)) == [8, 4, 3, 2, 1]
+  expect beats_per_line(score_of(Example.blank.lesson()), 600) == 8
+}
+
+test "a short last line doesn't borrow beats from the next cycle" {
+  lines = lines_of(score_of(Example.chapu.lesson()), 4)
+  expect lines.map(line => (line.start / 2520, line.end / 2520))
+    == [(0, 4), (4, 7), (7, 11), (11, 14)]
+}
+
+test "however the lines break, each note is written once and drawn for its whole length" {
+  var lesson = Example.adi.lesson()
+  lesson.remove_clip(4)
+  lesson.add_clip(written("na"), :seven)
+  lesson.move_clip(4, 0)
+  score = score_of(lesson)
+  tiles = lines_of(score, each(1..9)).flat_map(line => line.tiles)
+  expect tiles.any(tile => tile.is_continued)
+  expect tiles.filter(tile => not tile.is_continued).map(tile => tile.note) == score.notes
+  expect tiles.sum(tile => tile.span.to - tile.span.from)
+    == score.notes.sum(note => note.end - note.start)
+}

@@ -1,0 +1,105 @@
+// The score as lines of syllables under the hand counts.
+import ../beats { position_text, ticks_per_beat }
+import ../sheet { Band, Line, Tile }
+import ../studio
+import ./symbols { HandSign, Lamp, tone_of }
+
+var window_width = Window.size().0
+
+task follow_window {
+  loop {
+    await Window.wait_for(["resize"])
+    @window_width = Window.size().0
+  }
+}
+
+// These follow the columns in app.css, so that nothing has to be measured.
+live lines_width = if @window_width >= 1000 {
+  min(@window_width, 1800) - 540
+} else {
+  @window_width - 50
+}
+
+live beats_per_line = sheet.beats_per_line(studio.score, @lines_width)
+live lines = sheet.lines_of(studio.score, @beats_per_line)
+
+// Exact positions become floats only here, to be drawn.
+fn across(ticks: Int) -> F64 { 100.0 * F64(ticks) / F64(@beats_per_line * ticks_per_beat) }
+
+pub view Timeline() {
+  <section class="timeline" aria-label="Timeline">
+    for line in @lines { <LineView line={line}/> }
+  </section>
+}
+
+view LineView(line: Line) {
+  live cycle_length = studio.score.cycle_length()
+  live landing = studio.score.landing
+
+  <div class="line" class.opens-cycle={line.start % @cycle_length == 0}>
+    if line.start % @cycle_length == 0 {
+      <h2>"Cycle " <b>"{line.start / @cycle_length + 1}"</b></h2>
+    }
+    <div class="staff">
+      for start in line.start..line.end by ticks_per_beat {
+        <Count start={start} line_start={line.start}/>
+      }
+      for i, band in line.bands key i { <BandView band={band}/> }
+      for i, tile in line.tiles key i { <TileView tile={tile}/> }
+      if line.start <= @landing < line.end {
+        <div
+          class="landing"
+          role="img"
+          aria-label="Landing at {position_text(@landing, studio.score.tala.size)}"
+          style.left="{across(@landing - line.start)}%"
+        >
+          <Lamp/>
+        </div>
+      }
+    </div>
+  </div>
+}
+
+view Count(start: Int, line_start: Int) {
+  live hand = studio.score.hand_at(start)
+
+  <div
+    class="count"
+    style.left="{across(start - line_start)}%"
+    style.width="{across(ticks_per_beat)}%"
+  >
+    <b>"{start / ticks_per_beat % studio.score.tala.size + 1} "</b>
+    <HandSign hand={@hand}/>
+    <span>{@hand.short}</span>
+  </div>
+}
+
+view TileView(tile: Tile) {
+  <div
+    class="tile"
+    class.pause={tile.note.syllable is none}
+    class.overrun={tile.note.end > studio.score.landing}
+    data-tone={tone_of(tile.note.role)}
+    style.left="{across(tile.span.from)}%"
+    style.width="{across(tile.span.to - tile.span.from)}%"
+  >
+    if not tile.is_continued { {tile.note.syllable else ","} }
+  </div>
+}
+
+view BandView(band: Band) {
+  live tone = match band.stretch {
+    :passage(role) => tone_of(role)
+    :rest => "rest"
+    :song => "song"
+  }
+
+  <div
+    class="band"
+    data-tone={@tone}
+    style.left="{across(band.span.from)}%"
+    style.width="{across(band.span.to - band.span.from)}%"
+  >
+    <span>{band.caption}</span>
+  </div>
+}
