@@ -1,3 +1,5 @@
+import widgets/tooltips
+import ./views/stage { Stage }
 import ./views/symbols { Lamp }
 import ./views/timeline { Timeline }
 
@@ -9,8 +11,10 @@ view Page() {
     </header>
     <main>
       <div class="performance">
+        <Stage/>
         <div class="sheet"><Timeline/></div>
       </div>
     </main>
+    <tooltips.Tooltips/>
   </div>
 }

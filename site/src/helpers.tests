@@ -4,3 +4,8 @@ import test_tabs { BrowserTab, css }
 pub fn spoken(tab: BrowserTab, tone: Str) -> Text {
   tab.texts(css(".tile[data-tone^='{tone}']")).filter(text => not text.is_empty()).join(" ")
 }
+
+// The hand count, the syllable and the position that the stage shows.
+pub fn on_stage(tab: BrowserTab) -> List<Text> {
+  tab.texts(css(".hand-count, .syllable, .position"))
+}

@@ -7,6 +7,7 @@
   grid-template-columns: 2.75rem 1fr;
   padding-top: 0.25rem;
   break-inside: avoid;
+  scroll-margin-block: 0.5rem 4rem;
 }
 
 .line.opens-cycle {
@@ -89,6 +90,29 @@ h2 b {
 .tile.overrun {
   background: repeating-linear-gradient(135deg, var(--destructive-soft) 0 4px, var(--card) 4px 8px);
   color: var(--destructive);
+}
+
+.count,
+.tile {
+  cursor: pointer;
+}
+
+.count.now {
+  background: linear-gradient(to right, #ffc84555, transparent);
+  color: var(--foreground);
+}
+
+.tile.now {
+  background: var(--foreground);
+  color: var(--card);
+}
+
+.playhead {
+  top: 0;
+  height: 3.8rem;
+  border-left: 2px solid var(--kumkum);
+  margin-left: -1px;
+  pointer-events: none;
 }
 
 .band {

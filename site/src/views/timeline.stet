@@ -1,5 +1,6 @@
 // The score as lines of syllables under the hand counts.
 import ../beats { position_text, ticks_per_beat }
+import ../player
 import ../sheet { Band, Line, Tile }
 import ../studio
 import ./symbols { HandSign, Lamp, tone_of }
@@ -35,8 +36,15 @@ pub view Timeline() {
 view LineView(line: Line) {
   live cycle_length = studio.score.cycle_length()
   live landing = studio.score.landing
+  live has_playhead = line.start <= player.playhead < line.end
 
-  <div class="line" class.opens-cycle={line.start % @cycle_length == 0}>
+  task follow_playhead {
+    run while @has_playhead and player.is_playing
+
+    Window.scroll_into_view("line-{line.start}")
+  }
+
+  <div id="line-{line.start}" class="line" class.opens-cycle={line.start % @cycle_length == 0}>
     if line.start % @cycle_length == 0 {
       <h2>"Cycle " <b>"{line.start / @cycle_length + 1}"</b></h2>
     }
@@ -46,6 +54,9 @@ view LineView(line: Line) {
       }
       for i, band in line.bands key i { <BandView band={band}/> }
       for i, tile in line.tiles key i { <TileView tile={tile}/> }
+      if @has_playhead {
+        <div class="playhead" style.left="{across(player.playhead - line.start)}%"></div>
+      }
       if line.start <= @landing < line.end {
         <div
           class="landing"
@@ -65,6 +76,8 @@ view Count(start: Int, line_start: Int) {
 
   <div
     class="count"
+    class.now={player.beat_start == start}
+    on.click={player.jump_to(start)}
     style.left="{across(start - line_start)}%"
     style.width="{across(ticks_per_beat)}%"
   >
@@ -77,6 +90,8 @@ view Count(start: Int, line_start: Int) {
 view TileView(tile: Tile) {
   <div
     class="tile"
+    class.now={player.note?.start == tile.note.start}
+    on.click={player.jump_to(tile.note.start)}
     class.pause={tile.note.syllable is none}
     class.overrun={tile.note.end > studio.score.landing}
     data-tone={tone_of(tile.note.role)}

@@ -1,0 +1,43 @@
+// The clock of a performance. It follows real time in floats, but only to find which exact
+// positions have been reached, so no rounding can move a note.
+import ./beats { ticks_per_beat }
+import ./score { Score }
+
+pub const min_tempo = 30
+pub const max_tempo = 200
+
+// In beats a minute.
+pub type Tempo = Int where min_tempo <= it <= max_tempo
+
+pub fn ticks_per_ms(tempo: Tempo) -> F64 { F64(tempo * ticks_per_beat) / 60_000.0 }
+
+// The part of the score that's played. It's made of whole cycles, so a loop keeps the tala going.
+pub data Section { from: Int, to: Int, is_looping: Bool }
+
+// Where to begin in order to hear at least one beat before the ending, if there is one.
+pub fn run_up(score: Score) -> Int {
+  ending = score.passages.first_where(passage => passage.role == :statement(1))
+  before = max(0, (ending?.start else score.landing) - ticks_per_beat)
+  before - before % score.cycle_length()
+}
+
+pub type Transport { clock: F64 }
+
+pub fn Transport.new(from: Int) -> Transport { Transport { clock: F64(from) } }
+
+// Returns the position that has been reached, or none once the section is over.
+pub fn Transport.advance(edit self, ticks: F64, section: Section) -> Int? {
+  @clock += ticks
+  if @clock >= F64(section.to) {
+    if not section.is_looping { return none }
+    @clock -= F64(section.to - section.from)
+  }
+
+  @clock.to_int_clamped(0, section.to - 1)
+}
+
+// The positions that the arrow keys stop at: each pulse, each beat and the landing.
+pub fn stops(score: Score) -> List<Int> {
+  beats = List.filled_by(score.end / ticks_per_beat, beat => beat * ticks_per_beat)
+  (score.notes.map(note => note.start) + beats + [score.landing]).sorted()
+}

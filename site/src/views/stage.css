@@ -1,0 +1,204 @@
+.stage {
+  --hand: #c99c78;
+  --hand-lit: #ffc845;
+  display: grid;
+  grid-template: "dial speech" 1fr "dial controls" auto / 13rem minmax(0, 1fr);
+  gap: 0.5rem 1.25rem;
+  flex: none;
+  padding: 0.6rem 1.1rem 0.6rem 0.75rem;
+  border-radius: 13px;
+  background:
+    radial-gradient(circle, #ffffff12 1px, transparent 1.5px) 0 0 / 18px 18px,
+    linear-gradient(110deg, #2e0912, var(--maroon) 45%, #5b1420);
+  color: var(--cream);
+  transition: box-shadow 0.9s;
+}
+
+.stage.landed {
+  box-shadow: inset 0 0 70px #ffab2e66;
+  transition-duration: 0.05s;
+}
+
+p {
+  margin: 0;
+}
+
+.dial {
+  position: relative;
+  grid-area: dial;
+  aspect-ratio: 1;
+}
+
+.hand-count {
+  position: absolute;
+  inset: 31%;
+  font-size: 0.8rem;
+  text-align: center;
+  white-space: nowrap;
+  animation: strike 0.16s ease-out;
+}
+
+.hand-count :global(svg) {
+  display: block;
+  width: 72%;
+  height: 72%;
+  margin-inline: auto;
+}
+
+.speech {
+  display: flex;
+  grid-area: speech;
+  align-items: center;
+  gap: 1.25rem;
+  min-width: 0;
+}
+
+.syllable {
+  display: flex;
+  flex: none;
+  align-items: center;
+  justify-content: center;
+  min-width: 2.1em;
+  height: 1.3em;
+  color: var(--tone-glow);
+  font: 700 4.5rem/1 var(--font-heading);
+  animation: strike 0.12s ease-out;
+}
+
+.syllable :global(svg) {
+  width: 1.1em;
+  height: 1.1em;
+  filter: drop-shadow(0 0 14px #ff9f1c);
+}
+
+.context {
+  min-width: 0;
+}
+
+.doing {
+  color: var(--tone-glow);
+  font-weight: 600;
+}
+
+.words {
+  min-height: 1.5em;
+  color: #d9bdb0;
+  font: 1.55rem/1.5 var(--font-heading);
+}
+
+.words:has(:nth-child(13)) {
+  font-size: 1rem;
+}
+
+.words .now {
+  color: white;
+  text-shadow: 0 0 12px var(--tone-glow), 0 0 1px white;
+}
+
+.position {
+  color: #d9bdb0;
+  font-variant-numeric: tabular-nums;
+}
+
+.controls {
+  display: flex;
+  flex-wrap: wrap;
+  grid-area: controls;
+  align-items: center;
+  gap: 0.35rem;
+  padding-bottom: 0.5rem;
+}
+
+button {
+  border-color: #ffffff38;
+  background: #ffffff0d;
+  color: var(--cream);
+}
+
+button:hover {
+  background: #ffffff26;
+}
+
+button[aria-pressed="true"] {
+  border-color: #ffc845;
+  background: #ffc8452b;
+  color: #ffd977;
+}
+
+button.play {
+  width: 5.75rem;
+  border-color: transparent;
+  background: #ffc845;
+  color: #34090f;
+  font-weight: 700;
+}
+
+.tempo {
+  display: flex;
+  flex: 1 1 9rem;
+  align-items: center;
+  gap: 0.5rem;
+  margin-left: 0.4rem;
+  color: inherit;
+  font-variant-numeric: tabular-nums;
+  white-space: nowrap;
+}
+
+.tempo input {
+  flex: 1;
+  width: 0;
+  min-width: 0;
+  accent-color: #ffc845;
+}
+
+.tempo span {
+  width: 3.6rem;
+}
+
+@keyframes strike {
+  from { scale: 1.14 }
+}
+
+@media (prefers-reduced-motion: reduce) {
+  .hand-count,
+  .syllable {
+    animation: none;
+  }
+}
+
+@media (width < 1180px) {
+  .stage {
+    grid-template: "dial speech" 1fr "controls controls" auto / 10rem minmax(0, 1fr);
+    gap: 0.5rem 0.75rem;
+  }
+
+  .syllable {
+    font-size: 3rem;
+  }
+
+  .words {
+    font-size: 1.15rem;
+  }
+
+  .controls {
+    padding-bottom: 0;
+  }
+}
+
+@media (width < 600px) {
+  .speech {
+    flex-direction: column;
+    align-items: start;
+    justify-content: center;
+    gap: 0;
+    font-size: 0.75rem;
+  }
+
+  .syllable {
+    justify-content: start;
+  }
+
+  .words {
+    font-size: 1rem;
+  }
+}

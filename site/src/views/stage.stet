@@ -1,0 +1,128 @@
+// What's being counted and spoken at the playhead, and the controls that move it.
+import icons { Icon }
+import ../beats { position_text, ticks_per_beat }
+import ../passage { Passage }
+import ../player { Settings }
+import ../studio
+import ../transport { Tempo, max_tempo, min_tempo }
+import ./symbols { HandSign, Lamp, tone_of }
+
+pub view Stage() {
+  <section class="stage dark" class.landed={player.has_landed} aria-label="Playhead">
+    <div class="dial"><HandCount/></div>
+    <Speech/>
+    <Controls/>
+  </section>
+}
+
+view HandCount() {
+  live hand = studio.score.hand_at(player.beat_start)
+
+  <div class="hand-count" key={player.beat_start}>
+    <HandSign hand={@hand}/>
+    <p>"{player.beat_start / ticks_per_beat % studio.score.tala.size + 1} · {@hand.short}"</p>
+  </div>
+}
+
+view Speech() {
+  // The position of the pulse that's sounding, or else of the last landmark that was passed.
+  live moment = player.note?.start else last_landmark()
+  live passage = if player.note is none { none } else { studio.score.passage_at(@moment) }
+
+  <div
+    class="speech"
+    data-tone={if @passage is some(passage) { tone_of(passage.role) } else { "song" }}
+  >
+    <p class="syllable" key={@moment}>
+      if player.note is some(note) {
+        {note.syllable else ","}
+      } else if player.has_landed {
+        <Lamp/>
+      } else {
+        ","
+      }
+    </p>
+    <div class="context">
+      <p class="doing">
+        if @passage is some(passage) {
+          {describe(passage)}
+        } else if player.has_landed {
+          "The song returns"
+        } else {
+          "Rest, and keep counting"
+        }
+      </p>
+      <p class="words">
+        if @passage is some(passage) {
+          for i, note in passage.notes() key i {
+            <span class.now={note.start == @moment}>"{note.syllable else ","} "</span>
+          }
+        }
+      </p>
+      <p class="position">{position_text(@moment, studio.score.tala.size)}</p>
+    </div>
+  </div>
+}
+
+fn last_landmark() -> Int {
+  if player.has_landed { max(player.beat_start, studio.score.landing) } else { player.beat_start }
+}
+
+fn describe(passage: Passage) -> Text {
+  part = match passage.role {
+    :clip(_) => "Clip"
+    :statement(number) => "Ending, {number} of 3"
+    :gap => "Gap"
+  }
+
+  "{part} · {passage.nadai.title()}"
+}
+
+view Controls() {
+  live settings = player.settings
+
+  <div class="controls">
+    <button class="play" on.click={player.toggle()}>
+      if player.is_playing {
+        <Icon name={icons.pause}/> "Pause"
+      } else {
+        <Icon name={icons.play}/> "Play"
+      }
+    </button>
+    <button
+      class="icon"
+      aria-label="Back to the start"
+      data-tip="Back to the start"
+      on.click={player.rewind()}
+    >
+      <Icon name={icons.skip_back}/>
+    </button>
+    <button
+      class="icon"
+      aria-label="Loop"
+      data-tip="Loop"
+      aria-pressed={@settings.is_looping}
+      on.click={player.set(Settings { ..@settings, is_looping: not @settings.is_looping })}
+    >
+      <Icon name={icons.repeat}/>
+    </button>
+    <button
+      data-tip="Start from the cycle that leads into the ending"
+      aria-pressed={@settings.is_ending_only}
+      on.click={player.set_ending_only(not @settings.is_ending_only)}
+    >
+      "Ending only"
+    </button>
+    <label class="tempo">
+      <input
+        type="range"
+        aria-label="Tempo"
+        min={min_tempo}
+        max={max_tempo}
+        value={Int(@settings.tempo)}
+        on.input={player.set(Settings { ..@settings, tempo: Tempo.of(value) else return })}
+      />
+      <span>"{@settings.tempo} bpm"</span>
+    </label>
+  </div>
+}

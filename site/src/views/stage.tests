@@ -1,0 +1,65 @@
+import test_tabs { BrowserTab, css, open_tab, wait }
+import ../helpers { on_stage }
+
+with test_tabs
+
+// At this tempo a beat takes a second.
+fn open_at_sixty() -> BrowserTab {
+  tab = open_tab("/")
+  tab.set_frame_rate(20)
+  tab.type("Tempo", "60")
+  tab
+}
+
+test "the playhead shows each syllable beside its hand count, up to the landing" {
+  tab = open_at_sixty()
+  expect on_stage(tab) == ["1 · clap", "ta", "cycle 1, beat 1"]
+  tab.click("Play")
+  wait(5.6s)
+  expect on_stage(tab) == ["6 · wave", "ki", "cycle 1, beat 6 + 1/3"]
+  expect tab.texts(css(".doing, .words")) == ["Clip · 3 to a beat (tisra)", "ta ki ta"]
+  expect tab.texts(css(".tile.now, .words .now")) == ["ki", "ki"]
+  wait(10.85s)
+  expect on_stage(tab) == ["1 · clap", "tom", "cycle 3, beat 1 + 1/4"]
+  expect tab.is_visible("Ending, 3 of 3 · 4 to a beat (chatusra)")
+  wait(0.3s)
+  expect tab.texts(css(".doing, .position")) == ["The song returns", "cycle 3, beat 1 + 1/2"]
+  wait(8s)
+  expect tab.is_visible("Play") and on_stage(tab)[2] == "cycle 1, beat 1"
+}
+
+test "a pause keeps the place, and a hidden tab pauses" {
+  tab = open_at_sixty()
+  tab.click("Play")
+  wait(2.2s)
+  tab.click("Pause")
+  wait(5s)
+  expect on_stage(tab)[2] == "cycle 1, beat 3"
+  tab.click("Play")
+  wait(1s)
+  tab.hide()
+  tab.show()
+  wait(5s)
+  expect tab.is_visible("Play") and on_stage(tab)[2] == "cycle 1, beat 4"
+}
+
+test "the ending alone loops from the cycle that leads into it" {
+  tab = open_at_sixty()
+  tab.click("Ending only")
+  tab.click("Loop")
+  expect on_stage(tab)[2] == "cycle 2, beat 1"
+  tab.click("Play")
+  wait(17.2s)
+  expect tab.is_visible("Pause") and on_stage(tab)[2] == "cycle 2, beat 2"
+  tab.reload()
+  expect tab.is_visible("60 bpm") and tab.attribute("Loop", "aria-pressed") == "true"
+}
+
+test "a click on a syllable moves the playhead, even while it's playing" {
+  tab = open_at_sixty()
+  tab.click("Play")
+  wait(1s)
+  tab.click(css(".tile[data-tone=statement-2]", text: "tom"))
+  wait(0.15s)
+  expect on_stage(tab) == ["6 · wave", "tom", "cycle 2, beat 6 + 1/4"]
+}
