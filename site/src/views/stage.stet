@@ -6,10 +6,11 @@ import ../player { Settings }
 import ../studio
 import ../transport { Tempo, max_tempo, min_tempo }
 import ./symbols { HandSign, Lamp, tone_of }
+import ./wheel { Wheel }
 
 pub view Stage() {
   <section class="stage dark" class.landed={player.has_landed} aria-label="Playhead">
-    <div class="dial"><HandCount/></div>
+    <div class="dial"><Wheel/><HandCount/></div>
     <Speech/>
     <Controls/>
   </section>
