@@ -1,7 +1,10 @@
 import widgets/tooltips
+import ./speaker { Speaker, WebAudio }
 import ./views/stage { Stage }
 import ./views/symbols { Lamp }
 import ./views/timeline { Timeline }
+
+with Speaker = WebAudio {}
 
 view Page() {
   <div class="page">

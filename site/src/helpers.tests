@@ -1,4 +1,14 @@
 import test_tabs { BrowserTab, css }
+import ./cues { Sound }
+import ./speaker { Speaker }
+
+pub data Silent {}
+
+pub Silent is Speaker {
+  fn wake(self) {}
+  fn play(self, _sound: Sound, _time: F64) {}
+  fn hush(self) {}
+}
 
 // The syllables and pauses on the timeline that have this tone, such as "statement-1" or "clip".
 pub fn spoken(tab: BrowserTab, tone: Str) -> Text {

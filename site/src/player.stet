@@ -2,15 +2,31 @@
 import json { Json }
 import storage
 import ./beats { ticks_per_beat }
+import ./cues { Sound, cues_of }
+import ./speaker { Speaker }
 import ./studio
 import ./transport { Section, Tempo, Transport, ticks_per_ms }
 
-// A frame that comes later than this holds the music up, so that no syllable is jumped over.
-const longest_frame_ms = 250.0
+// Sounds are sent this far ahead. A frame that takes longer holds the music up, so none is skipped.
+const lookahead_ms = 200.0
 
-pub data Settings { tempo: Tempo = 72, is_looping: Bool = false, is_ending_only: Bool = false }
+pub data Settings {
+  tempo: Tempo = 72,
+  is_looping: Bool = false,
+  is_ending_only: Bool = false,
+  hears_drum: Bool = true,
+  hears_hands: Bool = true,
+}
 
 Settings is Json
+
+fn Settings.hears(self, sound: Sound) -> Bool {
+  match sound {
+    :drum(_) => @hears_drum
+    :hand(_) => @hears_hands
+    :bell | :melody(_) => true
+  }
+}
 
 live saved = storage.slot("settings", Settings {})
 pub live settings = @saved.value
@@ -25,6 +41,7 @@ pub live note = studio.score.note_at(@playhead)
 pub live beat_start = @playhead - @playhead % ticks_per_beat
 pub live has_landed = @playhead >= studio.score.landing
 
+live cues = cues_of(studio.score).filter(cue => @settings.hears(cue.sound))
 live run_up = transport.run_up(studio.score)
 
 live section = Section {
@@ -41,8 +58,18 @@ pub fn set_ending_only(is_ending_only: Bool) {
 }
 
 pub fn toggle() {
-  if not @is_playing and @playhead < @section.from { rewind() }
-  @is_playing = not @is_playing
+  if @is_playing { pause() } else { start() }
+}
+
+fn start() {
+  if @playhead < @section.from { rewind() }
+  Speaker.wake()
+  @is_playing = true
+}
+
+fn pause() {
+  Speaker.hush()
+  @is_playing = false
 }
 
 pub fn jump_to(position: Int) {
@@ -53,12 +80,12 @@ pub fn jump_to(position: Int) {
 pub fn rewind() { jump_to(@section.from) }
 
 pub fn step_forward() {
-  @is_playing = false
+  pause()
   jump_to(transport.stops(studio.score).first_where(stop => stop > @playhead) else @playhead)
 }
 
 pub fn step_back() {
-  @is_playing = false
+  pause()
   jump_to(transport.stops(studio.score).last_where(stop => stop < @playhead) else 0)
 }
 
@@ -66,13 +93,18 @@ task play {
   run while @is_playing
   restart on @jumps, studio.score.end
 
+  Speaker.hush()
   var transport = Transport(@playhead)
   var last_frame = await Window.next_frame()
   loop {
+    speed = ticks_per_ms(@settings.tempo)
+    for due in transport.take_due(@cues, lookahead_ms * speed, @section) {
+      Speaker.play(due.sound, last_frame + due.delay / speed)
+    }
+
     now = await Window.next_frame()
-    ticks = min(now - last_frame, longest_frame_ms) * ticks_per_ms(@settings.tempo)
+    @reached = transport.advance(min(now - last_frame, lookahead_ms) * speed, @section) else break
     last_frame = now
-    @reached = transport.advance(ticks, @section) else break
   }
 
   @reached = @section.from
@@ -83,6 +115,6 @@ task play {
 task pause_when_hidden {
   loop {
     await Window.wait_for(["visibilitychange"])
-    if not Window.is_visible() { @is_playing = false }
+    if not Window.is_visible() { pause() }
   }
 }

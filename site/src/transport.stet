@@ -1,6 +1,7 @@
 // The clock of a performance. It follows real time in floats, but only to find which exact
 // positions have been reached, so no rounding can move a note.
 import ./beats { ticks_per_beat }
+import ./cues { Cue, Sound }
 import ./score { Score }
 
 pub const min_tempo = 30
@@ -21,9 +22,30 @@ pub fn run_up(score: Score) -> Int {
   before - before % score.cycle_length()
 }
 
-pub type Transport { clock: F64 }
+// Every cue before `sent` has been handed out. In a loop, that can be past the section's end.
+pub type Transport { clock: F64, sent: Int }
 
-pub fn Transport.new(from: Int) -> Transport { Transport { clock: F64(from) } }
+pub fn Transport.new(from: Int) -> Transport { Transport { clock: F64(from), sent: from } }
+
+// A sound, and how many ticks from now it should be heard.
+pub data Due { sound: Sound, delay: F64 }
+
+// Hands out each cue once, a little ahead of its time, so that the speaker can place it exactly.
+pub fn Transport.take_due(edit self, cues: [Cue], ahead: F64, section: Section) -> List<Due> {
+  length = section.to - section.from
+  limit = if section.is_looping { section.to + length } else { section.to }
+  horizon = max(@sent, (@clock + ahead).ceil().to_int_clamped(0, limit))
+  var due = List<Due>()
+  for cue in cues {
+    next_time = if cue.at < @sent and cue.at >= section.from { cue.at + length } else { cue.at }
+    if @sent <= next_time < horizon {
+      due.push(Due { sound: cue.sound, delay: F64(next_time) - @clock })
+    }
+  }
+
+  @sent = horizon
+  due
+}
 
 // Returns the position that has been reached, or none once the section is over.
 pub fn Transport.advance(edit self, ticks: F64, section: Section) -> Int? {
@@ -31,6 +53,7 @@ pub fn Transport.advance(edit self, ticks: F64, section: Section) -> Int? {
   if @clock >= F64(section.to) {
     if not section.is_looping { return none }
     @clock -= F64(section.to - section.from)
+    @sent -= section.to - section.from
   }
 
   @clock.to_int_clamped(0, section.to - 1)

@@ -148,7 +148,8 @@ button.play {
   flex: 1;
   width: 0;
   min-width: 0;
-  accent-color: #ffc845;
+  --primary: #ffc845;
+  --ring: #ffc845;
 }
 
 .tempo span {

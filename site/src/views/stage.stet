@@ -98,15 +98,27 @@ view Controls() {
     >
       <Icon name={icons.skip_back}/>
     </button>
-    <button
-      class="icon"
-      aria-label="Loop"
-      data-tip="Loop"
-      aria-pressed={@settings.is_looping}
-      on.click={player.set(Settings { ..@settings, is_looping: not @settings.is_looping })}
+    <Toggle
+      label="Loop"
+      is_on={@settings.is_looping}
+      on.change={player.set(Settings { ..@settings, is_looping: value })}
     >
       <Icon name={icons.repeat}/>
-    </button>
+    </Toggle>
+    <Toggle
+      label="Hear the drum"
+      is_on={@settings.hears_drum}
+      on.change={player.set(Settings { ..@settings, hears_drum: value })}
+    >
+      <Icon name={icons.drum}/>
+    </Toggle>
+    <Toggle
+      label="Hear the hand counts"
+      is_on={@settings.hears_hands}
+      on.change={player.set(Settings { ..@settings, hears_hands: value })}
+    >
+      <Icon name={icons.hand}/>
+    </Toggle>
     <button
       data-tip="Start from the cycle that leads into the ending"
       aria-pressed={@settings.is_ending_only}
@@ -126,4 +138,16 @@ view Controls() {
       <span>"{@settings.tempo} bpm"</span>
     </label>
   </div>
+}
+
+view Toggle(label: Str, is_on: Bool, on.change: Bool, children: view()) {
+  <button
+    class="icon"
+    aria-label={label}
+    data-tip={label}
+    aria-pressed={is_on}
+    on.click={on.change(not is_on)}
+  >
+    children()
+  </button>
 }

@@ -1,7 +1,8 @@
 import test_tabs { BrowserTab, css, open_tab, wait }
-import ../helpers { on_stage }
+import ../helpers { Silent, on_stage }
+import ../speaker { Speaker }
 
-with test_tabs
+with test_tabs, Speaker = Silent {}
 
 // At this tempo a beat takes a second.
 fn open_at_sixty() -> BrowserTab {
@@ -51,8 +52,6 @@ test "the ending alone loops from the cycle that leads into it" {
   tab.click("Play")
   wait(17.2s)
   expect tab.is_visible("Pause") and on_stage(tab)[2] == "cycle 2, beat 2"
-  tab.reload()
-  expect tab.is_visible("60 bpm") and tab.attribute("Loop", "aria-pressed") == "true"
 }
 
 test "a click on a syllable moves the playhead, even while it's playing" {

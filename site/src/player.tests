@@ -1,0 +1,52 @@
+import test_tabs { open_tab, wait }
+import ./helpers { Silent }
+
+// The times of the sounds that were sent, in milliseconds after the first.
+fn times_of(is_wanted: fn(Sound) -> Bool) -> List<Text> {
+  sent = Speaker.play.calls.map(call => (call.args.sound, call.args.time))
+  sent.filter(((sound, _)) => is_wanted(sound)).map(((_, time)) => (time - sent[0].1).to_fixed(0))
+}
+
+test "the drum, the hands and the bell are heard on time" with test_tabs, Speaker = Silent {} {
+  tab = open_tab("/")
+  tab.set_frame_rate(7)
+  tab.type("Tempo", "60")
+  tab.click("Play")
+  wait(30s)
+  drum = times_of(sound => sound is :drum(_))
+  expect drum.size == 8 + 6 + 5 + 8 + 3 + 3 * 5
+  expect drum[7..16] == ["3500", "4000", "4333", "4667", "5000", "5333", "5667", "6000", "6200"]
+  expect drum.last() == "16250" and times_of(sound => sound == :bell) == ["16500"]
+  expect times_of(sound => sound == :hand(:wave))[..3] == ["5000", "7000", "13000"]
+}
+
+test "a student can silence the drum, and say the syllables herself"
+    with test_tabs, Speaker = Silent {} {
+  tab = open_tab("/")
+  tab.set_frame_rate(7)
+  tab.click("Hear the drum")
+  tab.click("Play")
+  wait(30s)
+  expect times_of(sound => sound is :drum(_)).is_empty()
+  expect times_of(sound => sound is :hand(_)).size == 24
+}
+
+test "the browser's own audio takes every kind of sound without complaint" with test_tabs {
+  tab = open_tab("/")
+  tab.set_frame_rate(5)
+  tab.type("Tempo", "200")
+  tab.click("Play")
+  wait(5.5s)
+  tab.click("Pause")
+  expect tab.is_visible("The song returns") and tab.browser_messages().is_empty()
+}
+
+// This has the real speaker, since a page that's unloading can't call a test's fake.
+test "the settings outlast a reload in the middle of playing" with test_tabs {
+  tab = open_tab("/")
+  tab.type("Tempo", "60")
+  tab.click("Loop")
+  tab.click("Play")
+  tab.reload()
+  expect tab.is_visible("60 bpm") and tab.attribute("Loop", "aria-pressed") == "true"
+}
