@@ -9,7 +9,7 @@ header {
   flex-wrap: wrap;
   align-items: center;
   gap: 0.25rem 1rem;
-  padding: 0.6rem 0.25rem;
+  padding: 0.5rem 0.25rem;
 }
 
 h1 {
@@ -37,13 +37,25 @@ main {
   gap: 1rem;
 }
 
-.performance {
+.performance,
+.desk {
   display: flex;
   flex-direction: column;
   min-height: 0;
   border: 1px solid var(--border);
   border-radius: 14px;
   background: var(--card);
+}
+
+aside {
+  display: flex;
+  flex-direction: column;
+  gap: 0.6rem;
+  min-height: 0;
+}
+
+.desk {
+  flex: 1;
 }
 
 /* On a wide screen the page fills the window, and the two columns scroll by themselves. */

@@ -1,8 +1,11 @@
 import widgets/tooltips
 import ./speaker { Speaker, WebAudio }
+import ./views/landing { LandingFields }
 import ./views/stage { Stage }
 import ./views/symbols { Lamp }
 import ./views/timeline { Timeline }
+import ./views/toolbar { Toolbar }
+import ./views/verdict { Verdict }
 
 with Speaker = WebAudio {}
 
@@ -11,12 +14,17 @@ view Page() {
     <header>
       <h1><Lamp/>"Landing on the Beat"</h1>
       <p>"Say it three times, and land where the song returns."</p>
+      <Toolbar/>
     </header>
     <main>
       <div class="performance">
         <Stage/>
         <div class="sheet"><Timeline/></div>
       </div>
+      <aside>
+        <Verdict/>
+        <div class="desk"><LandingFields/></div>
+      </aside>
     </main>
     <tooltips.Tooltips/>
   </div>

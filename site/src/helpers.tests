@@ -19,3 +19,6 @@ pub fn spoken(tab: BrowserTab, tone: Str) -> Text {
 pub fn on_stage(tab: BrowserTab) -> List<Text> {
   tab.texts(css(".hand-count, .syllable, .position"))
 }
+
+// The heading and the sentence that say what has become of the ending.
+pub fn verdict(tab: BrowserTab) -> List<Text> { tab.texts(css(".verdict h2, .verdict p")) }

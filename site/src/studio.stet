@@ -1,9 +1,38 @@
-// The lesson that's open, and what follows from it.
+// The lesson that's open, and what follows from it. It's saved in the browser at every change.
+import storage
+import extra/undo
 import ./examples { Example }
+import ./lesson { Lesson }
 import ./score { room_in, score_of, standing_in }
 
-pub var lesson = Example.adi.lesson()
+var history = undo.History<Lesson>.new(max_steps: 200)
 
+// Undo would otherwise erase what another tab has done.
+live saved = storage.slot("lesson", Example.adi.lesson(), on.outside_change: @history.clear())
+
+pub live lesson = @saved.value
 pub live score = score_of(@lesson)
 pub live room = room_in(@lesson)
 pub live standing = standing_in(@lesson)
+
+pub live can_undo = @history.can_undo()
+pub live can_redo = @history.can_redo()
+
+// Every edit comes through here, and is one step for Undo.
+pub fn change<E>(make_change: fn(edit Lesson) fails E) fails E {
+  var changed = copy @lesson
+  make_change(edit changed)
+  if changed == @lesson { return }
+  @history.record(@lesson)
+  @saved.set(changed)
+}
+
+pub fn undo() {
+  var earlier = copy @lesson
+  if @history.undo(edit earlier) { @saved.set(earlier) }
+}
+
+pub fn redo() {
+  var later = copy @lesson
+  if @history.redo(edit later) { @saved.set(later) }
+}

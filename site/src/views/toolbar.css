@@ -1,0 +1,4 @@
+.toolbar {
+  gap: 0.15rem;
+  margin-left: auto;
+}
