@@ -58,6 +58,14 @@ aside {
   flex: 1;
 }
 
+.panel {
+  display: grid;
+  grid-template-columns: minmax(0, 1fr);
+  align-content: start;
+  gap: 0.7rem;
+  padding: 0.8rem;
+}
+
 /* On a wide screen the page fills the window, and the two columns scroll by themselves. */
 @media screen and (width >= 1000px) {
   .page {
@@ -74,7 +82,8 @@ aside {
     min-height: 0;
   }
 
-  .sheet {
+  .sheet,
+  .panel {
     flex: 1;
     overflow-y: auto;
   }

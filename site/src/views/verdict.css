@@ -14,7 +14,7 @@
 
 h2 {
   margin: 0 0 0.15rem;
-  font-size: 1.3rem;
+  font: 700 1.35rem var(--font-heading);
   letter-spacing: 0;
 }
 

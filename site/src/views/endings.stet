@@ -1,0 +1,134 @@
+// The endings on offer, and the choices that narrow them down.
+import extra/data_table/pagination { Pagination }
+import ../beats { Nadai, length_text }
+import ../ending { Gap, Shape, max_gap }
+import ../fitting { Offer, count_seamless, offers, trios }
+import ../studio
+import ./landing { LandingFields }
+import ./offer_card { OfferCard }
+
+const page_size = 8
+
+var nadai = Nadai.four
+var shape: Shape? = none
+var longest_gap: Gap = 6
+
+// After an Undo, or when another lesson is opened, the list goes to where its ending is.
+task follow_chosen {
+  restart on studio.lesson.ending
+
+  ending = studio.lesson.ending else return
+  @nadai = ending.nadai
+  @longest_gap = max(@longest_gap, ending.gap)
+  if @shape != ending.trio.shape() { @shape = none }
+}
+
+live phrases = studio.lesson.closing_phrases()
+live choices = trios(@phrases).filter(trio => is_wanted(trio.shape()))
+
+live found = offers(@phrases, @nadai, @longest_gap, studio.room)
+  .filter(offer => is_wanted(offer.ending.trio.shape()))
+
+fn is_wanted(candidate: Shape) -> Bool { @shape is none or @shape == candidate }
+
+fn seamless_in(speed: Nadai) -> Int { count_seamless(@choices, speed, @longest_gap, studio.room) }
+
+pub view EndingsPanel() {
+  <LandingFields/>
+  <NadaiPicker/>
+  <Filters/>
+  if @found.is_empty() {
+    <p class="empty">{why_none()}</p>
+  } else {
+    <p class="summary">
+      "{@found.size.with_noun("ending fits", "endings fit")} in {length_text(studio.room.length())}, and {seamless_in(@nadai)} with no rest."
+    </p>
+    <OfferList
+      key={"{@nadai.name} {@shape?.name else ""} {@longest_gap} {studio.room.length()}"}
+      found={@found}
+    />
+  }
+}
+
+fn why_none() -> Text {
+  if @phrases.is_empty() {
+    return "Endings are made from your closing phrases. Add or tick one under Phrases."
+  }
+
+  if studio.room.length() <= 0 {
+    return "There's no room before the landing. Land later, or shorten the clips."
+  }
+
+  if @choices.is_empty() {
+    return "No three of your closing phrases step evenly in length, as 5, 7 and 9 do."
+  }
+
+  "Nothing fits whole in {length_text(studio.room.length())}. Try more pulses to a beat, a shorter phrase or a later landing."
+}
+
+view NadaiPicker() {
+  <div class="nadais" role="group" aria-labelledby="nadai-title">
+    <p id="nadai-title">
+      <b>"Pulses to a beat: {@nadai.label}"</b>
+      <small><i></i>"has a fit with no rest"</small>
+    </p>
+    for choice in Nadai.all {
+      <button
+        aria-label={choice.title()}
+        aria-pressed={choice == @nadai}
+        class.seamless={seamless_in(choice) > 0}
+        on.click={@nadai = choice}
+      >
+        "{choice.per_beat}"
+      </button>
+    }
+  </div>
+}
+
+view Filters() {
+  <div class="filters">
+    <div class="segmented" role="group" aria-label="Shape">
+      <button aria-pressed={@shape is none} on.click={@shape = none}>"All"</button>
+      for choice in Shape.all {
+        <button aria-pressed={@shape == choice} on.click={@shape = choice}>{choice.label}</button>
+      }
+    </div>
+    <select
+      aria-label="Longest gap"
+      value={Int(@longest_gap)}
+      on.change={@longest_gap = Gap.of(value) else return}
+    >
+      for gap in 0..=max_gap {
+        <option value="{gap}">
+          if gap == 0 { "No gaps" } else { "Gaps to {gap}" }
+        </option>
+      }
+    </select>
+  </div>
+}
+
+view OfferList(found: [Offer]) {
+  var asked_for = 1
+
+  live page_count = found.size.ceil_div(page_size)
+  live page = min(@asked_for, @page_count)
+  live shown = found[max(0, @page - 1) * page_size..min(@page * page_size, found.size)].list()
+
+  // The bars share a scale, which shows the whole room unless that would make them tiny.
+  live scale = min(studio.room.length(), 2 * (found.first()?.ending.length() else 0))
+
+  <ul id="offers" aria-label="Endings that fit">
+    for i, offer in @shown key i { <li><OfferCard offer={offer} scale={@scale}/></li> }
+  </ul>
+  if @page_count > 1 {
+    <Pagination
+      page={@page}
+      page_count={@page_count}
+      label="Pages of endings"
+      on.change={
+        @asked_for = value
+        Window.scroll_to("offers")
+      }
+    />
+  }
+}

@@ -1,0 +1,61 @@
+import test_tabs { css, open_tab }
+import ../helpers { spoken, verdict }
+
+with test_tabs
+
+// The first lesson leaves 6 3/4 beats, which is 27 pulses of chatusra, for phrases of 3 to 9
+// pulses.
+test "the endings that need no rest come first" {
+  tab = open_tab("/")
+  tab.click("Same")
+  expect tab.texts(css(".formula"))[..5]
+    == ["9 + 9 + 9", "7 (3) 7 (3) 7", "5 (6) 5 (6) 5", "8 (1) 8 (1) 8", "6 (4) 6 (4) 6"]
+  expect tab.texts(css(".offer .rest"))[2..4] == ["no rest", "rest 1/4 beat"]
+  expect tab.texts(css(".offer .start"))[2..4]
+    == ["from cycle 2, beat 2 + 3/4", "from cycle 2, beat 3"]
+
+  // Phrases of 3, 4 and 5 take all seven gaps, and 6, 7, 8 and 9 take five, four, two and one.
+  expect tab.is_visible("33 endings fit in 6 3/4 beats, and 3 with no rest.")
+  expect tab.texts(css(".nadais .seamless")) == ["4"]
+}
+
+test "a shrinking ending goes on the timeline, and comes off when it's chosen again" {
+  tab = open_tab("/")
+  tab.click("Shrinking")
+  tab.click(css(".formula", text: "8 (3) 7 (3) 6"))
+  expect spoken(tab, "statement") == "ta di , gi , na , tom ta , di , gi na tom ta di , gi na tom"
+  expect tab.texts(css(".offer[aria-pressed=true] .formula")) == ["8 (3) 7 (3) 6"]
+  tab.click(css(".formula", text: "8 (3) 7 (3) 6"))
+  expect verdict(tab)[0] == "No ending yet" and spoken(tab, "statement") == ""
+}
+
+test "an ending in another subdivision waits for an exact rest" {
+  tab = open_tab("/")
+  tab.click("5 to a beat (khanda)")
+  tab.click(css(".formula", text: "9 (3) 9 (3) 9"))
+  expect verdict(tab)[1].contains("6 3/5 beats. Start at cycle 2, beat 2 + 9/10 to land")
+  expect tab.texts(css(".band[data-tone=rest]")) == ["rest 3/20 beat"]
+  tab.click("Undo")
+  expect tab.is_visible("Pulses to a beat: chatusra")
+}
+
+test "the list goes back to its first page when the choices change" {
+  tab = open_tab("/")
+  tab.click("Same")
+  tab.click("Next page")
+
+  // Seven endings have 25 pulses or more, and of the three with 24, the one with no gaps is eighth.
+  expect tab.texts(css(".formula"))[..2] == ["6 (3) 6 (3) 6", "4 (6) 4 (6) 4"]
+  tab.type("Longest gap", "No gaps")
+  expect tab.texts(css(".formula")) == [9, 8, 7, 6, 5, 4, 3].map(size => "{size} + {size} + {size}")
+}
+
+test "when nothing fits, the page says why" {
+  tab = open_tab("/")
+  tab.type("Cycle", "2")
+  expect tab.has_text(css(".empty"), "There's no room before the landing.")
+  tab.type("Beat", "4 · middle")
+  expect tab.has_text(css(".empty"), "Nothing fits whole in 1 3/4 beats.")
+  tab.click("6 to a beat (fast tisra)")
+  expect tab.texts(css(".formula")) == ["3 + 3 + 3"]
+}
