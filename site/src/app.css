@@ -37,8 +37,7 @@ main {
   gap: 1rem;
 }
 
-.performance,
-.desk {
+.performance {
   display: flex;
   flex-direction: column;
   min-height: 0;
@@ -52,18 +51,6 @@ aside {
   flex-direction: column;
   gap: 0.6rem;
   min-height: 0;
-}
-
-.desk {
-  flex: 1;
-}
-
-.panel {
-  display: grid;
-  grid-template-columns: minmax(0, 1fr);
-  align-content: start;
-  gap: 0.7rem;
-  padding: 0.8rem;
 }
 
 /* On a wide screen the page fills the window, and the two columns scroll by themselves. */
@@ -82,8 +69,7 @@ aside {
     min-height: 0;
   }
 
-  .sheet,
-  .panel {
+  .sheet {
     flex: 1;
     overflow-y: auto;
   }

@@ -1,6 +1,6 @@
 import widgets/tooltips
 import ./speaker { Speaker, WebAudio }
-import ./views/endings { EndingsPanel }
+import ./views/desk { Desk }
 import ./views/stage { Stage }
 import ./views/symbols { Lamp }
 import ./views/timeline { Timeline }
@@ -23,7 +23,7 @@ view Page() {
       </div>
       <aside>
         <Verdict/>
-        <div class="desk"><div class="panel"><EndingsPanel/></div></div>
+        <Desk/>
       </aside>
     </main>
     <tooltips.Tooltips/>

@@ -1,0 +1,32 @@
+// The teacher's side of the page, with a tab for each part of a lesson.
+import widgets/tabs
+import ./endings { EndingsPanel }
+import ./tala_panel { TalaPanel }
+
+table Part | label: Str {
+  tala     | "Tala"
+  ending   | "Ending"
+}
+
+pub view Desk() {
+  var part = Part.ending
+
+  <div class="desk">
+    <tabs.Tabs
+      id="parts"
+      class="parts"
+      aria-label="Parts of the lesson"
+      items={Part.all}
+      selected={@part}
+      on.select={@part = value}
+    >
+      view label(item) { {item.label} }
+    </tabs.Tabs>
+    <tabs.Panel id="parts" class="panel" key={@part}>
+      match @part {
+        :tala => <TalaPanel/>
+        :ending => <EndingsPanel/>
+      }
+    </tabs.Panel>
+  </div>
+}
