@@ -1,3 +1,4 @@
+import widgets/toasts
 import widgets/tooltips
 import ./speaker { Speaker, WebAudio }
 import ./views/desk { Desk }
@@ -26,6 +27,7 @@ view Page() {
         <Desk/>
       </aside>
     </main>
+    <toasts.ToastList/>
     <tooltips.Tooltips/>
   </div>
 }

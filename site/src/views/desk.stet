@@ -1,10 +1,12 @@
 // The teacher's side of the page, with a tab for each part of a lesson.
 import widgets/tabs
 import ./endings { EndingsPanel }
+import ./phrases { PhrasesPanel }
 import ./tala_panel { TalaPanel }
 
 table Part | label: Str {
   tala     | "Tala"
+  phrases  | "Phrases"
   ending   | "Ending"
 }
 
@@ -25,6 +27,7 @@ pub view Desk() {
     <tabs.Panel id="parts" class="panel" key={@part}>
       match @part {
         :tala => <TalaPanel/>
+        :phrases => <PhrasesPanel/>
         :ending => <EndingsPanel/>
       }
     </tabs.Panel>

@@ -1,0 +1,116 @@
+// The teacher's phrases, which clips and endings are made from.
+import icons { Icon }
+import widgets/toasts
+import ../lesson { Entry, Refusal }
+import ../phrase { Misspelling, Phrase, parse }
+import ../studio
+
+pub view PhrasesPanel() {
+  <PhraseForm label="New phrase" before={none} on.done={}/>
+  if studio.lesson.entries.is_empty() {
+    <p class="empty">"No phrases yet. Write one above, such as “ta di gi na tom”."</p>
+  } else {
+    <p class="muted">"Endings are made only from the ticked phrases, and always say them whole."</p>
+    <ul tabindex="-1" aria-label="Phrases">
+      for entry in studio.lesson.entries key entry.phrase.text() { <PhraseRow entry={entry}/> }
+    </ul>
+  }
+}
+
+view PhraseRow(entry: Entry) {
+  var is_editing = false
+
+  live words = entry.phrase.text()
+
+  fn remove() {
+    toasts.show("Removed “{@words}”. Undo brings it back.")
+    studio.change(lesson => lesson.remove_phrase(entry.phrase))
+  }
+
+  <li>
+    if @is_editing {
+      <PhraseForm label="Reword the phrase" before={entry.phrase} on.done={@is_editing = false}/>
+    } else {
+      <label>
+        <input
+          type="checkbox"
+          aria-label="Use {@words} in endings"
+          checked={entry.is_closing}
+          on.change={studio.change(lesson => lesson.set_closing(entry.phrase, checked))}
+        />
+        <b>"{entry.phrase.size()}"</b>
+        <span>{@words}</span>
+      </label>
+      <button
+        class="ghost icon"
+        aria-label="Reword {@words}"
+        data-tip="Reword"
+        on.click={@is_editing = true}
+      >
+        <Icon name={icons.pencil}/>
+      </button>
+      <button class="ghost icon" aria-label="Remove {@words}" data-tip="Remove" on.click={remove()}>
+        <Icon name={icons.trash_2}/>
+      </button>
+    }
+  </li>
+}
+
+// Adds a phrase, or rewords the one in `before`.
+view PhraseForm(label: Str, before: Phrase?, on.done) {
+  var typed = before?.text() else ""
+  var problem: Text? = none
+
+  live preview: Phrase? = parse(@typed) catch _ { none }
+
+  fn save() {
+    after = parse(@typed)
+    studio.change(lesson => if before is some(phrase) {
+      lesson.reword(phrase, after)
+    } else {
+      lesson.add_phrase(after)
+    })
+
+    @typed = ""
+    on.done()
+  }
+
+  fn submit() {
+    save() catch e {
+      @problem = match e {
+        Misspelling(mistake) => mistake.advice()
+        Refusal(refusal) => refusal.advice()
+      }
+    }
+  }
+
+  <form on.submit={submit()} on.keydown.escape={on.done()}>
+    <input
+      aria-label={label}
+      aria-invalid={@problem is not none}
+      placeholder="ta ka ta di , gi na tom"
+      autocapitalize="none"
+      autocomplete="off"
+      spellcheck="false"
+      autofocus={before is not none}
+      value={edit @typed}
+      on.input={@problem = none}
+    />
+    <button class="primary">
+      if before is none { "Add phrase" } else { "Save" }
+    </button>
+    if before is not none {
+      <button type="button" on.click={on.done()}>"Cancel"</button>
+    }
+    if @problem is some(advice) {
+      <p class="danger" role="alert">{advice}</p>
+    } else if @preview is some(phrase) {
+      <p class="preview">
+        for i, pulse in phrase.pulses key i { <i>"{pulse else ","} "</i> }
+        "= {phrase.size().with_noun("pulse", "pulses")}"
+      </p>
+    } else {
+      <p class="muted">"Put spaces between syllables. A comma is a pause of one pulse."</p>
+    }
+  </form>
+}

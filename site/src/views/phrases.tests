@@ -1,0 +1,60 @@
+import test_tabs { BrowserTab, css, open_tab, role }
+import ../helpers { spoken, verdict }
+
+with test_tabs
+
+fn open_phrases() -> BrowserTab {
+  tab = open_tab("/")
+  tab.click("Phrases")
+  tab
+}
+
+test "a new phrase is counted as it's typed, and is then offered in endings" {
+  tab = open_phrases()
+  tab.type("New phrase", "ta-ka;di gi na tom,")
+  expect tab.texts(css(".preview")) == ["ta ka , , di gi na tom , = 9 pulses"]
+  tab.press_in("New phrase", "enter")
+  expect tab.value("New phrase") == ""
+  tab.click("Ending")
+  expect tab.texts(css(".offer .phrases"))[1] == "ta ka , , di gi na tom , × 3"
+}
+
+test "a mistake is explained, and what was typed is kept" {
+  tab = open_phrases()
+  tab.click("Add phrase")
+  expect tab.has_text(role(:alert), "Write at least one syllable")
+  tab.type("New phrase", "ta  ki ta")
+  expect not tab.has_text(css("form"), "Write at least one syllable")
+  tab.click("Add phrase")
+  expect tab.has_text(role(:alert), "You already have that phrase.")
+  expect tab.value("New phrase") == "ta  ki ta" and tab.is_disabled("Undo")
+}
+
+test "rewording reaches the clips and the ending" {
+  tab = open_phrases()
+  tab.click("Reword ta di gi na tom")
+  tab.type("Reword the phrase", "tha dhi ki Na thom")
+  tab.click("Save")
+  expect spoken(tab, "clip-2") == "tha dhi ki Na thom"
+  expect spoken(tab, "statement-1") == "tha dhi ki Na thom"
+}
+
+test "a rewording that's abandoned changes nothing" {
+  tab = open_phrases()
+  tab.click("Reword ta ki ta")
+  tab.type("Reword the phrase", "na")
+  tab.press_in("Reword the phrase", "escape")
+  tab.click("Reword ta ki ta")
+  expect tab.value("Reword the phrase") == "ta ki ta" and tab.is_disabled("Undo")
+}
+
+test "a phrase that's unticked or removed is in no ending" {
+  tab = open_phrases()
+  tab.click(each("Use ta di gi na tom in endings", "Remove ta di gi na tom"))
+  expect verdict(tab)[0] == "Your ending has lost a phrase" and spoken(tab, "statement") == ""
+  expect spoken(tab, "clip-2") == "ta di gi na tom"
+  tab.click("Ending")
+  expect tab.texts(css(".formula"))[..3] == ["9 + 9 + 9", "7 (3) 7 (3) 7", "6 (3) 7 (3) 8"]
+  tab.click("Undo")
+  expect spoken(tab, "statement-1") == "ta di gi na tom"
+}
