@@ -1,5 +1,6 @@
 // The teacher's side of the page, with a tab for each part of a lesson.
 import widgets/tabs
+import ./clips { ClipsPanel }
 import ./endings { EndingsPanel }
 import ./phrases { PhrasesPanel }
 import ./tala_panel { TalaPanel }
@@ -7,6 +8,7 @@ import ./tala_panel { TalaPanel }
 table Part | label: Str {
   tala     | "Tala"
   phrases  | "Phrases"
+  clips    | "Clips"
   ending   | "Ending"
 }
 
@@ -28,6 +30,7 @@ pub view Desk() {
       match @part {
         :tala => <TalaPanel/>
         :phrases => <PhrasesPanel/>
+        :clips => <ClipsPanel/>
         :ending => <EndingsPanel/>
       }
     </tabs.Panel>
