@@ -74,3 +74,19 @@ aside {
     overflow-y: auto;
   }
 }
+
+/* A printout is a practice sheet: the ending's sum, and then the timeline. */
+@media print {
+  main {
+    display: flex;
+    flex-direction: column-reverse;
+  }
+
+  .page {
+    print-color-adjust: exact;
+  }
+
+  .page :global(:is(.stage, .desk, .toolbar, .playhead)) {
+    display: none;
+  }
+}

@@ -1,3 +1,5 @@
+import site
+import widgets/dialog
 import widgets/toasts
 import widgets/tooltips
 import ./speaker { Speaker, WebAudio }
@@ -7,6 +9,8 @@ import ./views/symbols { Lamp }
 import ./views/timeline { Timeline }
 import ./views/toolbar { Toolbar }
 import ./views/verdict { Verdict }
+
+const config = site.Config { base: "./" }
 
 with Speaker = WebAudio {}
 
@@ -27,6 +31,7 @@ view Page() {
         <Desk/>
       </aside>
     </main>
+    <dialog.ConfirmDialog/>
     <toasts.ToastList/>
     <tooltips.Tooltips/>
   </div>

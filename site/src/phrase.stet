@@ -5,7 +5,8 @@ import unicode
 pub const max_pulses = 32
 pub const max_letters = 10
 
-pub type Syllable = Text where 1 <= it.char_count() <= max_letters
+pub type Syllable = Text
+  where 1 <= it.char_count() <= max_letters and not it.has(' ') and not it.has(',')
 
 // A pause is none.
 pub type Pulse = Syllable?

@@ -79,6 +79,11 @@ pub fn jump_to(position: Int) {
 
 pub fn rewind() { jump_to(@section.from) }
 
+pub fn stop() {
+  pause()
+  rewind()
+}
+
 pub fn step_forward() {
   pause()
   jump_to(transport.stops(studio.score).first_where(stop => stop > @playhead) else @playhead)

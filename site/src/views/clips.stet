@@ -27,7 +27,7 @@ pub view ClipsPanel() {
 
   <div class="palette" role="group" aria-label="Add a clip">
     <p class="muted">"Add a clip from your phrases:"</p>
-    for phrase in studio.lesson.entries.map(entry => entry.phrase) + [rest] key phrase.text() {
+    for i, phrase in studio.lesson.entries.map(entry => entry.phrase) + [rest] key i {
       <button class="small" aria-label="Add {name_of(phrase)}" on.click={add(phrase)}>
         {name_of(phrase)}
       </button>

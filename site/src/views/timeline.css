@@ -97,14 +97,16 @@ h2 b {
   cursor: pointer;
 }
 
-.count.now {
-  background: linear-gradient(to right, #ffc84555, transparent);
-  color: var(--foreground);
-}
+@media screen {
+  .count.now {
+    background: linear-gradient(to right, #ffc84555, transparent);
+    color: var(--foreground);
+  }
 
-.tile.now {
-  background: var(--foreground);
-  color: var(--card);
+  .tile.now {
+    background: var(--foreground);
+    color: var(--card);
+  }
 }
 
 .playhead {

@@ -1,5 +1,8 @@
 // The buttons that act on the whole lesson.
 import icons { Icon }
+import widgets/menus
+import ../examples { Example }
+import ../sharing
 import ../studio
 
 pub view Toolbar() {
@@ -21,6 +24,18 @@ pub view Toolbar() {
       on.click={studio.redo()}
     >
       <Icon name={icons.redo_2}/>
+    </button>
+    <menus.Menu class="ghost">
+      view label() { <Icon name={icons.book_open}/> "Lessons" }
+      for example in Example.all {
+        <menus.MenuItem on.click={sharing.open(example.lesson())}>{example.label}</menus.MenuItem>
+      }
+    </menus.Menu>
+    <button class="ghost" on.click={sharing.copy_link()}>
+      <Icon name={icons.link}/> "Copy link"
+    </button>
+    <button class="ghost icon" aria-label="Print" data-tip="Print" on.click={Window.print()}>
+      <Icon name={icons.printer}/>
     </button>
   </div>
 }

@@ -1,0 +1,56 @@
+// Sends a lesson to students as a link, and opens one that has been sent.
+import browser
+import router
+import widgets/dialog
+import widgets/toasts
+import ./examples { Example }
+import ./lesson { Lesson }
+import ./link
+import ./player
+import ./studio
+
+pub action copy_link() {
+  skip if running
+
+  (address, _) = window.location.href.cut('#')
+  if await Clipboard.write("{address}#{link.fragment_for(studio.lesson)}") {
+    toasts.show("Link copied. It holds the whole lesson.", kind: :success)
+  } else {
+    toasts.show("This browser wouldn't copy the link.", kind: :error)
+  }
+}
+
+// Only one lesson is saved, so this asks before it replaces someone's own work.
+pub action open(lesson: Lesson) {
+  restart if running
+
+  is_own_work =
+    studio.lesson != lesson and Example.all.all(example => example.lesson() != studio.lesson)
+  if is_own_work {
+    detail = "To keep the one that you have, cancel and copy its link first."
+    if not await dialog.confirm("Replace your lesson?", detail: detail, accept: "Replace") {
+      return
+    }
+  }
+
+  studio.change(current => current = copy lesson)
+  player.stop()
+}
+
+task open_link {
+  restart on router.fragment()
+
+  fragment = router.fragment()
+  if not link.is_lesson(fragment) { return }
+
+  // A change of address dismisses any question, so the one that brought the link has to be over.
+  await sleep(0s)
+
+  // Otherwise a reload would bring the link's lesson back over later changes.
+  router.replace("#")
+  if link.lesson_in(fragment) is some(lesson) {
+    open(lesson)
+  } else {
+    toasts.show("That link is damaged or cut short. Ask for it again.", kind: :error, duration: 0s)
+  }
+}

@@ -1,0 +1,56 @@
+import test_tabs { css, open_tab, wait }
+import ./helpers { verdict }
+
+with test_tabs
+
+const rupaka = "5 (2) 5 (2) 5 = 19 pulses"
+
+fn link_to(example: Example) -> Text { "/#{link.fragment_for(example.lesson())}" }
+
+test "a student opens the teacher's link, and her own changes outlast a reload" {
+  teacher = open_tab("/")
+  teacher.type("Past the beat", "+ 4/5")
+  teacher.click("Copy link")
+  copied = teacher.copied() else ""
+  expect copied.starts_with("http")
+  student = open_tab("/#{copied.cut('#').1 else ""}", browser: "phone")
+  expect verdict(student)[1].ends_with("to land on cycle 3, beat 1 + 4/5.")
+  student.type("Cycle", "4")
+  student.reload()
+  expect verdict(student)[1].ends_with("to land on cycle 4, beat 1 + 4/5.")
+  expect student.count(css("dialog")) == 0
+}
+
+test "a link asks before it replaces someone's own work" {
+  tab = open_tab("/")
+  tab.type("Cycle", "4")
+  tab.visit(link_to(:rupaka))
+  tab.click("Cancel")
+  expect verdict(tab)[1].ends_with("cycle 4, beat 1 + 1/2.")
+  second = open_tab(link_to(:rupaka))
+  second.click("Replace")
+  expect verdict(second)[0] == rupaka
+  second.click("Undo")
+  expect verdict(second)[1].ends_with("cycle 4, beat 1 + 1/2.")
+}
+
+test "a link that was cut short changes nothing" {
+  tab = open_tab(link_to(:rupaka).first_bytes(200))
+  wait(1s)
+  expect tab.has_text(css(".toast"), "That link is damaged") and tab.is_disabled("Undo")
+}
+
+test "the menu opens the examples, and an empty lesson says what to do" {
+  tab = open_tab("/")
+  tab.click("Lessons")
+  tab.click("Rupaka: three fives, on the clap")
+  expect verdict(tab)[0] == rupaka
+  tab.click("Lessons")
+  tab.click("An empty lesson")
+  for (part, hint) in [
+    ("Ending", "Add or tick one"), ("Phrases", "No phrases"), ("Clips", "No clips"),
+  ] {
+    tab.click(part)
+    expect tab.has_text(css(".empty"), hint)
+  }
+}
