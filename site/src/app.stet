@@ -2,6 +2,7 @@ import site
 import widgets/dialog
 import widgets/toasts
 import widgets/tooltips
+import ./keys
 import ./speaker { Speaker, WebAudio }
 import ./views/desk { Desk }
 import ./views/stage { Stage }
@@ -15,7 +16,7 @@ const config = site.Config { base: "./" }
 with Speaker = WebAudio {}
 
 view Page() {
-  <div class="page">
+  <div class="page" on.keydown={keys.press(event)}>
     <header>
       <h1><Lamp/>"Landing on the Beat"</h1>
       <p>"Say it three times, and land where the song returns."</p>

@@ -43,15 +43,17 @@ pub view ClipsPanel() {
       if studio.room.length() >= 0 { " and leave {length_text(studio.room.length())}" }
       ". Drag to reorder."
     </p>
-    <Sortable
-      items={@clips}
-      id={clip => clip.id}
-      name={clip => name_of(clip.phrase)}
-      label="Clips"
-      on.move={studio.change(lesson => lesson.move_clip(value.id, value.to.index))}
-    >
-      view row(clip) { <ClipRow clip={clip}/> }
-    </Sortable>
+    <div id="clips">
+      <Sortable
+        items={@clips}
+        id={clip => clip.id}
+        name={clip => name_of(clip.phrase)}
+        label="Clips"
+        on.move={studio.change(lesson => lesson.move_clip(value.id, value.to.index))}
+      >
+        view row(clip) { <ClipRow clip={clip}/> }
+      </Sortable>
+    </div>
   }
 }
 

@@ -42,3 +42,10 @@ test "the page says when it has no place for another clip" {
   expect tab.count(css(".clip")) == 40
   expect tab.has_text(css(".toast"), "A lesson can have 40 clips.")
 }
+
+test "a clip can be moved with the keys, without starting the music" {
+  tab = open_clips()
+  tab.focus(css("#clips li:first-of-type > button"))
+  for key in ["space", "down", "space"] { tab.press(key) }
+  expect spoken(tab, "clip").starts_with("ta ki ta ta ki ta ta , din") and tab.is_visible("Play")
+}

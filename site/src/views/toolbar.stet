@@ -4,8 +4,11 @@ import widgets/menus
 import ../examples { Example }
 import ../sharing
 import ../studio
+import ./help { Help }
 
 pub view Toolbar() {
+  var shows_help = false
+
   <div class="row end toolbar">
     <button
       class="ghost icon"
@@ -37,5 +40,14 @@ pub view Toolbar() {
     <button class="ghost icon" aria-label="Print" data-tip="Print" on.click={Window.print()}>
       <Icon name={icons.printer}/>
     </button>
+    <button
+      class="ghost icon"
+      aria-label="How it works"
+      data-tip="How it works"
+      on.click={@shows_help = true}
+    >
+      <Icon name={icons.circle_question_mark}/>
+    </button>
   </div>
+  if @shows_help { <Help on.close={@shows_help = false}/> }
 }

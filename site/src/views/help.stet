@@ -1,0 +1,31 @@
+// Explains the page and its words to someone who's new to either.
+import widgets/dialog
+import widgets/shortcuts
+import ../keys
+
+const glossary: List<(Text, Text)> = [
+  ("Tala", "The repeating cycle of beats, counted with claps, waves and fingers."),
+  ("Pulse", "An equal part of a beat. Each syllable takes one, and so does each comma."),
+  ("Clip", "A phrase that's repeated at one subdivision, or nadai, on the way to the ending."),
+  (
+    "Ending",
+    "A mora: one phrase three times, or three that grow or shrink evenly, with equal gaps.",
+  ),
+  ("5 (2) 5 (2) 5", "Three phrases of five pulses, with silent gaps of two."),
+  ("Landing", "The eduppu, where the song returns. The ending's last pulse runs right up to it."),
+]
+
+pub view Help(on.close) {
+  <dialog.Dialog aria-label="How it works" on.close={on.close()}>
+    <h2 tabindex="-1" autofocus>"How it works"</h2>
+    <p>
+      "Set the tala, write your phrases and arrange some clips. Then say where the song returns. The page counts backward from there, and lists the endings that fit. To practice one, loop it, and silence the drum when you can say it alone."
+    </p>
+    <dl class="glossary">
+      for (word, meaning) in glossary key word { <dt>{word}</dt> <dd>{meaning}</dd> }
+    </dl>
+    <h3>"Keys"</h3>
+    <shortcuts.Sheet commands={keys.commands}/>
+    <footer><button class="primary" on.click={on.close()}>"Close"</button></footer>
+  </dialog.Dialog>
+}
