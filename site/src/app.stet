@@ -3,6 +3,7 @@ import widgets/dialog
 import widgets/toasts
 import widgets/tooltips
 import ./keys
+import ./player
 import ./speaker { Speaker, WebAudio }
 import ./views/desk { Desk }
 import ./views/stage { Stage }
@@ -23,7 +24,11 @@ view Page() {
       <Toolbar/>
     </header>
     <main>
-      <div class="performance">
+      <div
+        class="performance"
+        on.wheel={player.stop_following()}
+        on.touchmove={player.stop_following()}
+      >
         <Stage/>
         <div class="sheet"><Timeline/></div>
       </div>

@@ -32,6 +32,9 @@ live saved = storage.slot("settings", Settings {})
 pub live settings = @saved.value
 
 pub var is_playing = false
+
+// Whether the timeline scrolls to keep the playhead in view.
+pub var is_followed = false
 var reached = 0
 var jumps = 0
 
@@ -65,6 +68,7 @@ fn start() {
   if @playhead < @section.from { rewind() }
   Speaker.wake()
   @is_playing = true
+  @is_followed = true
 }
 
 fn pause() {
@@ -75,7 +79,11 @@ fn pause() {
 pub fn jump_to(position: Int) {
   @reached = position
   @jumps += 1
+  @is_followed = true
 }
+
+// Someone who scrolls away, as to choose another ending on a phone, shouldn't be dragged back.
+pub fn stop_following() { @is_followed = false }
 
 pub fn rewind() { jump_to(@section.from) }
 

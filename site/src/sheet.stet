@@ -3,9 +3,9 @@ import ./beats { length_text, ticks_per_beat }
 import ./passage { Note, Passage, Role }
 import ./score { Score }
 
-// The narrowest that a pulse and a beat can be drawn and still be read, in pixels.
-const pulse_width = 27
-const beat_width = 64
+// Roughly what a letter of a syllable takes, and what a beat's hand count does, in pixels.
+const letter_width = 8
+const count_width = 76
 
 // A stretch of a line, in ticks from the line's start.
 pub data Span { from: Int, to: Int }
@@ -24,9 +24,15 @@ pub data Line { key start: Int, end: Int, tiles: List<Tile>, bands: List<Band> }
 pub fn beats_per_line(score: Score, width: Int) -> Int {
   claim 1 <= result <= score.tala.size
 
-  densest = score.passages.map(passage => passage.nadai.per_beat).max() else 1
-  most = max(1, width / max(beat_width, densest * pulse_width))
+  widest = score.passages.map(beat_width).max() else 0
+  most = max(1, width / max(count_width, widest))
   score.tala.size.ceil_div(score.tala.size.ceil_div(most))
+}
+
+// The width that a beat needs for this passage's longest syllable to fit in a pulse.
+fn beat_width(passage: Passage) -> Int {
+  letters = passage.pulses.map(pulse => pulse?.char_count() else 1).max() else 0
+  passage.nadai.per_beat * (max(letters, 2) * letter_width + 2)
 }
 
 pub fn lines_of(score: Score, beats_per_line: Int) -> List<Line> {

@@ -5,7 +5,13 @@ import ./score { score_of }
 test "a cycle breaks evenly, and sooner when its pulses are dense" {
   score = score_of(Example.adi.lesson())
   expect [1100, 1000, 500, 300, 0].map(width => beats_per_line(score, width)) == [8, 4, 3, 2, 1]
-  expect beats_per_line(score_of(Example.blank.lesson()), 600) == 8
+  expect beats_per_line(score_of(Example.blank.lesson()), 620) == 8
+}
+
+test "longer spellings get shorter lines" {
+  var lesson = Example.adi.lesson()
+  lesson.reword(written("ta di gi na tom"), written("tha dhi gi na thom"))
+  expect beats_per_line(score_of(lesson), 1100) == 4
 }
 
 test "a short last line doesn't borrow beats from the next cycle" {

@@ -26,6 +26,10 @@ form p {
   font-size: 0.8rem;
 }
 
+.preview i:last-of-type {
+  margin-right: 0.3rem;
+}
+
 .preview i {
   min-width: 1.6rem;
   padding: 0.1rem 0.3rem;

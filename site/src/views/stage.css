@@ -186,7 +186,29 @@ button.play {
   }
 }
 
+@media screen and (width < 1000px) and (height >= 600px) {
+  .stage {
+    position: sticky;
+    top: 0;
+    z-index: 1;
+  }
+}
+
 @media (width < 600px) {
+  .stage {
+    grid-template-columns: 9rem minmax(0, 1fr);
+    row-gap: 0.25rem;
+    padding: 0.4rem 0.6rem;
+  }
+
+  .hand-count {
+    font-size: 0.65rem;
+  }
+
+  .controls {
+    gap: 0.2rem;
+  }
+
   .speech {
     flex-direction: column;
     align-items: start;

@@ -1,5 +1,6 @@
 .timeline {
   padding: 0.25rem 1.25rem 1rem 0.75rem;
+  overflow-x: clip;
 }
 
 .line {
@@ -71,7 +72,7 @@ h2 b {
   top: 1.6rem;
   display: flex;
   align-items: center;
-  justify-content: center;
+  justify-content: safe center;
   height: 1.9rem;
   border-right: 1px solid var(--card);
   border-radius: 4px;
@@ -167,6 +168,13 @@ h2 b {
   padding: 0.15rem;
   border-radius: 0 50% 50% 0;
   background: var(--maroon);
+}
+
+/* The stage stays at the top of the window here. */
+@media screen and (width < 1000px) and (height >= 600px) {
+  .line {
+    scroll-margin-top: 17rem;
+  }
 }
 
 @media (width < 600px) {

@@ -39,7 +39,7 @@ view LineView(line: Line) {
   live has_playhead = line.start <= player.playhead < line.end
 
   task follow_playhead {
-    run while @has_playhead and player.is_playing
+    run while @has_playhead and player.is_followed
 
     Window.scroll_into_view("line-{line.start}")
   }
