@@ -10,7 +10,7 @@ test "the arrows step by pulses, and stop at the landing" {
   expect on_stage(tab)[2] == "cycle 1, beat 1"
   tab.click(css(".tile[data-tone=statement-3]", text: "tom"))
   tab.press("right")
-  expect tab.texts(css(".doing, .position")) == ["The song returns", "cycle 3, beat 1 + 1/2"]
+  expect tab.texts(css(".words, .position")) == ["The song returns", "cycle 3, beat 1 + 1/2"]
   tab.press("right")
   expect on_stage(tab)[2] == "cycle 3, beat 2"
   for _ in 0..4 { tab.press("left") }

@@ -126,6 +126,14 @@ pub fn Score.note_at(self, at: Int) -> Note? {
   if note.start <= at { note } else { none }
 }
 
+// The exact position to name while the playhead is here. That's the start of the pulse that's
+// sounding, or in a silence, the last beat, landing or end of a pulse that was passed.
+pub fn Score.landmark_at(self, at: Int) -> Int {
+  if @note_at(at) is some(note) { return note.start }
+  last_end = @notes.last_where(note => note.end <= at)?.end else 0
+  max(at - at % ticks_per_beat, max(last_end, if @landing <= at { @landing } else { 0 }))
+}
+
 pub fn Score.passage_at(self, at: Int) -> Passage? {
   @passages.first_where(passage => passage.start <= at < passage.end())
 }

@@ -33,6 +33,16 @@ test "an ending that loses its room or a phrase is left out whole" {
   expect standing_in(unticked) == :phrase_gone
 }
 
+test "the position that's named never goes backward in a rest" {
+  var lesson = Example.adi.lesson()
+  lesson.choose(none)
+  score = score_of(lesson)
+
+  // The clips end at 9 3/4 beats, and the landing is at 16 1/2.
+  named = [38, 39, 41, 65, 67].map(quarters => score.landmark_at(quarters * 630 + 1))
+  expect named.map(fraction_text) == ["9 1/2", "9 3/4", "10", "16", "16 1/2"]
+}
+
 type Few = Int where 1 <= it <= 9
 
 test "any offer, once it's chosen, is heard whole and ends on the landing" (

@@ -40,14 +40,19 @@ pub view EndingsPanel() {
   if @found.is_empty() {
     <p class="empty">{why_none()}</p>
   } else {
-    <p class="summary">
-      "{@found.size.with_noun("ending fits", "endings fit")} in {length_text(studio.room.length())}, and {seamless_in(@nadai)} with no rest."
-    </p>
+    <p class="summary">{summary()}</p>
     <OfferList
       key={"{@nadai.name} {@shape?.name else ""} {@longest_gap} {studio.room.length()}"}
       found={@found}
     />
   }
+}
+
+fn summary() -> Text {
+  fit =
+    "{@found.size.with_noun("ending fits", "endings fit")} in {length_text(studio.room.length())}"
+  seamless = seamless_in(@nadai)
+  if seamless == 0 { "{fit}, after a rest." } else { "{fit}, {seamless} with no rest." }
 }
 
 fn why_none() -> Text {

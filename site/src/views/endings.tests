@@ -15,7 +15,7 @@ test "the endings that need no rest come first" {
     == ["from cycle 2, beat 2 + 3/4", "from cycle 2, beat 3"]
 
   // Phrases of 3, 4 and 5 take all seven gaps, and 6, 7, 8 and 9 take five, four, two and one.
-  expect tab.is_visible("33 endings fit in 6 3/4 beats, and 3 with no rest.")
+  expect tab.is_visible("33 endings fit in 6 3/4 beats, 3 with no rest.")
   expect tab.texts(css(".nadais .seamless")) == ["4"]
 }
 

@@ -26,47 +26,36 @@ view HandCount() {
 }
 
 view Speech() {
-  // The position of the pulse that's sounding, or else of the last landmark that was passed.
-  live moment = player.note?.start else last_landmark()
-  live passage = if player.note is none { none } else { studio.score.passage_at(@moment) }
+  live moment = studio.score.landmark_at(player.playhead)
+  live passage = studio.score.passage_at(@moment)
 
-  <div
-    class="speech"
-    data-tone={if @passage is some(passage) { tone_of(passage.role) } else { "song" }}
-  >
+  <div class="speech" data-tone={@passage.map(passage => tone_of(passage.role)) else "song"}>
     <p class="syllable" key={@moment}>
-      if player.note is some(note) {
-        {note.syllable else ","}
-      } else if player.has_landed {
+      if player.has_landed and player.note is none {
         <Lamp/>
       } else {
-        ","
+        {player.note?.syllable else ","}
       }
     </p>
     <div class="context">
-      <p class="doing">
-        if @passage is some(passage) {
-          {describe(passage)}
-        } else if player.has_landed {
-          "The song returns"
-        } else {
-          "Rest, and keep counting"
-        }
-      </p>
-      <p class="words">
-        if @passage is some(passage) {
+      if @passage is some(passage) {
+        <p class="doing">{describe(passage)}</p>
+        <p class="words">
           for i, note in passage.notes() key i {
             <span class.now={note.start == @moment}>"{note.syllable else ","} "</span>
           }
-        }
-      </p>
+        </p>
+      } else {
+        <p class="doing">"Keep counting"</p>
+        <p class="words">
+          <span class="now">
+            if player.has_landed { "The song returns" } else { "Rest" }
+          </span>
+        </p>
+      }
       <p class="position">{position_text(@moment, studio.score.tala.size)}</p>
     </div>
   </div>
-}
-
-fn last_landmark() -> Int {
-  if player.has_landed { max(player.beat_start, studio.score.landing) } else { player.beat_start }
 }
 
 fn describe(passage: Passage) -> Text {

@@ -24,7 +24,7 @@ test "the playhead shows each syllable beside its hand count, up to the landing"
   expect on_stage(tab) == ["1 · clap", "tom", "cycle 3, beat 1 + 1/4"]
   expect tab.is_visible("Ending, 3 of 3 · 4 to a beat (chatusra)")
   wait(0.3s)
-  expect tab.texts(css(".doing, .position")) == ["The song returns", "cycle 3, beat 1 + 1/2"]
+  expect tab.texts(css(".words, .position")) == ["The song returns", "cycle 3, beat 1 + 1/2"]
   wait(8s)
   expect tab.is_visible("Play") and on_stage(tab)[2] == "cycle 1, beat 1"
 }

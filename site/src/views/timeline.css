@@ -197,3 +197,9 @@ h2 b {
     font: inherit;
   }
 }
+
+@media screen and (width >= 1550px) and (height >= 880px) {
+  .timeline {
+    zoom: 1.18;
+  }
+}

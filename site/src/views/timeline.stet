@@ -5,6 +5,9 @@ import ../sheet { Band, Line, Tile }
 import ../studio
 import ./symbols { HandSign, Lamp, tone_of }
 
+// A line never holds more than would print. A wider window draws it larger.
+const paper_width = 760
+
 var window_width = Window.size().0
 
 task follow_window {
@@ -14,12 +17,16 @@ task follow_window {
   }
 }
 
-// These follow the columns in app.css, so that nothing has to be measured.
-live lines_width = if @window_width >= 1000 {
-  min(@window_width, 1800) - 540
+// This follows the columns in app.css, so that nothing has to be measured.
+live beside_lines = if @window_width >= 1000 {
+  540
+} else if @window_width >= 600 {
+  100
 } else {
-  @window_width - 50
+  50
 }
+
+live lines_width = min(@window_width - @beside_lines, paper_width)
 
 live beats_per_line = sheet.beats_per_line(studio.score, @lines_width)
 live lines = sheet.lines_of(studio.score, @beats_per_line)
