@@ -9,6 +9,15 @@ pub view Wheel() {
   live score = studio.score
   live lamp = on_spiral(@score, @score.landing)
 
+  // These are live values so that they aren't worked out again each time the bead moves.
+  live track = arc(@score, 0, @score.end)
+  live song = arc(@score, @score.landing, @score.end)
+  live arcs = @score.passages
+    .filter(passage => passage.role != :gap and passage.start < @score.end)
+    .map(
+      passage => (tone_of(passage.role), arc(@score, passage.start, min(passage.end(), @score.end)))
+    )
+
   <svg
     class="wheel"
     viewBox="-104 -104 208 208"
@@ -17,16 +26,10 @@ pub view Wheel() {
   >
     for beat in 0..@score.tala.size { <Spoke beat={beat}/> }
     <g stroke-width={thickness(@score)}>
-      <polyline class="track" points={arc(@score, 0, @score.end)}/>
-      for i, passage in @score.passages key i {
-        if passage.role == :gap or passage.start >= @score.end { continue }
-        <polyline
-          data-tone={tone_of(passage.role)}
-          points={arc(@score, passage.start, min(passage.end(), @score.end))}
-        />
-      }
+      <polyline class="track" points={@track}/>
+      for i, (tone, points) in @arcs key i { <polyline data-tone={tone} points={points}/> }
     </g>
-    <polyline class="song" points={arc(@score, @score.landing, @score.end)}/>
+    <polyline class="song" points={@song}/>
     <circle class="niche" cx={@lamp.x} cy={@lamp.y} r="9"/>
     <Lamp x={@lamp.x - 7.0} y={@lamp.y - 7.5} width="14" height="14"/>
     <Bead/>
