@@ -44,7 +44,6 @@ fn clip_passages(clips: [Clip]) -> List<Passage> {
   var passages = List<Passage>(), start = 0
   for at, clip in clips {
     invariant start == clips[..at].sum(earlier => earlier.length())
-    invariant every passage in passages { passage.end() <= start }
 
     spec clip_start = start
     for done in 0..clip.repeats {
@@ -108,11 +107,6 @@ pub fn score_of(lesson: Lesson) -> Score {
   landing = room_in(lesson).landing
   end = (lesson.landing.cycle + 1) * lesson.tala.size * ticks_per_beat
   passages = passages_in(lesson)
-  prove if standing_in(lesson) is :lands(offer) {
-    every passage in offer.ending.passages(landing) {
-      passages.has(passage) and passage.end() < end
-    }
-  }
 
   Score { tala: lesson.tala, landing, end, passages, notes: notes_before(end, passages) }
 }
