@@ -78,11 +78,14 @@ view LineView(line: Line) {
   </div>
 }
 
+// A click on a count or a tile moves the playhead. They aren't buttons, since that would make
+// hundreds of stops for the Tab key, and the arrow keys reach the same places.
 view Count(start: Int, line_start: Int) {
   live hand = studio.score.hand_at(start)
 
   <div
     class="count"
+    role="presentation"
     class.now={player.beat_start == start}
     on.click={player.jump_to(start)}
     style.left="{across(start - line_start)}%"
@@ -97,6 +100,7 @@ view Count(start: Int, line_start: Int) {
 view TileView(tile: Tile) {
   <div
     class="tile"
+    role="presentation"
     class.now={player.note?.start == tile.note.start}
     on.click={player.jump_to(tile.note.start)}
     class.pause={tile.note.syllable is none}
