@@ -50,3 +50,13 @@ test "the settings outlast a reload in the middle of playing" with test_tabs {
   tab.reload()
   expect tab.is_visible("60 bpm") and tab.attribute("Loop", "aria-pressed") == "true"
 }
+
+test "a pause silences what had been sent ahead" with test_tabs, Speaker = Silent {} {
+  tab = open_tab("/")
+  tab.click("Play")
+  wait(0.5s)
+  (hushes, sounds) = (Speaker.hush.calls.size, Speaker.play.calls.size)
+  tab.click("Pause")
+  wait(2s)
+  expect Speaker.hush.calls.size == hushes + 1 and Speaker.play.calls.size == sounds
+}

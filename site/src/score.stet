@@ -12,6 +12,11 @@ pub type Standing = unchosen | lands(Offer) | too_long(by: Int) | phrase_gone
 pub data Score { tala: Tala, landing: Int, end: Int, passages: List<Passage>, notes: List<Note> }
 
 pub fn room_in(lesson: Lesson) -> Room {
+  // Counted off in beats and cycles, the landing is the very point that she chose.
+  claim result.landing % ticks_per_beat == lesson.landing.offset
+  claim result.landing / ticks_per_beat % lesson.tala.size == lesson.landing.beat
+  claim result.landing / ticks_per_beat / lesson.tala.size == lesson.landing.cycle
+
   beat = lesson.landing.cycle * lesson.tala.size + lesson.landing.beat
   Room {
     from: lesson.clips.sum(clip => clip.length()),

@@ -17,8 +17,8 @@ pub data Section { from: Int, to: Int, is_looping: Bool }
 
 // Where to begin in order to hear at least one beat before the ending, if there is one.
 pub fn run_up(score: Score) -> Int {
-  ending = score.passages.first_where(passage => passage.role == :statement(1))
-  before = max(0, (ending?.start else score.landing) - ticks_per_beat)
+  start = score.passages.first_where(passage => passage.role == :statement(1))?.start
+  before = max(0, (start else score.landing) - ticks_per_beat)
   before - before % score.cycle_length()
 }
 

@@ -49,3 +49,10 @@ test "a clip can be moved with the keys, without starting the music" {
   for key in ["space", "down", "space"] { tab.press(key) }
   expect spoken(tab, "clip").starts_with("ta ki ta ta ki ta ta , din") and tab.is_visible("Play")
 }
+
+test "a new clip takes the subdivision of the last one" {
+  tab = open_clips()
+  tab.type("Subdivision of clip 5", "9 to a beat (sankirna)")
+  tab.click("Add ta ka di mi")
+  expect tab.texts(css(".length")).last() == "4/9 beat"
+}

@@ -59,3 +59,11 @@ test "when nothing fits, the page says why" {
   tab.click("6 to a beat (fast tisra)")
   expect tab.texts(css(".formula")) == ["3 + 3 + 3"]
 }
+
+test "an offer's bar is drawn to the scale of the room" {
+  tab = open_tab("/")
+  bar = tab.bounding_box(css(".offer[aria-pressed=true] .bar"))
+  parts = tab.bounding_boxes(css(".offer[aria-pressed=true] .bar i"))
+  expect parts.map(part => (27.0 * part.width / bar.width).to_fixed(1))
+    == ["5.0", "3.0", "7.0", "3.0", "9.0"]
+}

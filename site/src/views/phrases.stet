@@ -29,7 +29,11 @@ view PhraseRow(entry: Entry) {
 
   <li>
     if @is_editing {
-      <PhraseForm label="Reword the phrase" before={entry.phrase} on.done={@is_editing = false}/>
+      <PhraseForm
+        label="Reword the phrase"
+        before={copy entry.phrase}
+        on.done={@is_editing = false}
+      />
     } else {
       <label>
         <input

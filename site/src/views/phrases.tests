@@ -15,6 +15,7 @@ test "a new phrase is counted as it's typed, and is then offered in endings" {
   expect tab.texts(css(".preview")) == ["ta ka , , di gi na tom , = 9 pulses"]
   tab.press_in("New phrase", "enter")
   expect tab.value("New phrase") == ""
+  expect tab.texts(css("li label b")).join(" ") == "3 4 5 6 7 8 9 8 8 9"
   tab.click("Ending")
   expect tab.texts(css(".offer .phrases"))[1] == "ta ka , , di gi na tom , × 3"
 }

@@ -34,3 +34,29 @@ test "the lines get shorter on a phone" {
   expect tab.count(css(".line")) == 12
   expect not tab.overflows_horizontally(css("html"))
 }
+
+test "the brackets give the lengths of the phrases and the gaps" {
+  tab = open_tab("/")
+  expect tab.texts(css(".band:not([data-tone^=clip], [data-tone=song])"))
+    == ["1st · 5", "(3)", "2nd · 7", "2nd · 7", "(3)", "3rd · 9", "3rd · 9"]
+}
+
+test "the playhead stands at the start of the syllable that was clicked" {
+  tab = open_tab("/")
+  tab.click(css(".tile[data-tone=clip-2]", text: "na"))
+  expect (tab.bounding_box(css(".playhead")).x - tab.bounding_box(css(".tile.now")).x).abs() < 2.0
+}
+
+test "a phone follows the playhead, until someone scrolls away" {
+  tab = open_tab("/")
+  tab.resize(390, 700)
+  tab.set_frame_rate(4)
+  tab.type("Tempo", "120")
+  tab.click("Ending only")
+  tab.click("Play")
+  wait(2.2s)
+  expect 220.0 < tab.bounding_box(css(".playhead")).y < 650.0
+  tab.fire_event(css(".sheet"), "wheel")
+  wait(4s)
+  expect tab.bounding_box(css(".playhead")).y > 700.0
+}
