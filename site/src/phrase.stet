@@ -15,11 +15,18 @@ pub data Phrase { pulses: List<Pulse> } where 1 <= pulses.size <= max_pulses
 
 pub Phrase is Json
 
+// A clip of silence. It's the only phrase that isn't typed.
+pub const rest = Phrase { pulses: [none] }
+
 pub type Misspelling = no_syllables | too_many_pulses(Int) | long_syllable(Text)
 
 // Reads the usual notation, in which a comma is a pause of one pulse and a semicolon is two.
 // Teachers also write a dot for a pause, and hyphens between syllables.
 pub fn parse(text: Str) -> Phrase {
+  claim if succeeds {
+    any pulse in result.pulses { pulse is not none }
+  }
+
   var pulses = List<Pulse>()
   for word in spaced_out(text).words() {
     if word == "," {
@@ -70,3 +77,13 @@ pub fn written(text: Str) -> Phrase {
 pub fn Phrase.size(self) -> Int { @pulses.size }
 
 pub fn Phrase.text(self) -> Text { @pulses.map(pulse => pulse else ",").join(" ") }
+
+// Whether typing this phrase out would give it back. One that came from outside may not.
+pub fn Phrase.can_be_typed(self) -> Bool {
+  claim if result {
+    any pulse in @pulses { pulse is not none }
+  }
+
+  typed = parse(@text()) catch _ { return false }
+  typed == self
+}

@@ -14,3 +14,33 @@ test "whatever is typed reads back the same once it has been tidied" (text: Text
   phrase = parse(text) catch _ { return }
   expect parse(phrase.text()) == phrase
 }
+
+// Each way to write a pulse, and each way to keep two syllables apart.
+table Mark       | text: Str     | pulses: Str {
+  ta             | " ta"         | "ta"
+  hyphened       | "-ka"         | "ka"
+  dashed         | "–Thom"       | "Thom"
+  barred         | "|தோம்"        | "தோம்"
+  tabbed         | "\tdin"       | "din"
+  on_a_new_line  | "\nna"        | "na"
+  after_no_break | "\u{a0}gi"    | "gi"
+  longest        | " tadiginato" | "tadiginato"
+  comma          | ","           | ","
+  dot            | "."           | ","
+  semicolon      | ";"           | ", ,"
+  ellipsis       | "…"           | ", , ,"
+}
+
+test "every syllable and pause that's typed is kept, in its order" (marks: List<Mark>) {
+  typed = marks.map(mark => mark.text).join("")
+  meant = marks.map(mark => mark.pulses).join(" ")
+  words = meant.words().list()
+  if words.all(word => word == ",") {
+    expect parse(typed) fails :no_syllables
+  } else if words.size > 32 {
+    expect parse(typed) fails :too_many_pulses(words.size)
+  } else {
+    expect parse(typed).text() == meant and parse(typed).size() == words.size
+    expect parse(typed).can_be_typed()
+  }
+}

@@ -1,5 +1,6 @@
 import test_tabs { css, open_tab, wait }
 import ./helpers { verdict }
+import ./phrase { Phrase }
 
 with test_tabs
 
@@ -36,6 +37,14 @@ test "a link asks before it replaces someone's own work" {
 
 test "a link that was cut short changes nothing" {
   tab = open_tab(link_to(:rupaka).first_bytes(200))
+  wait(1s)
+  expect tab.has_text(css(".toast"), "That link is damaged") and tab.is_disabled("Undo")
+}
+
+test "a link with a phrase that can't be typed changes nothing" {
+  var lesson = Example.rupaka.lesson()
+  lesson.add_phrase(each(Phrase { pulses: [none, none] }, Phrase { pulses: ["ta;ka"] }))
+  tab = open_tab("/#{link.fragment_for(lesson)}")
   wait(1s)
   expect tab.has_text(css(".toast"), "That link is damaged") and tab.is_disabled("Undo")
 }

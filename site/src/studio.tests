@@ -1,4 +1,6 @@
+import json
 import test_tabs { css, open_tab, wait }
+import ./phrase { Phrase }
 
 with test_tabs
 
@@ -30,4 +32,17 @@ test "a damaged save gives the first lesson" {
   tab.store(:local, "lesson", `{"tala":[]}`)
   tab.reload()
   expect tab.is_visible("5 (3) 7 (3) 9 = 27 pulses")
+}
+
+test "a lesson that was saved with a phrase from an unchecked link still opens, to be mended" {
+  var earlier = Example.rupaka.lesson()
+  earlier.add_phrase(Phrase { pulses: ["ta;ka"] })
+  tab = open_tab("/")
+  tab.store(:local, "lesson", json.encode(earlier))
+  tab.reload()
+  expect tab.is_visible("5 (2) 5 (2) 5 = 19 pulses")
+  tab.click("Phrases")
+  tab.click("Reword ta;ka")
+  tab.click("Save")
+  expect tab.is_visible("ta , , ka")
 }

@@ -4,11 +4,9 @@ import extra/sortable { Sortable }
 import widgets/toasts
 import ../beats { Nadai, length_text }
 import ../lesson { Clip, Repeats, max_repeats }
-import ../phrase { Phrase }
+import ../phrase { Phrase, rest }
 import ../studio
 import ./symbols { tone_of }
-
-const rest = Phrase { pulses: [none] }
 
 fn name_of(phrase: Phrase) -> Text {
   if phrase == rest { "Rest" } else { phrase.text() }
