@@ -27,7 +27,11 @@ pub data Entry { phrase: Phrase, is_closing: Bool }
 
 pub data Clip { key id: ClipId, phrase: Phrase, nadai: Nadai, repeats: Repeats }
 
-pub fn Clip.length(self) -> Int { @repeats * @phrase.size() * @nadai.pulse }
+pub fn Clip.length(self) -> Int {
+  claim result * @nadai.per_beat == @repeats * @phrase.pulses.size * ticks_per_beat
+
+  @repeats * @phrase.size() * @nadai.pulse
+}
 
 pub type Refusal = phrase_exists | phrases_full | clips_full
 

@@ -17,6 +17,9 @@ pub fn room_in(lesson: Lesson) -> Room {
   claim result.landing / ticks_per_beat % lesson.tala.size == lesson.landing.beat
   claim result.landing / ticks_per_beat / lesson.tala.size == lesson.landing.cycle
 
+  // The room begins where the last clip's last repeat ends.
+  claim result.from == lesson.clips.sum(clip => clip.length())
+
   beat = lesson.landing.cycle * lesson.tala.size + lesson.landing.beat
   Room {
     from: lesson.clips.sum(clip => clip.length()),
@@ -41,18 +44,42 @@ pub fn standing_in(lesson: Lesson) -> Standing {
   if start < room.from { :too_long(room.from - start) } else { :lands(Offer { ending, start }) }
 }
 
+spec fn repeats_in(clips: [Clip]) -> Int { clips.sum(clip => clip.repeats) }
+
+spec fn is_saying(passage: Passage, clip: Clip) -> Bool {
+  passage.role == :clip(clip.id)
+    and passage.nadai == clip.nadai
+    and passage.pulses == clip.phrase.pulses
+}
+
 // The clips follow one another from the first beat, with a passage for each repeat.
 fn clip_passages(clips: [Clip]) -> List<Passage> {
+  // Every repeat of every clip is there whole, in the teacher's order, and nothing else is.
+  claim result.size == repeats_in(clips)
+  claim every at, clip in clips {
+    every done in 0..clip.repeats { is_saying(result[repeats_in(clips[..at]) + done], clip) }
+  }
+
+  // They run end to end, from the first beat to the start of the room.
+  claim every i in 1..result.size { result[i].start == result[i - 1].end() }
+  claim if result.size > 0 {
+    result[0].start == 0 and result[result.size - 1].end() == clips.sum(clip => clip.length())
+  }
+
   claim every passage in result { passage.role is :clip(_) }
   claim every passage in result { passage.end() <= clips.sum(clip => clip.length()) }
 
   var passages = List<Passage>(), start = 0
   for at, clip in clips {
     invariant start == clips[..at].sum(earlier => earlier.length())
+    invariant start == if passages.size == 0 { 0 } else { passages[passages.size - 1].end() }
+    invariant if passages.size > 0 { passages[0].start == 0 }
 
     spec clip_start = start
     for done in 0..clip.repeats {
       invariant start == clip_start + done * clip.phrase.size() * clip.nadai.pulse
+      invariant start == if passages.size == 0 { 0 } else { passages[passages.size - 1].end() }
+      invariant if passages.size > 0 { passages[0].start == 0 }
       invariant every passage in passages { passage.end() <= start }
 
       passage = Passage {

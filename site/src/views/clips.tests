@@ -1,5 +1,5 @@
 import test_tabs { BrowserTab, css, open_tab }
-import ../helpers { spoken, verdict }
+import ../helpers { on_stage, spoken, verdict }
 
 with test_tabs
 
@@ -48,6 +48,18 @@ test "a clip can be moved with the keys, without starting the music" {
   tab.focus(css("#clips li:first-of-type > button"))
   for key in ["space", "down", "space"] { tab.press(key) }
   expect spoken(tab, "clip").starts_with("ta ki ta ta ki ta ta , din") and tab.is_visible("Play")
+}
+
+test "a clip's every repeat is on the timeline, and the next clip follows the last" {
+  tab = open_clips()
+  tab.type("Subdivision of clip 3", "9 to a beat (sankirna)")
+  tab.type("Repeats of clip 3", "× 16")
+  expect tab.texts(css(".length"))[2] == "8 8/9 beats"
+  expect spoken(tab, "clip-2") == "ta di gi na tom ".repeat(16).trim()
+  tab.click(css(".tile[data-tone=clip-0]", text: "di"))
+
+  // Six beats come before the repeats, and "di" is half a beat into the clip after them.
+  expect on_stage(tab) == ["8 · wave", "di", "cycle 2, beat 8 + 7/18"]
 }
 
 test "a new clip takes the subdivision of the last one" {
