@@ -71,6 +71,9 @@ pub fn Ending.passages(self, landing: Int) -> List<Passage> {
   claim every passage in result { passage.nadai == @nadai }
   claim result[4].end() == landing
 
+  claim result.map(passage => passage.role)
+    == [:statement(1), :gap, :statement(2), :gap, :statement(3)]
+
   // Each phrase is there whole, and the gaps are equal and silent.
   claim result[0].pulses == @trio.first.pulses
   claim result[2].pulses == @trio.second.pulses

@@ -12,6 +12,20 @@ pub fn Passage.end(self) -> Int { @start + @pulses.size * @nadai.pulse }
 // One pulse of a passage, which is what's drawn and played.
 pub data Note { role: Role, start: Int, end: Int, syllable: Pulse }
 
+// Each note takes some time, and is over before any later one begins. So none is there twice.
+pub spec fn are_in_order(notes: [Note]) -> Bool {
+  every later, note in notes {
+    note.start < note.end and every earlier in 0..later { notes[earlier].end <= note.start }
+  }
+}
+
+// Each passage is over before any later one begins.
+pub spec fn take_turns(passages: [Passage]) -> Bool {
+  every later, passage in passages {
+    every earlier in 0..later { passages[earlier].end() <= passage.start }
+  }
+}
+
 pub fn Passage.notes(self) -> List<Note> {
   // Every pulse is kept, in its order, and lasts exactly its share of a beat.
   claim result.size == @pulses.size
@@ -24,6 +38,7 @@ pub fn Passage.notes(self) -> List<Note> {
   // The notes fill the passage from end to end.
   claim every note in result { @start <= note.start < note.end <= @end() }
   claim every i in 1..result.size { result[i].start == result[i - 1].end }
+  claim are_in_order(result)
   claim if result.size > 0 {
     result[0].start == @start and result[result.size - 1].end == @end()
   }

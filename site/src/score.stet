@@ -2,14 +2,25 @@
 import ./beats { ticks_per_beat }
 import ./fitting { Offer, Room }
 import ./lesson { Clip, Lesson }
-import ./passage { Note, Passage }
+import ./passage { Note, Passage, are_in_order, take_turns }
 import ./tala { Hand, Tala }
 
 // What has become of the chosen ending. The lesson may have changed since it was chosen.
 pub type Standing = unchosen | lands(Offer) | too_long(by: Int) | phrase_gone
 
 // It runs to the end of the cycle in which the song returns.
-pub data Score { tala: Tala, landing: Int, end: Int, passages: List<Passage>, notes: List<Note> }
+pub type Score {
+  pub readonly tala: Tala,
+  pub readonly landing: Int,
+  pub readonly end: Int,
+  pub readonly passages: List<Passage>,
+  pub readonly notes: List<Note>,
+}
+  claim 0 <= @landing < @end
+  claim @end % (@tala.size * ticks_per_beat) == 0
+  // Only one thing is said at a time, and nothing before the first beat or after the last.
+  claim take_turns(@passages) and are_in_order(@notes)
+  claim every note in @notes { 0 <= note.start < @end }
 
 pub fn room_in(lesson: Lesson) -> Room {
   // Counted off in beats and cycles, the landing is the very point that she chose.
@@ -35,6 +46,13 @@ pub fn standing_in(lesson: Lesson) -> Standing {
       and ending.length() <= room_in(lesson).length())
   claim if result is :lands(offer) {
     lesson.ending == offer.ending and offer.start + offer.ending.length() == room_in(lesson).landing
+  }
+
+  // Otherwise she's told the right reason, and exactly how much room is missing.
+  claim (result is :unchosen) == (lesson.ending is none)
+  claim if lesson.ending is some(ending) {
+    (result is :phrase_gone) == not ending.trio.is_from(lesson.closing_phrases())
+      and if result is :too_long(by) { room_in(lesson).length() + by == ending.length() }
   }
 
   ending = lesson.ending else return :unchosen
@@ -67,7 +85,11 @@ fn clip_passages(clips: [Clip]) -> List<Passage> {
   }
 
   claim every passage in result { passage.role is :clip(_) }
-  claim every passage in result { passage.end() <= clips.sum(clip => clip.length()) }
+  claim every passage in result {
+    0 <= passage.start and passage.end() <= clips.sum(clip => clip.length())
+  }
+
+  claim take_turns(result)
 
   var passages = List<Passage>(), start = 0
   for at, clip in clips {
@@ -106,8 +128,10 @@ fn passages_in(lesson: Lesson) -> List<Passage> {
 
   // Otherwise no part of it is, so nobody hears an ending that has been cut to fit.
   claim if standing_in(lesson) is not :lands(_) {
-    every passage in result { passage.role is :clip(_) }
+    result == clip_passages(lesson.clips) and every passage in result { passage.role is :clip(_) }
   }
+
+  claim take_turns(result) and every passage in result { passage.start >= 0 }
 
   var passages = clip_passages(lesson.clips)
   if standing_in(lesson) is :lands(offer) {
@@ -118,18 +142,51 @@ fn passages_in(lesson: Lesson) -> List<Passage> {
 }
 
 fn notes_before(end: Int, passages: [Passage]) -> List<Note> {
+  proved require take_turns(passages)
+
+  // No note is missing, none is added, and none is repeated or out of its turn.
   claim every passage in passages {
     every note in passage.notes() {
       if note.start < end { result.has(note) }
     }
   }
 
-  passages.flat_map(passage => passage.notes()).filter(note => note.start < end)
+  claim every note in result {
+    note.start < end and any passage in passages { passage.notes().has(note) }
+  }
+
+  claim are_in_order(result)
+
+  var notes = List<Note>()
+  for at, passage in passages {
+    invariant are_in_order(notes)
+    invariant every note in notes {
+      every later in at..passages.size { note.end <= passages[later].start }
+    }
+
+    notes.append(passage.notes())
+  }
+
+  notes.filter(note => note.start < end)
 }
 
 // Clips that overrun the landing's whole cycle are cut off there. An ending never is.
 pub fn score_of(lesson: Lesson) -> Score {
   claim result.landing == room_in(lesson).landing and result.landing < result.end
+  claim result.tala == lesson.tala and result.end - result.landing <= result.cycle_length()
+  claim result.passages == passages_in(lesson)
+
+  // Its notes are just those of its passages that begin before its end.
+  claim every passage in result.passages {
+    every note in passage.notes() {
+      if note.start < result.end { result.notes.has(note) }
+    }
+  }
+
+  claim every note in result.notes {
+    any passage in result.passages { passage.notes().has(note) }
+  }
+
   claim if standing_in(lesson) is :lands(offer) {
     every passage in offer.ending.passages(result.landing) {
       every note in passage.notes() { result.notes.has(note) }
