@@ -173,7 +173,8 @@ fn notes_before(end: Int, passages: [Passage]) -> List<Note> {
 // Clips that overrun the landing's whole cycle are cut off there. An ending never is.
 pub fn score_of(lesson: Lesson) -> Score {
   claim result.landing == room_in(lesson).landing and result.landing < result.end
-  claim result.tala == lesson.tala and result.end - result.landing <= result.cycle_length()
+  claim result.tala == lesson.tala
+    and result.end - result.landing <= lesson.tala.size * ticks_per_beat
   claim result.passages == passages_in(lesson)
 
   // Its notes are just those of its passages that begin before its end.
@@ -202,9 +203,26 @@ pub fn score_of(lesson: Lesson) -> Score {
 
 pub fn Score.cycle_length(self) -> Int { @tala.size * ticks_per_beat }
 
-pub fn Score.hand_at(self, at: Int) -> Hand { @tala[at / ticks_per_beat % @tala.size] }
+pub fn Score.hand_at(self, at: Int) -> Hand {
+  require at >= 0
+
+  // All through a beat, in any cycle, it's the hand that the teacher entered for that beat.
+  spec into_cycle = at % (@tala.size * ticks_per_beat)
+  claim every beat, hand in @tala {
+    if beat * ticks_per_beat <= into_cycle < (beat + 1) * ticks_per_beat { result == hand }
+  }
+
+  @tala[at / ticks_per_beat % @tala.size]
+}
 
 pub fn Score.note_at(self, at: Int) -> Note? {
+  // It's the note that's sounding, and it's none only in a silence.
+  claim every note in @notes {
+    if note.start <= at < note.end { result == note }
+  }
+
+  claim if result is some(note) { @notes.has(note) and note.start <= at < note.end }
+
   note = try @notes.get(@notes.partition_point(note => note.end <= at))
   if note.start <= at { note } else { none }
 }
@@ -212,11 +230,32 @@ pub fn Score.note_at(self, at: Int) -> Note? {
 // The exact position to name while the playhead is here. That's the start of the pulse that's
 // sounding, or in a silence, the last beat, landing or end of a pulse that was passed.
 pub fn Score.landmark_at(self, at: Int) -> Int {
+  require at >= 0
+  claim 0 <= result <= at
+  claim every note in @notes {
+    if note.start <= at < note.end { result == note.start }
+  }
+
+  // In a silence, it never names a moment in an earlier note or beat, or from before the landing.
+  claim if @note_at(at) is none {
+    result / ticks_per_beat == at / ticks_per_beat
+      and (result >= @landing) == (at >= @landing)
+      and every note in @notes { note.end <= result or note.start > at }
+  }
+
   if @note_at(at) is some(note) { return note.start }
   last_end = @notes.last_where(note => note.end <= at)?.end else 0
   max(at - at % ticks_per_beat, max(last_end, if @landing <= at { @landing } else { 0 }))
 }
 
 pub fn Score.passage_at(self, at: Int) -> Passage? {
+  claim every passage in @passages {
+    if passage.start <= at < passage.end() { result == passage }
+  }
+
+  claim if result is some(passage) {
+    @passages.has(passage) and passage.start <= at < passage.end()
+  }
+
   @passages.first_where(passage => passage.start <= at < passage.end())
 }

@@ -3,6 +3,7 @@ import ./examples { Example }
 import ./fitting { offers }
 import ./lesson { Cycle, Landing }
 import ./phrase { written }
+import ./samples { Said, Sketch, counted_out, hands_of, largest }
 import ./tala { Preset }
 
 test "each example's ending follows straight on from its clips" {
@@ -70,4 +71,31 @@ test "any offer, once it's chosen, is heard whole and ends on the landing" (
   expect every i in 1..notes.size { notes[i - 1].end <= notes[i].start }
   beats = cycle * preset.tala().size + min(beat, preset.tala().size - 1)
   expect notes.last()?.end == beats * 2520 + 2520 / between.per_beat
+}
+
+fn expect_as_counted_out(lesson: Lesson) {
+  score = score_of(lesson)
+  said = counted_out(lesson)
+  expect score.notes.map(note => Said { start: note.start, end: note.end, syllable: note.syllable })
+    == said
+  for pulse in said {
+    for at in [pulse.start, pulse.end - 1] { expect score.note_at(at)?.start == pulse.start }
+  }
+
+  hands = hands_of(lesson)
+  expect score.end == hands.size * 2520
+  for beat, hand in hands {
+    expect score.hand_at(beat * 2520) == hand and score.hand_at(beat * 2520 + 2519) == hand
+  }
+}
+
+test "a score is its lesson, counted out pulse by pulse" (sketch: Sketch) {
+  expect_as_counted_out(sketch.lesson())
+}
+
+test "so is the largest lesson's, with an ending in any subdivision" {
+  for nadai in Nadai.all {
+    expect standing_in(largest(nadai)) is :lands(_)
+    expect_as_counted_out(largest(nadai))
+  }
 }

@@ -1,0 +1,106 @@
+// Lessons that go where the examples don't, to every subdivision and to each of the limits, and a
+// plain model of what they should sound like.
+import ./beats { Nadai }
+import ./ending { Gap }
+import ./fitting { offers }
+import ./lesson { Cycle, Landing, Lesson, Repeats }
+import ./phrase { Pulse, written }
+import ./score { room_in }
+import ./tala { Hand, Tala }
+
+const wordings: List<Text> = [
+  "ta",
+  "din ,",
+  ", na tom",
+  "ta ka di mi",
+  "ta di gi na tom",
+  "ki ta ; ".repeat(8),
+]
+
+pub type Wording = Int where 0 <= it < wordings.size
+pub type Clips = List<(Wording, Nadai, Repeats)> where it.size <= 5
+
+// What a generated lesson is made from. A Lesson that was generated whole would seldom land.
+pub data Sketch {
+  tala: Tala,
+  cycle: Cycle,
+  beat: u8,
+  between: Nadai,
+  pulses_past: u8,
+  clips: Clips,
+  nadai: Nadai,
+  longest_gap: Gap,
+  pick: u16,
+}
+
+pub fn Sketch.lesson(self) -> Lesson {
+  offset = @pulses_past % @between.per_beat * @between.pulse
+  landing = Landing { cycle: @cycle, beat: @beat % @tala.size, offset }
+  var lesson = arranged(@tala, landing, @clips)
+  found = offers(lesson.closing_phrases(), @nadai, @longest_gap, room_in(lesson))
+  if not found.is_empty() { lesson.choose(found[@pick % found.size].ending) }
+  lesson
+}
+
+// Eight cycles of 32 beats, whose counts repeat no sooner, with the landing on the last pulse of
+// all. Its 40 clips take every subdivision and number of repeats, and its ending is the longest.
+pub fn largest(nadai: Nadai) -> Lesson {
+  tala = List.filled_by(32, beat => Hand.all[(beat + beat / 8) % 8])
+  landing = Landing { cycle: 7, beat: 31, offset: 8 * Nadai.nine.pulse }
+  var clips = List<(Wording, Nadai, Repeats)>()
+  for at in 0..40 { clips.push((at % 5, Nadai.all[7 - at % 8], 16 - at % 16)) }
+  var lesson = arranged(tala, landing, clips)
+  lesson.choose(offers(lesson.closing_phrases(), nadai, 12, room_in(lesson))[0].ending)
+  lesson
+}
+
+fn arranged(tala: Tala, landing: Landing, clips: [(Wording, Nadai, Repeats)]) -> Lesson {
+  var lesson = Lesson(tala)
+  lesson.set_landing(landing)
+  for words in wordings { lesson.add_phrase(written(words)) }
+  for (wording, nadai, repeats) in clips {
+    lesson.add_clip(written(wordings[wording]), nadai, repeats)
+  }
+
+  lesson
+}
+
+// A syllable or a pause, from its first tick to the one after its last.
+pub data Said { start: Int, end: Int, syllable: Pulse }
+
+// A slow model, which counts a lesson out pulse by pulse as a student would. It takes for granted
+// that a chosen ending fits, and it must never call the code that lays out a score.
+pub fn counted_out(lesson: Lesson) -> List<Said> {
+  var said = List<Said>()
+  var now = 0
+  for clip in lesson.clips {
+    for _ in 0..clip.repeats { say(clip.phrase.pulses, clip.nadai, edit now, edit said) }
+  }
+
+  Landing { cycle, beat, offset } = lesson.landing
+  if lesson.ending is some(ending) {
+    gap = List<Pulse>.filled(ending.gap, none)
+    pulses =
+      ending.trio.first.pulses + gap + ending.trio.second.pulses + gap + ending.trio.third.pulses
+    now = (cycle * lesson.tala.size + beat) * 2520
+      + offset
+      - pulses.size * 2520 / ending.nadai.per_beat
+    say(pulses, ending.nadai, edit now, edit said)
+  }
+
+  said.filter(pulse => pulse.start < (cycle + 1) * lesson.tala.size * 2520)
+}
+
+fn say(pulses: [Pulse], nadai: Nadai, edit now: Int, edit said: List<Said>) {
+  for syllable in pulses {
+    said.push(Said { start: now, end: now + 2520 / nadai.per_beat, syllable })
+    now += 2520 / nadai.per_beat
+  }
+}
+
+// The hand for each beat of the lesson, from the first to the last.
+pub fn hands_of(lesson: Lesson) -> List<Hand> {
+  var hands = List<Hand>()
+  for _ in 0..=lesson.landing.cycle { hands.extend(lesson.tala) }
+  hands
+}
