@@ -30,6 +30,10 @@ pub data Trio { first: Phrase, second: Phrase, third: Phrase } where are_even(fi
 pub fn Trio.size(self) -> Int { @first.size() + @second.size() + @third.size() }
 
 pub fn Trio.shape(self) -> Shape {
+  claim (result == :same) == (@first == @second and @second == @third)
+  claim (result == :growing) == (@first.pulses.size < @second.pulses.size < @third.pulses.size)
+  claim (result == :shrinking) == (@first.pulses.size > @second.pulses.size > @third.pulses.size)
+
   if @first.size() < @second.size() { return :growing }
   if @first.size() > @second.size() { :shrinking } else { :same }
 }

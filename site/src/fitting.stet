@@ -21,16 +21,33 @@ pub fn trios(phrases: [Phrase]) -> List<Trio> {
     }
   }
 
+  claim if phrases.all_distinct(phrase => phrase) { result.all_distinct(trio => trio) }
+
   var found = List<Trio>()
-  for first in phrases {
-    for second in phrases {
-      for third in phrases {
+  for i, first in phrases {
+    invariant every trio in found { comes_before(trio, phrases, i, 0, 0) }
+
+    for j, second in phrases {
+      invariant every trio in found { comes_before(trio, phrases, i, j, 0) }
+
+      for k, third in phrases {
+        invariant every trio in found { comes_before(trio, phrases, i, j, k) }
+
         if are_even(first, second, third) { found.push(Trio { first, second, third }) }
       }
     }
   }
 
   found
+}
+
+// Whether `trios` reaches this one before it reaches the phrases at i, j and k.
+spec fn comes_before(trio: Trio, phrases: [Phrase], i: Size, j: Size, k: Size) -> Bool {
+  (any at in 0..i { phrases.get(at) == trio.first })
+    or (phrases.get(i) == trio.first and any at in 0..j { phrases.get(at) == trio.second })
+    or (phrases.get(i) == trio.first
+      and phrases.get(j) == trio.second
+      and any at in 0..k { phrases.get(at) == trio.third })
 }
 
 // Each trio with each gap.
@@ -43,9 +60,19 @@ fn endings(choices: [Trio], nadai: Nadai, longest_gap: Gap) -> List<Ending> {
     every gap in 0..=longest_gap { result.has(Ending { trio, gap, nadai }) }
   }
 
+  claim if choices.all_distinct(trio => trio) { result.all_distinct(ending => ending) }
+
   var found = List<Ending>()
-  for trio in choices {
-    for gap in 0..=longest_gap { found.push(Ending { trio, gap, nadai }) }
+  for at, trio in choices {
+    invariant every ending in found { choices[..at].has(ending.trio) }
+
+    for gap in 0..=longest_gap {
+      invariant every ending in found {
+        choices[..at].has(ending.trio) or (ending.trio == trio and ending.gap < gap)
+      }
+
+      found.push(Ending { trio, gap, nadai })
+    }
   }
 
   found
@@ -75,6 +102,9 @@ pub fn offers(phrases: [Phrase], nadai: Nadai, longest_gap: Gap, room: Room) -> 
     if start >= room.from { result.has(Offer { ending, start }) }
   }
 
+  // No ending is offered twice, as long as no phrase is given twice. A lesson's never are.
+  claim if phrases.all_distinct(phrase => phrase) { result.all_distinct(offer => offer.ending) }
+
   claim every i in 1..result.size { result[i - 1].start <= result[i].start }
 
   var found = endings(trios(phrases), nadai, longest_gap)
@@ -86,6 +116,10 @@ pub fn offers(phrases: [Phrase], nadai: Nadai, longest_gap: Gap, room: Room) -> 
 
 // How many of these trios can fill the room exactly, so that the ending follows on from the clips.
 pub fn count_seamless(choices: [Trio], nadai: Nadai, longest_gap: Gap, room: Room) -> Int {
+  claim result == choices.count(trio => any gap in 0..=longest_gap {
+    (trio.size() + 2 * gap) * nadai.pulse == room.length()
+  })
+
   if room.length() % nadai.pulse != 0 { return 0 }
   choices.count(trio => {
     for_gaps = room.length() / nadai.pulse - trio.size()

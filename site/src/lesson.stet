@@ -75,6 +75,8 @@ pub fn Lesson.closing_phrases(self) -> List<Phrase> {
     if entry.is_closing { result.has(entry.phrase) }
   }
 
+  claim result.all_distinct(phrase => phrase)
+
   @entries.filter(entry => entry.is_closing).map(entry => entry.phrase)
 }
 

@@ -1,4 +1,4 @@
-import test_tabs { css, open_tab }
+import test_tabs { BrowserTab, css, open_tab }
 import ../helpers { spoken, verdict }
 
 with test_tabs
@@ -66,4 +66,46 @@ test "an offer's bar is drawn to the scale of the room" {
   parts = tab.bounding_boxes(css(".offer[aria-pressed=true] .bar i"))
   expect parts.map(part => (27.0 * part.width / bar.width).to_fixed(1))
     == ["5.0", "3.0", "7.0", "3.0", "9.0"]
+}
+
+// The formulas on every page of the list.
+fn all_listed(tab: BrowserTab) -> List<Text> {
+  var listed = tab.texts(css(".formula"))
+  while tab.count("Next page") > 0 and tab.is_enabled("Next page") {
+    tab.click("Next page")
+    listed.append(tab.texts(css(".formula")))
+  }
+
+  listed
+}
+
+// By trying each length and gap in the first lesson, whose gaps go up to 6.
+fn formulas_that_fit(per_beat: Int, steps: [Int]) -> List<Text> {
+  var formulas = List<Text>()
+  for middle in 3..=9 {
+    for step in steps {
+      if middle - step.abs() < 3 or middle + step.abs() > 9 { continue }
+      for gap in 0..=6 {
+        if 4 * (3 * middle + 2 * gap) > 27 * per_beat { continue }
+        between = if gap == 0 { " + " } else { " ({gap}) " }
+        formulas.push("{middle - step}{between}{middle}{between}{middle + step}")
+      }
+    }
+  }
+
+  formulas
+}
+
+test "in each subdivision and shape, the pages list every ending that fits, once" {
+  tab = open_tab("/")
+  speed = Nadai.all[each(0..Nadai.all.size)]
+  tab.click(speed.title())
+  for (button, from, to) in [
+    ("Same", 0, 0), ("Growing", 1, 3), ("Shrinking", -3, -1), ("All", -3, 3),
+  ] {
+    tab.click(button)
+    expected = formulas_that_fit(speed.per_beat, List.filled_by(to - from + 1, i => from + i))
+    expect all_listed(tab).sorted() == expected.sorted()
+    expect tab.texts(css(".summary"))[0].starts_with("{expected.size} ending")
+  }
 }
