@@ -35,10 +35,52 @@ fn beat_width(passage: Passage) -> Int {
   passage.nadai.per_beat * (max(letters, 2) * letter_width + 2)
 }
 
+// The line has a tile for each note that sounds during it, in order, and for nothing else.
+spec fn draws(line: Line, notes: [Note]) -> Bool {
+  line.tiles.map(tile => tile.note)
+      == notes.filter(note => note.start < line.end and line.start < note.end)
+    and every tile in line.tiles {
+      line.start + tile.span.from == max(tile.note.start, line.start)
+        and line.start + tile.span.to == min(tile.note.end, line.end)
+        and tile.is_continued == (tile.note.start < line.start)
+    }
+}
+
+// The line has this note's syllable written on it, just where the note begins.
+spec fn spells(line: Line, note: Note) -> Bool {
+  any tile in line.tiles {
+    tile.note == note and not tile.is_continued and line.start + tile.span.from == note.start
+  }
+}
+
 pub fn lines_of(score: Score, beats_per_line: Int) -> List<Line> {
+  require beats_per_line >= 1
+
+  // The lines run from the first beat to the last, and each is some whole beats of one cycle.
+  claim result.size > 0 and result[0].start == 0 and result[result.size - 1].end == score.end
+  claim every i in 1..result.size { result[i].start == result[i - 1].end }
+  claim every line in result {
+    line.start % ticks_per_beat == 0
+      and line.start < line.end <= line.start + beats_per_line * ticks_per_beat
+      and line.end <= (line.start / score.cycle_length() + 1) * score.cycle_length()
+  }
+
+  claim every line in result { draws(line, score.notes) }
+
+  // No syllable vanishes, wherever the lines break.
+  claim every note in score.notes {
+    any line in result { spells(line, note) }
+  }
+
   bands = bands_of(score)
   var lines = List<Line>(), start = 0
   while start < score.end {
+    invariant every note in score.notes {
+      if note.start < start {
+        any line in lines { spells(line, note) }
+      }
+    }
+
     cycle_end = (start / score.cycle_length() + 1) * score.cycle_length()
     line = Span { from: start, to: min(start + beats_per_line * ticks_per_beat, cycle_end) }
     lines.push(Line {

@@ -1,5 +1,7 @@
 import ./examples { Example }
 import ./phrase { written }
+import ./lesson { Lesson }
+import ./samples { Said, Sketch, counted_out, largest }
 import ./score { score_of }
 
 test "a cycle breaks evenly, and sooner when its pulses are dense" {
@@ -32,3 +34,42 @@ test "however the lines break, each note is written once and drawn for its whole
   expect tiles.sum(tile => tile.span.to - tile.span.from)
     == score.notes.sum(note => note.end - note.start)
 }
+
+fn expect_written_out(lesson: Lesson, width: Int) {
+  score = score_of(lesson)
+  var written_out = List<Said>(), reached = 0
+  for line in lines_of(score, beats_per_line(score, width)) {
+    for tile in line.tiles {
+      if tile.is_continued { continue }
+      start = line.start + tile.span.from
+      written_out.push(Said { start, end: tile.note.end, syllable: tile.note.syllable })
+    }
+
+    // Each moment is under one bracket, and it's the song's just from the landing on.
+    for band in line.bands {
+      expect line.start + band.span.from == reached
+      expect (band.stretch == :song) == (reached >= score.landing)
+      if band.stretch != :song {
+        expect band.stretch
+          == (score.note_at(reached).map(note => Stretch.passage(note.role)) else :rest)
+      }
+
+      reached = line.start + band.span.to
+    }
+
+    expect reached == line.end
+  }
+
+  expect written_out == counted_out(lesson)
+}
+
+type Width = Int where -50 <= it <= 760
+
+test "any lesson is written out whole, with a bracket under each part" (
+  sketch: Sketch,
+  width: Width,
+) {
+  expect_written_out(sketch.lesson(), width)
+}
+
+test "so is the largest" { expect_written_out(largest(:nine), each(290, 760)) }
