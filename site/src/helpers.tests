@@ -1,5 +1,7 @@
-import test_tabs { BrowserTab, css }
+import test_tabs { BrowserTab, css, open_tab, wait }
 import ./cues { Sound }
+import ./lesson { Lesson }
+import ./link
 import ./speaker { Speaker }
 
 pub data Silent {}
@@ -8,6 +10,13 @@ pub Silent is Speaker {
   fn wake(self) {}
   fn play(self, _sound: Sound, _time: F64) {}
   fn hush(self) {}
+}
+
+// Opens the page as a student would, from the teacher's link.
+pub fn open_lesson(lesson: Lesson) -> BrowserTab {
+  tab = open_tab("/#{link.fragment_for(lesson)}")
+  wait(100ms)
+  tab
 }
 
 // The syllables and pauses on the timeline that have this tone, such as "statement-1" or "clip".

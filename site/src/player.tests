@@ -1,5 +1,6 @@
 import test_tabs { open_tab, wait }
-import ./helpers { Silent }
+import ./helpers { Silent, open_lesson }
+import ./samples { counted_out, hands_of, largest }
 
 // The times of the sounds that were sent, in milliseconds after the first.
 fn times_of(is_wanted: fn(Sound) -> Bool) -> List<Text> {
@@ -29,6 +30,45 @@ test "a student can silence the drum, and say the syllables herself"
   wait(30s)
   expect times_of(sound => sound is :drum(_)).is_empty()
   expect times_of(sound => sound is :hand(_)).size == 24
+}
+
+test "a student can silence the hands, and keep the tala herself"
+    with test_tabs, Speaker = Silent {} {
+  tab = open_tab("/")
+  tab.set_frame_rate(7)
+  tab.click("Hear the hand counts")
+  tab.click("Play")
+  wait(30s)
+  expect times_of(sound => sound is :hand(_)).is_empty()
+  expect times_of(sound => sound is :drum(_)).size == 45
+    and times_of(sound => sound == :bell).size == 1
+}
+
+test "the largest lesson is heard whole and on time" with test_tabs, Speaker = Silent {} {
+  set_time_limit(120s)
+  lesson = largest(:seven)
+  tab = open_lesson(lesson)
+  tab.set_frame_rate(5)
+  tab.type("Tempo", "200")
+  tab.click("Play")
+  wait(80s)
+
+  // A beat takes 300 ms, and the first sound is on the first beat.
+  sent = Speaker.play.calls.map(call => (call.args.sound, call.args.time))
+  heard =
+    sent.map(((sound, time)) => (sound, ((time - sent[0].1) * 2520.0 / 300.0).round().to_int()))
+  expect heard.filter(((sound, _)) => sound is :drum(_)).map(((_, at)) => at)
+    == counted_out(lesson)
+      .filter(pulse => pulse.syllable is not none)
+      .map(pulse => some(pulse.start))
+  expect heard.filter(((sound, _)) => sound == :bell) == [(:bell, 256 * 2520 - 280)]
+
+  var counts = List<(Sound, Int?)>()
+  for beat, hand in hands_of(lesson) {
+    if hand != :still { counts.push((:hand(hand), beat * 2520)) }
+  }
+
+  expect heard.filter(((sound, _)) => sound is :hand(_)) == counts
 }
 
 test "the browser's own audio takes every kind of sound without complaint" with test_tabs {
