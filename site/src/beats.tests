@@ -21,3 +21,37 @@ test "a fraction is in its lowest terms" {
     expect every factor in 2..=7 { over % factor != 0 or under % factor != 0 }
   }
 }
+
+// Reads "3", "1/2" or "4 3/4" as ticks, which it must be exactly.
+fn ticks_in(text: Str) -> Int {
+  text.words().list().sum(word => {
+    (over, under) = word.cut('/')
+    ticks = (over.to_int() else panic("not a number")) * 2520
+    parts = (under else "1").to_int() else panic("not a number")
+    if ticks % parts != 0 { panic("not a whole number of ticks") }
+    ticks / parts
+  })
+}
+
+test "every fraction of a beat reads back exactly, as a length and as a position" {
+  for past in 0..2520 {
+    for beats in [0, 1, 255] {
+      expect ticks_in(fraction_text(beats * 2520 + past)) == beats * 2520 + past
+    }
+
+    (on_beat, fraction) = position_text(2520 + past, 8).cut('+')
+    expect on_beat.trim() == "cycle 1, beat 2" and ticks_in(fraction else "0") == past
+  }
+}
+
+test "every beat of every tala has its own name" {
+  for size in 2..=32 {
+    var at = 0
+    for cycle in 1..=8 {
+      for beat in 1..=size {
+        expect position_text(at, size) == "cycle {cycle}, beat {beat}"
+        at += 2520
+      }
+    }
+  }
+}

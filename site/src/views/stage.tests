@@ -1,5 +1,6 @@
 import test_tabs { BrowserTab, css, open_tab, wait }
-import ../helpers { Silent, on_stage }
+import ../helpers { Silent, on_stage, open_lesson }
+import ../samples { counted_out, hands_of, largest }
 import ../speaker { Speaker }
 
 with test_tabs, Speaker = Silent {}
@@ -61,4 +62,20 @@ test "a click on a syllable moves the playhead, even while it's playing" {
   tab.click(css(".tile[data-tone=statement-2]", text: "tom"))
   wait(0.15s)
   expect on_stage(tab) == ["6 · wave", "tom", "cycle 2, beat 6 + 1/4"]
+}
+
+test "the stage has the right hand count and syllable on every beat of the longest tala" {
+  set_time_limit(120s)
+  lesson = largest(:seven)
+  (hands, said) = (hands_of(lesson), counted_out(lesson))
+  tab = open_lesson(lesson)
+
+  // The last cycle has the end of the clips and the whole ending.
+  last_cycle = "#line-{224 * 2520}"
+  for beat in 224..256 {
+    number = beat - 223
+    tab.click(css("{last_cycle} .count b, {last_cycle} ~ .line .count b", text: "{number}"))
+    syllable = said.first_where(pulse => pulse.start <= beat * 2520 < pulse.end)?.syllable else ","
+    expect on_stage(tab)[..2] == ["{number} · {hands[beat].short}", syllable]
+  }
 }

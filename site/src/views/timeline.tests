@@ -1,5 +1,6 @@
 import test_tabs { css, open_tab, role, wait }
-import ../helpers { spoken }
+import ../helpers { open_lesson, spoken }
+import ../samples { counted_out, hands_of, largest }
 
 with test_tabs
 
@@ -59,4 +60,25 @@ test "a phone follows the playhead, until someone scrolls away" {
   tab.fire_event(css(".sheet"), "wheel")
   wait(4s)
   expect tab.bounding_box(css(".playhead")).y > 700.0
+}
+
+test "the largest lesson has each syllable drawn under its own beat and hand count" {
+  set_time_limit(120s)
+  lesson = largest(:nine)
+  tab = open_lesson(lesson)
+  hands = hands_of(lesson)
+  expect tab.texts(css(".count span")) == hands.map(hand => copy hand.short)
+  expect tab.texts(css(".count b")) == List.filled_by(256, beat => "{beat % 32 + 1}")
+
+  said = counted_out(lesson)
+  expect tab.texts(css(".tile:not(:empty)")) == said.map(pulse => copy (pulse.syllable else ","))
+
+  beats = tab.bounding_boxes(css(".count"))
+  tiles = tab.bounding_boxes(css(".tile:not(:empty)"))
+  expect tiles.size == said.size
+  for i, pulse in said {
+    beat = beats[pulse.start / 2520]
+    expect (beat.x + beat.width * F64(pulse.start % 2520) / 2520.0 - tiles[i].x).abs() < 2.0
+    expect beat.y < tiles[i].y < beat.y + 2.0 * beat.height
+  }
 }
