@@ -46,6 +46,10 @@ pub fn Trio.is_from(self, phrases: [Phrase]) -> Bool {
 
 // Returns none if the new wording would make the lengths uneven.
 pub fn Trio.reworded(self, before: Phrase, after: Phrase) -> Trio? {
+  spec now = [@first, @second, @third].map(phrase => if phrase == before { after } else { phrase })
+  claim (result is not none) == are_even(now[0], now[1], now[2])
+  claim if result is some(trio) { [trio.first, trio.second, trio.third] == now }
+
   first = if @first == before { after } else { @first }
   second = if @second == before { after } else { @second }
   third = if @third == before { after } else { @third }

@@ -82,17 +82,36 @@ pub fn Lesson.closing_phrases(self) -> List<Phrase> {
 
 // If the landing's beat is gone from the cycle, it moves to the last one.
 pub fn Lesson.set_tala(edit self, take tala: Tala) {
+  claim self == Lesson { ..old self, tala: old tala, landing: @landing }
+  claim @landing == Landing { ..old @landing, beat: @landing.beat }
+  claim @landing.beat
+    == if old @landing.beat < @tala.size { old @landing.beat } else { @tala.size - 1 }
+
   @landing.beat = min(@landing.beat, tala.size - 1)
   @tala = tala
 }
 
 pub fn Lesson.set_landing(edit self, landing: Landing) {
+  claim self == Lesson { ..old self, landing: @landing }
+  claim if landing.beat < @tala.size { @landing == landing }
+
   @landing = Landing { ..landing, beat: min(landing.beat, @tala.size - 1) }
 }
 
-pub fn Lesson.choose(edit self, take ending: Ending?) { @ending = ending }
+pub fn Lesson.choose(edit self, take ending: Ending?) {
+  claim self == Lesson { ..old self, ending: old ending }
+
+  @ending = ending
+}
 
 pub fn Lesson.add_phrase(edit self, take phrase: Phrase, is_closing: Bool = true) {
+  claim succeeds
+    == (old @entries.size < max_phrases
+      and every entry in old @entries { entry.phrase != old phrase })
+  claim self == Lesson { ..old self, entries: @entries }
+  claim @entries
+    == if fails { old @entries } else { old @entries + [Entry { phrase: old phrase, is_closing }] }
+
   if @entries.any(entry => entry.phrase == phrase) { fail Refusal.phrase_exists }
   if @entries.size == max_phrases { fail Refusal.phrases_full }
   @entries.push(Entry { phrase, is_closing })
@@ -100,16 +119,52 @@ pub fn Lesson.add_phrase(edit self, take phrase: Phrase, is_closing: Bool = true
 
 // The clips that say the phrase keep it.
 pub fn Lesson.remove_phrase(edit self, phrase: Phrase) {
+  claim self == Lesson { ..old self, entries: @entries }
+  claim @entries == (old @entries).filter(entry => entry.phrase != phrase)
+
   if @entries.find_where(entry => entry.phrase == phrase) is some(at) { _ = @entries.remove(at) }
 }
 
 pub fn Lesson.set_closing(edit self, phrase: Phrase, is_closing: Bool) {
+  claim self == Lesson { ..old self, entries: @entries }
+  claim @entries == (old @entries).map(entry => if entry.phrase == phrase {
+    Entry { phrase, is_closing }
+  } else {
+    entry
+  })
+
   at = @entries.find_where(entry => entry.phrase == phrase) else return
   @entries[at].is_closing = is_closing
 }
 
+spec fn swapped(phrase: Phrase, before: Phrase, after: Phrase) -> Phrase {
+  if phrase == before { after } else { phrase }
+}
+
 // The clips that say the phrase follow it, and so does the ending if it stays even.
 pub fn Lesson.reword(edit self, before: Phrase, after: Phrase) {
+  spec is_hers = any entry in old @entries { entry.phrase == before }
+  claim fails == (before != after and any entry in old @entries { entry.phrase == after })
+  claim if fails or not is_hers { self == old self }
+  claim @tala == old @tala and @landing == old @landing
+  claim if succeeds and is_hers {
+    @entries == (old @entries).map(entry => Entry {
+      ..entry,
+      phrase: swapped(entry.phrase, before, after),
+    })
+  }
+
+  claim if succeeds and is_hers {
+    @clips == (old @clips).map(clip => Clip { ..clip, phrase: swapped(clip.phrase, before, after) })
+  }
+
+  claim if succeeds and is_hers {
+    @ending == (old @ending).map(ending => Ending {
+      ..ending,
+      trio: ending.trio.reworded(before, after) else ending.trio,
+    })
+  }
+
   if before == after { return }
   if @entries.any(entry => entry.phrase == after) { fail Refusal.phrase_exists }
   at = @entries.find_where(entry => entry.phrase == before) else return
@@ -122,6 +177,18 @@ pub fn Lesson.reword(edit self, before: Phrase, after: Phrase) {
 }
 
 pub fn Lesson.add_clip(edit self, take phrase: Phrase, nadai: Nadai, repeats: Repeats = 1) {
+  claim self == Lesson { ..old self, clips: @clips }
+  claim if fails {
+    @clips == old @clips and every id in 0..max_clips {
+      any clip in @clips { clip.id == id }
+    }
+  }
+
+  claim if succeeds {
+    @clips.last() is some(last)
+      and @clips == old @clips + [Clip { id: last.id, phrase: old phrase, nadai, repeats }]
+  }
+
   for id in 0..max_clips {
     if @clips.all(clip => clip.id != id) { return @clips.push(Clip { id, phrase, nadai, repeats }) }
   }
@@ -130,17 +197,36 @@ pub fn Lesson.add_clip(edit self, take phrase: Phrase, nadai: Nadai, repeats: Re
 }
 
 pub fn Lesson.adjust_clip(edit self, id: ClipId, nadai: Nadai, repeats: Repeats) {
+  claim self == Lesson { ..old self, clips: @clips }
+  claim @clips
+    == (old @clips).map(clip => if clip.id == id { Clip { ..clip, nadai, repeats } } else { clip })
+
   at = @clips.find_where(clip => clip.id == id) else return
   @clips[at].nadai = nadai
   @clips[at].repeats = repeats
 }
 
 pub fn Lesson.remove_clip(edit self, id: ClipId) {
+  claim self == Lesson { ..old self, clips: @clips }
+  claim @clips == (old @clips).filter(clip => clip.id != id)
+
   if @clips.find_where(clip => clip.id == id) is some(at) { _ = @clips.remove(at) }
 }
 
 pub fn Lesson.move_clip(edit self, id: ClipId, to: Size) {
+  claim self == Lesson { ..old self, clips: @clips }
+
+  // No clip is lost or changed, and the others keep their order.
+  claim is_permutation(@clips, old @clips)
+  claim @clips.filter(clip => clip.id != id) == (old @clips).filter(clip => clip.id != id)
+  claim every at, clip in @clips {
+    if clip.id == id { at == min(to, @clips.size - 1) }
+  }
+
   from = @clips.find_where(clip => clip.id == id) else return
   clip = @clips.remove(from)
+  prove @clips.filter(other => other.id != id) == (old @clips).filter(other => other.id != id)
+  spec others = @clips
   @clips.insert(min(to, @clips.size), clip)
+  prove @clips.filter(other => other.id != id) == others.filter(other => other.id != id)
 }
