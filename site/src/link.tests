@@ -1,11 +1,36 @@
 import ./ending { Ending }
 import ./examples { Example }
-import ./phrase { Phrase, written }
+import ./phrase { Phrase, parse, written }
+import ./samples { Sketch, largest }
 
 test "a lesson comes through a link unchanged, in any script" {
   var lesson = each(Example.adi, :rupaka, :chapu, :blank).lesson()
   lesson.add_phrase(written("த தி , கி ண தோம்"))
   expect lesson_in(fragment_for(lesson)) == lesson
+}
+
+test "a link takes any lesson that the teacher could have entered" (sketch: Sketch, typed: Text) {
+  var lesson = sketch.lesson()
+  lesson.add_clip(rest, sketch.nadai)
+  lesson.reword(written("ta"), parse(typed) catch _ { written("tom") }) catch _ {}
+  expect lesson_in(fragment_for(lesson)) == lesson
+}
+
+expect lesson_in(fragment_for(largest(:five))) == largest(:five)
+
+test "a link that has already been sent still opens" {
+  sent = [
+    "lesson=eyJ0YWxhIjpbImNsYXAiLCJ3YXZlIl0sImxhbmRpbmciOnsiY3ljbGUiOjEsImJlYXQiOjAsIm9mZnNld",
+    "CI6MH0sImVudHJpZXMiOlt7InBocmFzZSI6eyJwdWxzZXMiOlsi4K6k4K-L4K6u4K-NIixudWxsXX0sImlzX2Nsb",
+    "3NpbmciOnRydWV9XSwiY2xpcHMiOlt7ImlkIjowLCJwaHJhc2UiOnsicHVsc2VzIjpbbnVsbF19LCJuYWRhaSI6I",
+    "nNldmVuIiwicmVwZWF0cyI6M31dLCJlbmRpbmciOnsidHJpbyI6eyJmaXJzdCI6eyJwdWxzZXMiOlsi4K6k4K-L4",
+    "K6u4K-NIixudWxsXX0sInNlY29uZCI6eyJwdWxzZXMiOlsi4K6k4K-L4K6u4K-NIixudWxsXX0sInRoaXJkIjp7I",
+    "nB1bHNlcyI6WyLgrqTgr4vgrq7gr40iLG51bGxdfX0sImdhcCI6MSwibmFkYWkiOiJuaW5lIn19",
+  ].join("")
+  lesson = lesson_in(sent) else panic("the link was refused")
+  expect lesson.tala == [:clap, :wave] and lesson.closing_phrases() == [written("தோம் ,")]
+  expect lesson.clips.map(clip => (clip.phrase, clip.nadai, clip.repeats)) == [(rest, :seven, 3)]
+  expect lesson.ending?.formula() == "2 (1) 2 (1) 2" and lesson.ending?.nadai == :nine
 }
 
 test "a link can't bring in an uneven ending, or a syllable that's really two" {
