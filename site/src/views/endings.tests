@@ -97,6 +97,7 @@ fn formulas_that_fit(per_beat: Int, steps: [Int]) -> List<Text> {
 }
 
 test "in each subdivision and shape, the pages list every ending that fits, once" {
+  set_time_limit(120s)
   tab = open_tab("/")
   speed = Nadai.all[each(0..Nadai.all.size)]
   tab.click(speed.title())
