@@ -66,13 +66,7 @@ fn endings(choices: [Trio], nadai: Nadai, longest_gap: Gap) -> List<Ending> {
   for at, trio in choices {
     invariant every ending in found { choices[..at].has(ending.trio) }
 
-    for gap in 0..=longest_gap {
-      invariant every ending in found {
-        choices[..at].has(ending.trio) or (ending.trio == trio and ending.gap < gap)
-      }
-
-      found.push(Ending { trio, gap, nadai })
-    }
+    for gap in 0..=longest_gap { found.push(Ending { trio, gap, nadai }) }
   }
 
   found

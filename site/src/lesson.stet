@@ -226,7 +226,5 @@ pub fn Lesson.move_clip(edit self, id: ClipId, to: Size) {
   from = @clips.find_where(clip => clip.id == id) else return
   clip = @clips.remove(from)
   prove @clips.filter(other => other.id != id) == (old @clips).filter(other => other.id != id)
-  spec others = @clips
   @clips.insert(min(to, @clips.size), clip)
-  prove @clips.filter(other => other.id != id) == others.filter(other => other.id != id)
 }

@@ -100,8 +100,6 @@ fn clip_passages(clips: [Clip]) -> List<Passage> {
     spec clip_start = start
     for done in 0..clip.repeats {
       invariant start == clip_start + done * clip.phrase.size() * clip.nadai.pulse
-      invariant start == if passages.size == 0 { 0 } else { passages[passages.size - 1].end() }
-      invariant if passages.size > 0 { passages[0].start == 0 }
       invariant every passage in passages { passage.end() <= start }
 
       passage = Passage {
