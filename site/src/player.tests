@@ -1,6 +1,10 @@
 import test_tabs { open_tab, wait }
+import ./beats { Nadai }
 import ./helpers { Silent, open_lesson }
+import ./lesson { Lesson }
+import ./phrase { written }
 import ./samples { counted_out, hands_of, largest }
+import ./tala { Preset }
 
 // The times of the sounds that were sent, in milliseconds after the first.
 fn times_of(is_wanted: fn(Sound) -> Bool) -> List<Text> {
@@ -42,6 +46,23 @@ test "a student can silence the hands, and keep the tala herself"
   expect times_of(sound => sound is :hand(_)).is_empty()
   expect times_of(sound => sound is :drum(_)).size == 45
     and times_of(sound => sound == :bell).size == 1
+}
+
+test "every pulse of every subdivision is struck" with test_tabs, Speaker = Silent {} {
+  var lesson = Lesson(Preset.adi.tala()), expected = List<Text>()
+  for beat, nadai in Nadai.all {
+    lesson.add_clip(written("ta"), nadai, nadai.per_beat)
+    for pulse in 0..nadai.per_beat {
+      expected.push((1000.0 * (F64(beat) + F64(pulse) / F64(nadai.per_beat))).to_fixed(0))
+    }
+  }
+
+  tab = open_lesson(lesson)
+  tab.set_frame_rate(7)
+  tab.type("Tempo", "60")
+  tab.click("Play")
+  wait(9s)
+  expect times_of(sound => sound is :drum(_)) == expected
 }
 
 test "the largest lesson is heard whole and on time" with test_tabs, Speaker = Silent {} {

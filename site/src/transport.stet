@@ -62,6 +62,7 @@ pub fn Transport.advance(edit self, ticks: F64, section: Section) -> Int? {
 // The positions that the arrow keys stop at: each pulse, each beat and the landing.
 pub fn stops(score: Score) -> List<Int> {
   claim every note in score.notes { result.has(note.start) }
+  claim every beat in 0..score.end / ticks_per_beat { result.has(beat * ticks_per_beat) }
   claim result.has(score.landing)
   claim every stop in result { 0 <= stop < score.end }
   claim every i in 1..result.size { result[i - 1] <= result[i] }

@@ -1,5 +1,6 @@
 import test_tabs { BrowserTab, css, open_tab }
-import ../helpers { spoken, verdict }
+import ../examples { Example }
+import ../helpers { on_stage, open_lesson, spoken, verdict }
 
 with test_tabs
 
@@ -108,5 +109,36 @@ test "in each subdivision and shape, the pages list every ending that fits, once
     expected = formulas_that_fit(speed.per_beat, List.filled_by(to - from + 1, i => from + i))
     expect all_listed(tab).sorted() == expected.sorted()
     expect tab.texts(css(".summary"))[0].starts_with("{expected.size} ending")
+  }
+}
+
+// The cycle has 7 beats, the clips end at 7 2/3, and the song returns at 34 2/3.
+test "in each subdivision, the ending that's chosen is the one that its card describes" {
+  set_time_limit(120s)
+  tab = open_lesson(Example.chapu.lesson())
+  tab.type("Cycle", "5")
+  tab.type("Longest gap", "Gaps to 12")
+  tab.click("Growing")
+  trio = ["ta , di , gi na tom", "ta di , gi , na , tom", "ta , di , gi , na , tom"]
+  for (speed, start, rest) in [
+    (Nadai.two, "cycle 2, beat 4 + 2/3", "3"),
+    (:three, "cycle 3, beat 5 + 2/3", "11"),
+    (:four, "cycle 4, beat 2 + 2/3", "15"),
+    (:five, "cycle 4, beat 5 + 1/15", "17 2/5"),
+    (:six, "cycle 4, beat 6 + 2/3", "19"),
+    (:seven, "cycle 4, beat 7 + 17/21", "20 1/7"),
+    (:eight, "cycle 5, beat 1 + 2/3", "21"),
+    (:nine, "cycle 5, beat 2 + 1/3", "21 2/3"),
+  ] {
+    tab.click(speed.title())
+    tab.click(css(".formula", text: "7 (12) 8 (12) 9"))
+    expect tab.texts(css(".offer[aria-pressed=true] .start")) == ["from {start}"]
+    expect tab.texts(css(".offer[aria-pressed=true] .rest")) == ["rest {rest} beats"]
+    expect tab.texts(css(".offer[aria-pressed=true] .phrases")) == [trio.join(" → ")]
+    expect verdict(tab)[0] == "7 (12) 8 (12) 9 = 48 pulses"
+    expect verdict(tab)[1].ends_with("Start at {start} to land on cycle 5, beat 7 + 2/3.")
+    expect spoken(tab, "statement") == trio.join(" ")
+    tab.click(css(".tile[data-tone=statement-1]:not(:empty)", text: "ta"))
+    expect on_stage(tab)[2] == start
   }
 }

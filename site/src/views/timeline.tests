@@ -1,5 +1,5 @@
 import test_tabs { css, open_tab, role, wait }
-import ../helpers { open_lesson, spoken }
+import ../helpers { open_lesson, spoken, verdict }
 import ../samples { counted_out, hands_of, largest }
 
 with test_tabs
@@ -67,6 +67,8 @@ test "the largest lesson has each syllable drawn under its own beat and hand cou
   lesson = largest(:nine)
   tab = open_lesson(lesson)
   hands = hands_of(lesson)
+  expect tab.texts(css(".line h2")) == List.filled_by(8, cycle => "Cycle {cycle + 1}")
+  expect verdict(tab)[1].ends_with("to land on cycle 8, beat 32 + 8/9.")
   expect tab.texts(css(".count span")) == hands.map(hand => copy hand.short)
   expect tab.texts(css(".count b")) == List.filled_by(256, beat => "{beat % 32 + 1}")
 
@@ -81,4 +83,7 @@ test "the largest lesson has each syllable drawn under its own beat and hand cou
     expect (beat.x + beat.width * F64(pulse.start % 2520) / 2520.0 - tiles[i].x).abs() < 2.0
     expect beat.y < tiles[i].y < beat.y + 2.0 * beat.height
   }
+
+  lamp = tab.bounding_box(role(:img, "Landing at cycle 8, beat 32 + 8/9"))
+  expect (beats[255].x + beats[255].width * 8.0 / 9.0 - lamp.x).abs() < 2.0
 }

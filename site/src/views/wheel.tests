@@ -1,4 +1,6 @@
 import test_tabs { BrowserTab, css, open_tab }
+import ../examples { Example }
+import ../helpers { open_lesson }
 
 with test_tabs
 
@@ -22,4 +24,13 @@ test "the wheel puts the lamp, the bead and the ending where they fall in the cy
   expect center_of(tab, ".bead")[0] == "-70.5"
   expect tab.texts(css(".spoke.now")) == ["7"]
   expect tab.texts(css(".spoke.clap")) == ["1", "5", "7"]
+}
+
+test "a turn of the wheel is one cycle of any tala" {
+  tab = open_lesson(Example.chapu.lesson())
+  tab.type("Past the beat", "on the beat")
+
+  // The landing is 1/7 of a turn before the top, and 13/14 of the way in from 78 to 48.
+  expect center_of(tab, ".niche") == ["-39.2", "-31.3"]
+  expect tab.texts(css(".spoke.clap")) == ["4", "6"]
 }
