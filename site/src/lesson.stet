@@ -93,7 +93,8 @@ pub fn Lesson.set_tala(edit self, take tala: Tala) {
 
 pub fn Lesson.set_landing(edit self, landing: Landing) {
   claim self == Lesson { ..old self, landing: @landing }
-  claim if landing.beat < @tala.size { @landing == landing }
+  claim @landing
+    == if landing.beat < @tala.size { landing } else { Landing { ..landing, beat: @tala.size - 1 } }
 
   @landing = Landing { ..landing, beat: min(landing.beat, @tala.size - 1) }
 }
