@@ -29,7 +29,9 @@ students or to keep, and **Print** makes a practice sheet.
 
 ## The rules, and what's proved
 
-These hold for every input, for calls that return.
+These hold for every input, for calls that return. The proofs go from a lesson to its list of
+offers, its score, the timeline's lines and the list of sounds. They stop there, short of the screen
+and the speaker.
 
 - **Positions are exact.** Time is a whole number of ticks, 2520 to a beat. The pulses of each
   subdivision fill a beat with nothing left over, and the fraction that's worked out for a position
@@ -38,21 +40,49 @@ These hold for every input, for calls that return.
   the end of the clips. (fitting.stet, score.stet)
 - **Endings use only the teacher's ticked phrases.** An offer is one phrase three times, or three
   whose lengths grow or shrink evenly. Every such ending that fits the chosen subdivision and gaps
-  is offered. (fitting.stet, lesson.stet)
-- **No syllable is dropped.** An ending is laid out as its three whole phrases with two equal, silent
-  gaps, and each of its pulses is in the score that's drawn and played. (ending.stet, passage.stet,
-  score.stet)
+  is offered, and only once. Each is rightly classed as same, growing or shrinking, and the count of
+  those that need no rest is exact. (fitting.stet, ending.stet, lesson.stet)
+- **An ending is whole.** It's laid out as its three whole phrases with two equal, silent gaps, and
+  each of its pulses is in the score. (ending.stet, passage.stet, score.stet)
 - **An ending is never cut to fit.** If an edit takes away its room or one of its phrases, none of it
   is laid out until they're back. (score.stet)
+- **The clips are whole, in order and end to end,** from the first beat, each with all its repeats.
+  The score leaves out only those of their pulses that begin after the landing's cycle. (score.stet)
+- **A score has nothing else.** No pulse is added or repeated, and each is over before the next
+  begins. (score.stet)
+- **A moment has the right syllable and hand count.** Those are the pulse that's sounding then, if
+  one is, and the hand that the teacher entered for that beat. (score.stet)
+- **No syllable is lost from the timeline.** Wherever the lines break, each pulse of the score is
+  written once, where it begins, and has tiles for its whole length. (sheet.stet)
+- **No syllable is lost from the drum.** Each has one stroke, as it begins, and a pause has none.
+  Each beat has its hand's sound unless the hand is still, and the bell rings once, on the landing.
+  (cues.stet)
+- **An edit does what it says to a lesson, and nothing else.** One that's refused changes nothing,
+  and moving a clip loses none. (lesson.stet)
+
+## What's checked as the page runs
+
+- A lesson's limits are checked each time that it's read from storage or a link.
+- A link is also refused if it has a phrase that typing wouldn't give, such as pauses alone or the
+  syllable "ta;ka". A clip's rest is the one exception. It's proved that a link's every phrase goes
+  through this check, and that one of pauses alone can't pass. The rest of the check is only tested.
+- Storage doesn't get that second check, since a lesson that fails one is replaced whole. So one
+  that was saved from such a link, before they were refused, still opens with its odd phrase. A link
+  to it is refused until that phrase is reworded or removed wherever it's used.
 
 ## What's only tested
 
-- Reading a typed phrase, adding up the clips' lengths, and what each edit does to a lesson.
-- Everything between those rules and the screen: passing them the lesson, the filter by shape, the
-  count of endings that need no rest, the wording of fractions, the timeline and the wheel.
-- Playing. The clock uses floats to find which exact position has been reached, and tests check when
-  each sound is sent. The drum is synthesized, and no test or person has listened to it.
-- Saving, Undo and links. A lesson is checked each time that it's read from storage or a link.
+- Reading a typed phrase, apart from its having a syllable.
+- Everything between the proofs and the screen: passing them the lesson, which edit a control makes,
+  the filter by shape, the pages of endings, the wording of fractions, drawing the tiles, the
+  brackets under them and the wheel.
+- Playing: which stroke a syllable gets, where **Ending only** begins, silencing the drum or the
+  hands, and the clock. That uses floats to find which exact position has been reached, and tests
+  check when each sound is sent. The drum is synthesized, and no test or person has listened to it.
+- Saving, Undo, and that a sound lesson comes through a link unchanged.
+
+samples.tests has a plain model that counts a lesson out pulse by pulse. The score, the lines and the
+clock are compared with it on generated lessons, and the page itself on one of 256 beats and 40 clips.
 
 ## Where the brief was silent
 
