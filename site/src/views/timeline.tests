@@ -1,6 +1,9 @@
 import test_tabs { css, open_tab, role, wait }
 import ../helpers { open_lesson, spoken, verdict }
+import ../lesson { Lesson }
+import ../phrase { written }
 import ../samples { counted_out, hands_of, largest }
+import ../tala { Preset }
 
 with test_tabs
 
@@ -86,4 +89,20 @@ test "the largest lesson has each syllable drawn under its own beat and hand cou
 
   lamp = tab.bounding_box(role(:img, "Landing at cycle 8, beat 32 + 8/9"))
   expect (beats[255].x + beats[255].width * 8.0 / 9.0 - lamp.x).abs() < 2.0
+}
+
+test "a syllable that begins just before a line breaks can be read" {
+  tab = open_tab("/")
+  tab.type("Beat", "3 · ring")
+  tab.type("Past the beat", "+ 2/9")
+  expect not tab.overflows_horizontally(css(".tile"))
+}
+
+test "long syllables at nine to a beat can be read on a phone" {
+  var lesson = Lesson(Preset.adi.tala())
+  lesson.add_clip(written("thaam dheem tharikita"), :nine, 3)
+  tab = open_lesson(lesson)
+  tab.resize(360, 800)
+  wait(100ms)
+  expect not tab.overflows_horizontally(css(".tile"))
 }
