@@ -46,10 +46,14 @@ spec fn draws(line: Line, notes: [Note]) -> Bool {
     }
 }
 
-// The line has this note's syllable written on it, just where the note begins.
+// The line has this note's syllable written on it, just where the note begins, and with the whole
+// of its pulse to be written in.
 spec fn spells(line: Line, note: Note) -> Bool {
   any tile in line.tiles {
-    tile.note == note and not tile.is_continued and line.start + tile.span.from == note.start
+    tile.note == note
+      and not tile.is_continued
+      and line.start + tile.span.from == note.start
+      and line.start + tile.span.to == note.end
   }
 }
 

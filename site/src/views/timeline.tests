@@ -1,7 +1,8 @@
 import test_tabs { css, open_tab, role, wait }
+import ../beats { Nadai }
 import ../helpers { open_lesson, spoken, verdict }
 import ../lesson { Lesson }
-import ../phrase { written }
+import ../phrase { rest, written }
 import ../samples { counted_out, hands_of, largest }
 import ../tala { Preset }
 
@@ -105,4 +106,30 @@ test "long syllables at nine to a beat can be read on a phone" {
   tab.resize(360, 800)
   wait(100ms)
   expect not tab.overflows_horizontally(css(".tile"))
+}
+
+test "at any subdivision, spelling and width, each syllable is inside its tile and on the sheet" {
+  set_time_limit(120s)
+  words = each("ta ki nam", "thom dheem gum", "tadiginato mmmmmmmmmm ta", "த ணி தோம்")
+
+  // The rest sets every later pulse off the beat, so each line breaks in the middle of one.
+  var lesson = Lesson(Preset.adi.tala())
+  lesson.add_clip(rest, :nine)
+  for nadai in Nadai.all { lesson.add_clip(written(words), nadai, nadai.per_beat / 2) }
+  tab = open_lesson(lesson)
+  for (width, is_printing) in [
+    (340, false), (700, false), (1000, false), (1600, false), (794, true),
+  ] {
+    tab.resize(width, 900)
+    tab.set_printing(is_printing)
+    wait(100ms)
+    expect not tab.overflows_horizontally(css(".tile"))
+    sheet = tab.bounding_box(css(".timeline"))
+    tiles = tab.bounding_boxes(css(".tile"))
+    expect tiles.all(tile => tile.x + tile.width <= sheet.x + sheet.width)
+    for i in 1..tiles.size {
+      (before, tile) = (tiles[i - 1], tiles[i])
+      expect tile.y > before.y or tile.x > before.x + before.width - 1.0
+    }
+  }
 }
