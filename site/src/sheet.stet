@@ -10,7 +10,8 @@ const count_width = 76
 // A stretch of a line, in ticks from the line's start.
 pub data Span { from: Int, to: Int }
 
-// A note that's split by a line break has a tile on each line, and its syllable on the first.
+// A note that's split by a line break has a whole tile for its syllable, which hangs over the end
+// of the line. The part that's after the break has a blank one on the next line too.
 pub data Tile { span: Span, note: Note, is_continued: Bool }
 
 pub type Stretch = passage(Role) | rest | song
@@ -41,7 +42,7 @@ spec fn draws(line: Line, notes: [Note]) -> Bool {
       == notes.filter(note => note.start < line.end and line.start < note.end)
     and every tile in line.tiles {
       line.start + tile.span.from == max(tile.note.start, line.start)
-        and line.start + tile.span.to == min(tile.note.end, line.end)
+        and line.start + tile.span.to == tile.note.end
         and tile.is_continued == (tile.note.start < line.start)
     }
 }
@@ -100,6 +101,25 @@ pub fn lines_of(score: Score, beats_per_line: Int) -> List<Line> {
   lines
 }
 
+// How many ticks the sheet's width has to stand for, so that nothing runs off its edge.
+pub fn ticks_across(lines: [Line]) -> Int {
+  require lines.size > 0
+  claim every line in lines {
+    line.end - line.start <= result and every tile in line.tiles { tile.span.to <= result }
+  }
+
+  // It leaves no more of a margin than that takes.
+  claim any line in lines {
+    line.end - line.start == result or any tile in line.tiles { tile.span.to == result }
+  }
+
+  lines.map(line => line.reach()).max() else panic("there is a line")
+}
+
+fn Line.reach(self) -> Int {
+  max(@end - @start, @tiles.map(tile => tile.span.to).max() else @end - @start)
+}
+
 // The part of the other span that's on this line, if any is.
 fn Span.part_of(self, other: Span) -> Span? {
   (from, to) = (max(@from, other.from), min(@to, other.to))
@@ -107,8 +127,12 @@ fn Span.part_of(self, other: Span) -> Span? {
 }
 
 fn tile_on(line: Span, note: Note) -> Tile? {
-  span = try line.part_of(Span { from: note.start, to: note.end })
-  Tile { span, note, is_continued: note.start < line.from }
+  part = try line.part_of(Span { from: note.start, to: note.end })
+  Tile {
+    span: Span { ..part, to: note.end - line.from },
+    note,
+    is_continued: note.start < line.from,
+  }
 }
 
 // The bands of the whole score, as if it were one long line.

@@ -28,11 +28,17 @@ test "however the lines break, each note is written once and drawn for its whole
   lesson.add_clip(written("na"), :seven)
   lesson.move_clip(4, 0)
   score = score_of(lesson)
-  tiles = lines_of(score, each(1..9)).flat_map(line => line.tiles)
+  lines = lines_of(score, each(1..9))
+  tiles = lines.flat_map(line => line.tiles)
   expect tiles.any(tile => tile.is_continued)
   expect tiles.filter(tile => not tile.is_continued).map(tile => tile.note) == score.notes
-  expect tiles.sum(tile => tile.span.to - tile.span.from)
+  expect tiles.filter(tile => not tile.is_continued).sum(tile => tile.span.to - tile.span.from)
     == score.notes.sum(note => note.end - note.start)
+
+  // Without what hangs over the ends of the lines, each moment of a note is drawn just once.
+  expect lines.sum(
+    line => line.tiles.sum(tile => min(tile.span.to, line.end - line.start) - tile.span.from)
+  ) == score.notes.sum(note => note.end - note.start)
 }
 
 fn expect_written_out(lesson: Lesson, width: Int) {

@@ -36,6 +36,7 @@ h2 b {
 
 .staff {
   position: relative;
+  container-type: inline-size;
   grid-column: 2;
   height: 4.5rem;
 }
@@ -68,6 +69,7 @@ h2 b {
   height: 1.35rem;
 }
 
+/* A crowded syllable is made smaller, taking a letter as 0.7em. If that isn't enough, it wraps. */
 .tile {
   top: 1.6rem;
   display: flex;
@@ -78,12 +80,14 @@ h2 b {
   border-radius: 4px;
   background: var(--tone-fill);
   color: var(--tone-text);
-  font-size: 0.85rem;
+  font-size: clamp(0.55rem, var(--letter-room) / 0.7, 0.85rem);
   font-weight: 600;
-  white-space: nowrap;
+  line-height: 1;
+  overflow-wrap: anywhere;
 }
 
-.tile.pause {
+.tile.pause,
+.tile.continued {
   background: color-mix(in srgb, var(--tone-fill) 45%, transparent);
   color: var(--tone);
 }

@@ -30,9 +30,10 @@ live lines_width = min(@window_width - @beside_lines, paper_width)
 
 live beats_per_line = sheet.beats_per_line(studio.score, @lines_width)
 live lines = sheet.lines_of(studio.score, @beats_per_line)
+live ticks_across = sheet.ticks_across(@lines)
 
 // Exact positions become floats only here, to be drawn.
-fn across(ticks: Int) -> F64 { 100.0 * F64(ticks) / F64(@beats_per_line * ticks_per_beat) }
+fn across(ticks: Int) -> F64 { 100.0 * F64(ticks) / F64(@ticks_across) }
 
 pub view Timeline() {
   <section class="timeline" aria-label="Timeline">
@@ -98,16 +99,20 @@ view Count(start: Int, line_start: Int) {
 }
 
 view TileView(tile: Tile) {
+  live width = across(tile.span.to - tile.span.from)
+
   <div
     class="tile"
     role="presentation"
     class.now={player.note?.start == tile.note.start}
     on.click={player.jump_to(tile.note.start)}
     class.pause={tile.note.syllable is none}
+    class.continued={tile.is_continued}
     class.overrun={tile.note.end > studio.score.landing}
     data-tone={tone_of(tile.note.role)}
     style.left="{across(tile.span.from)}%"
-    style.width="{across(tile.span.to - tile.span.from)}%"
+    style.width="{@width}%"
+    style.--letter-room="{@width / F64(tile.note.syllable?.char_count() else 1)}cqw"
   >
     if not tile.is_continued { {tile.note.syllable else ","} }
   </div>
