@@ -1,5 +1,6 @@
 import json
 import test_tabs { css, open_tab, wait }
+import ./helpers { verdict }
 import ./phrase { Phrase }
 
 with test_tabs
@@ -45,4 +46,13 @@ test "a lesson that was saved with a phrase from an unchecked link still opens, 
   tab.click("Reword ta;ka")
   tab.click("Save")
   expect tab.is_visible("ta , , ka")
+}
+
+test "a tab that missed another's save doesn't write over it" {
+  tab = open_tab("/")
+  tab.store(:local, "lesson", json.encode(Example.rupaka.lesson()), is_heard: false)
+  tab.type("Past the beat", "+ 3/4")
+  tab.reload()
+  expect verdict(tab)[0] == "5 (2) 5 (2) 5 = 19 pulses"
+  expect verdict(tab)[1].ends_with("to land on cycle 4, beat 1 + 3/4.")
 }
