@@ -1,7 +1,7 @@
 import json
-import test_tabs { css, open_tab, wait }
+import test_tabs { BrowserTab, css, open_tab, wait }
 import ./helpers { verdict }
-import ./phrase { Phrase }
+import ./phrase { Phrase, written }
 
 with test_tabs
 
@@ -55,4 +55,40 @@ test "a tab that missed another's save doesn't write over it" {
   tab.reload()
   expect verdict(tab)[0] == "5 (2) 5 (2) 5 = 19 pulses"
   expect verdict(tab)[1].ends_with("to land on cycle 4, beat 1 + 3/4.")
+}
+
+// Each way in which the page comes to save a lesson.
+type Step = land | choose | change_tala | add_phrase | remove_clip | undo | redo | open_example
+
+fn take_step(tab: BrowserTab, step: Step) {
+  match step {
+    :land => tab.type("Cycle", "7")
+    :choose => tab.click(css(".formula", text: "9 + 9 + 9"))
+    :change_tala => for target in ["Tala", "Add a beat"] { tab.click(target) }
+    :add_phrase => {
+      tab.click("Phrases")
+      tab.type("New phrase", "na na")
+      tab.click("Add phrase")
+    }
+    :remove_clip => for target in ["Clips", "Remove clip 1"] { tab.click(target) }
+    :undo => tab.click("Undo")
+    :redo => tab.click("Redo")
+    :open_example => for target in ["Lessons", "An empty lesson"] { tab.click(target) }
+  }
+}
+
+test "whatever a tab does next, a phrase that it hadn't heard of is kept" {
+  tab = open_tab("/")
+
+  // This leaves an example, which is replaced without a question, and a step to undo and to redo.
+  for cycle in ["4", "3", "5"] { tab.type("Cycle", cycle) }
+  tab.click("Undo")
+
+  var newer = Example.adi.lesson()
+  newer.add_phrase(written("dhim ta"))
+  tab.store(:local, "lesson", json.encode(newer), is_heard: false)
+  take_step(tab, Step.all[each(0..Step.all.size)])
+  tab.reload()
+  tab.click("Phrases")
+  expect tab.is_visible("dhim ta")
 }
