@@ -24,6 +24,7 @@ pub action copy_link() {
 pub action open(lesson: Lesson) {
   restart if running
 
+  studio.catch_up()
   is_own_work =
     studio.lesson != lesson and Example.all.all(example => example.lesson() != studio.lesson)
   if is_own_work {

@@ -18,8 +18,12 @@ pub live standing = standing_in(@lesson)
 pub live can_undo = @history.can_undo()
 pub live can_redo = @history.can_redo()
 
+// A tab that was frozen may not have heard of another's save, and mustn't write over it.
+pub fn catch_up() { @saved.read_again() }
+
 // Every edit comes through here, and is one step for Undo.
 pub fn change<E>(make_change: fn(edit Lesson) fails E) fails E {
+  catch_up()
   var changed = copy @lesson
   make_change(edit changed)
   if changed == @lesson { return }
@@ -28,11 +32,13 @@ pub fn change<E>(make_change: fn(edit Lesson) fails E) fails E {
 }
 
 pub fn undo() {
+  catch_up()
   var earlier = copy @lesson
   if @history.undo(edit earlier) { @saved.set(earlier) }
 }
 
 pub fn redo() {
+  catch_up()
   var later = copy @lesson
   if @history.redo(edit later) { @saved.set(later) }
 }

@@ -92,3 +92,29 @@ test "whatever a tab does next, a phrase that it hadn't heard of is kept" {
   tab.click("Phrases")
   expect tab.is_visible("dhim ta")
 }
+
+test "a tab that missed a shorter tala changes that one, and Undo goes back to it" {
+  tab = open_tab("/")
+  tab.click("Tala")
+  tab.store(:local, "lesson", json.encode(Example.rupaka.lesson()), is_heard: false)
+  tab.type("Hand for beat 8", "Thumb")
+  expect tab.is_visible("Rupaka tala, 3 beats") and tab.is_disabled("Undo")
+  tab.store(:local, "lesson", json.encode(Example.chapu.lesson()), is_heard: false)
+  tab.click("Add a beat")
+  expect tab.is_visible("Your own tala, 8 beats")
+  tab.click("Undo")
+  expect tab.is_visible("Misra chapu tala, 7 beats")
+}
+
+test "edits build on each other while storage is full, and are all saved once there's room" {
+  tab = open_tab("/")
+  tab.type("Beat", "3 · ring")
+  tab.set_storage_full(true)
+  tab.type("Cycle", "4")
+  tab.type("Past the beat", "+ 3/4")
+  expect verdict(tab)[1].ends_with("to land on cycle 4, beat 3 + 3/4.")
+  tab.set_storage_full(false)
+  tab.click("Undo")
+  tab.reload()
+  expect verdict(tab)[1].ends_with("to land on cycle 4, beat 3 + 1/2.")
+}

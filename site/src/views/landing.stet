@@ -19,7 +19,13 @@ fn offsets_over(denominators: [Int]) -> List<Int> {
     .filter(ticks => denominators.has(mixed(ticks).under))
 }
 
-fn move_to(landing: Landing) { studio.change(lesson => lesson.set_landing(landing)) }
+fn move_to(cycle: Cycle? = none, beat: Size? = none, offset: Offset? = none) {
+  studio.change(lesson => lesson.set_landing(Landing {
+    cycle: cycle else lesson.landing.cycle,
+    beat: beat else lesson.landing.beat,
+    offset: offset else lesson.landing.offset,
+  }))
+}
 
 pub view LandingFields() {
   live landing = studio.lesson.landing
@@ -28,16 +34,13 @@ pub view LandingFields() {
     <legend>"The song returns at"</legend>
     <label>
       "Cycle"
-      <select
-        value={Int(@landing.cycle)}
-        on.change={move_to(Landing { ..@landing, cycle: Cycle.of(value) else return })}
-      >
+      <select value={Int(@landing.cycle)} on.change={move_to(cycle: Cycle.of(value))}>
         for cycle in 0..max_cycles { <option value="{cycle}">"{cycle + 1}"</option> }
       </select>
     </label>
     <label>
       "Beat"
-      <select value={@landing.beat} on.change={move_to(Landing { ..@landing, beat: value })}>
+      <select value={@landing.beat} on.change={move_to(beat: value)}>
         for beat, hand in studio.lesson.tala key beat {
           <option value="{beat}">"{beat + 1} · {hand.short}"</option>
         }
@@ -45,10 +48,7 @@ pub view LandingFields() {
     </label>
     <label>
       "Past the beat"
-      <select
-        value={Int(@landing.offset)}
-        on.change={move_to(Landing { ..@landing, offset: Offset.of(value) else return })}
-      >
+      <select value={Int(@landing.offset)} on.change={move_to(offset: Offset.of(value))}>
         <option value="0">"on the beat"</option>
         for (title, offsets) in offset_groups key title {
           <optgroup label={title}>

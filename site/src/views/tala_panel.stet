@@ -4,11 +4,14 @@ import ../studio
 import ../tala { Hand, Preset, Tala, max_beats, min_beats, name_of, preset_of }
 import ./symbols { HandSign }
 
-// Does nothing if the change would leave too few beats or too many.
+// Does nothing if the change would leave too few beats or too many. Another tab may have changed
+// the hands since they were drawn.
 fn change_hands(make_change: fn(edit List<Hand>)) {
-  var hands: List<Hand> = copy studio.lesson.tala
-  make_change(edit hands)
-  if Tala.of(hands) is some(changed) { studio.change(lesson => lesson.set_tala(changed)) }
+  studio.change(lesson => {
+    var hands: List<Hand> = copy lesson.tala
+    make_change(edit hands)
+    if Tala.of(hands) is some(changed) { lesson.set_tala(changed) }
+  })
 }
 
 pub view TalaPanel() {
@@ -54,7 +57,7 @@ pub view TalaPanel() {
         <select
           aria-label="Hand for beat {beat + 1}"
           value={hand}
-          on.change={change_hands(all => all[beat] = value)}
+          on.change={change_hands(all => if beat < all.size { all[beat] = value })}
         >
           for choice in Hand.all { <option value={choice.name}>{choice.label}</option> }
         </select>
