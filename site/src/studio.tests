@@ -118,3 +118,9 @@ test "edits build on each other while storage is full, and are all saved once th
   tab.reload()
   expect verdict(tab)[1].ends_with("to land on cycle 4, beat 3 + 1/2.")
 }
+
+test "the lesson is saved where a crash of the browser can't undo it" {
+  tab = open_tab("/")
+  tab.type("Cycle", "4")
+  expect json.try_decode<Lesson>(tab.stored(:unsent, "lesson") else "")?.landing.cycle == 3
+}
