@@ -7,8 +7,12 @@ import ./score { room_in, score_of, standing_in }
 
 var history = undo.History<Lesson>.new(max_steps: 200)
 
-// Undo would otherwise erase what another tab has done.
-live saved = storage.slot("lesson", Example.adi.lesson(), on.outside_change: @history.clear())
+// Earlier versions of the page saved here. It's only read, until the first change is saved below.
+live saved_before = storage.slot("lesson", Example.adi.lesson())
+
+// This area outlasts a crash. The history is cleared so that Undo can't erase another tab's work.
+live saved =
+  storage.slot("lesson", @saved_before.value, area: :unsent, on.outside_change: @history.clear())
 
 pub live lesson = @saved.value
 pub live score = score_of(@lesson)

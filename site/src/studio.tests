@@ -1,5 +1,5 @@
 import json
-import test_tabs { BrowserTab, css, open_tab, wait }
+import test_tabs { BrowserTab, TabStorageArea, css, open_blank_tab, open_tab, wait }
 import ./helpers { verdict }
 import ./phrase { Phrase, written }
 
@@ -30,7 +30,7 @@ test "two tabs build on each other's changes, and neither can undo the other's" 
 
 test "a damaged save gives the first lesson" {
   tab = open_tab("/")
-  tab.store(:local, "lesson", `{"tala":[]}`)
+  tab.store(each(TabStorageArea.local, :unsent), "lesson", `{"tala":[]}`)
   tab.reload()
   expect tab.is_visible("5 (3) 7 (3) 9 = 27 pulses")
 }
@@ -50,7 +50,7 @@ test "a lesson that was saved with a phrase from an unchecked link still opens, 
 
 test "a tab that missed another's save doesn't write over it" {
   tab = open_tab("/")
-  tab.store(:local, "lesson", json.encode(Example.rupaka.lesson()), is_heard: false)
+  tab.store(:unsent, "lesson", json.encode(Example.rupaka.lesson()), is_heard: false)
   tab.type("Past the beat", "+ 3/4")
   tab.reload()
   expect verdict(tab)[0] == "5 (2) 5 (2) 5 = 19 pulses"
@@ -86,7 +86,7 @@ test "whatever a tab does next, a phrase that it hadn't heard of is kept" {
 
   var newer = Example.adi.lesson()
   newer.add_phrase(written("dhim ta"))
-  tab.store(:local, "lesson", json.encode(newer), is_heard: false)
+  tab.store(:unsent, "lesson", json.encode(newer), is_heard: false)
   take_step(tab, Step.all[each(0..Step.all.size)])
   tab.reload()
   tab.click("Phrases")
@@ -96,10 +96,10 @@ test "whatever a tab does next, a phrase that it hadn't heard of is kept" {
 test "a tab that missed a shorter tala changes that one, and Undo goes back to it" {
   tab = open_tab("/")
   tab.click("Tala")
-  tab.store(:local, "lesson", json.encode(Example.rupaka.lesson()), is_heard: false)
+  tab.store(:unsent, "lesson", json.encode(Example.rupaka.lesson()), is_heard: false)
   tab.type("Hand for beat 8", "Thumb")
   expect tab.is_visible("Rupaka tala, 3 beats") and tab.is_disabled("Undo")
-  tab.store(:local, "lesson", json.encode(Example.chapu.lesson()), is_heard: false)
+  tab.store(:unsent, "lesson", json.encode(Example.chapu.lesson()), is_heard: false)
   tab.click("Add a beat")
   expect tab.is_visible("Your own tala, 8 beats")
   tab.click("Undo")
@@ -123,4 +123,14 @@ test "the lesson is saved where a crash of the browser can't undo it" {
   tab = open_tab("/")
   tab.type("Cycle", "4")
   expect json.try_decode<Lesson>(tab.stored(:unsent, "lesson") else "")?.landing.cycle == 3
+}
+
+test "a lesson that an earlier version saved is opened, and doesn't come back over later changes" {
+  tab = open_blank_tab()
+  tab.store(:local, "lesson", json.encode(Example.rupaka.lesson()))
+  tab.visit("/")
+  tab.type("Cycle", "6")
+  tab.reload()
+  expect verdict(tab)[0] == "5 (2) 5 (2) 5 = 19 pulses"
+  expect verdict(tab)[1].ends_with("to land on cycle 6, beat 1.")
 }
