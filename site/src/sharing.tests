@@ -1,4 +1,5 @@
-import test_tabs { css, open_tab, wait }
+import json
+import test_tabs { css, open_blank_tab, open_tab, wait }
 import ./helpers { verdict }
 import ./phrase { Phrase }
 
@@ -62,4 +63,16 @@ test "the menu opens the examples, and an empty lesson says what to do" {
     tab.click(part)
     expect tab.has_text(css(".empty"), hint)
   }
+}
+
+test "no link is copied for a saved lesson that no link can open, until its phrase is mended" {
+  var earlier = Example.rupaka.lesson()
+  earlier.add_phrase(Phrase { pulses: ["ta;ka"] })
+  tab = open_blank_tab()
+  tab.store(:local, "lesson", json.encode(earlier))
+  tab.visit("/")
+  tab.click("Copy link")
+  expect tab.copied() is none and tab.has_text(css(".toast"), "“ta;ka”")
+  for target in ["Phrases", "Reword ta;ka", "Save", "Copy link"] { tab.click(target) }
+  expect tab.copied() is not none
 }
