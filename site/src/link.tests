@@ -1,7 +1,7 @@
 import ./ending { Ending }
 import ./examples { Example }
 import ./phrase { Phrase, parse, written }
-import ./samples { Sketch, largest }
+import ./samples { Place, Sketch, largest, lesson_with }
 
 test "a lesson comes through a link unchanged, in any script" {
   var lesson = each(Example.adi, :rupaka, :chapu, :blank).lesson()
@@ -38,22 +38,6 @@ test "a link can't bring in an uneven ending, or a syllable that's really two" {
   (before, after) = each((`"third":{"pulses":[`, `"third":{"pulses":["ta",`), (`"ki"`, `"ki ta"`))
   expect sound.contains(before)
   expect lesson_in(prefix + codec.base64_url(sound.replace(before, after))) is none
-}
-
-type Place = entry | clip | ending
-
-fn lesson_with(phrase: Phrase, place: Place) -> Lesson {
-  var lesson = Example.adi.lesson()
-  match place {
-    :entry => lesson.add_phrase(phrase)
-    :clip => lesson.add_clip(phrase, :four)
-    :ending => {
-      trio = Trio { first: phrase, second: phrase, third: phrase }
-      lesson.choose(Ending { trio, gap: 0, nadai: :four })
-    }
-  }
-
-  lesson
 }
 
 test "a link can't bring in a syllable that typing would have split or trimmed" {

@@ -1,10 +1,11 @@
 // Lessons that go where the examples don't, to every subdivision and to each of the limits, and a
 // plain model of what they should sound like.
 import ./beats { Nadai }
-import ./ending { Gap }
+import ./ending { Ending, Gap, Trio }
+import ./examples { Example }
 import ./fitting { offers }
 import ./lesson { Cycle, Landing, Lesson, Repeats }
-import ./phrase { Pulse, written }
+import ./phrase { Phrase, Pulse, written }
 import ./score { room_in }
 import ./tala { Hand, Tala }
 
@@ -60,6 +61,23 @@ fn arranged(tala: Tala, landing: Landing, clips: [(Wording, Nadai, Repeats)]) ->
   for words in wordings { lesson.add_phrase(written(words)) }
   for (wording, nadai, repeats) in clips {
     lesson.add_clip(written(wordings[wording]), nadai, repeats)
+  }
+
+  lesson
+}
+
+pub type Place = entry | clip | ending
+
+// The first example, with one more phrase in it.
+pub fn lesson_with(phrase: Phrase, place: Place) -> Lesson {
+  var lesson = Example.adi.lesson()
+  match place {
+    :entry => lesson.add_phrase(phrase)
+    :clip => lesson.add_clip(phrase, :four)
+    :ending => {
+      trio = Trio { first: phrase, second: phrase, third: phrase }
+      lesson.choose(Ending { trio, gap: 0, nadai: :four })
+    }
   }
 
   lesson

@@ -1,7 +1,8 @@
 import json
 import test_tabs { css, open_blank_tab, open_tab, wait }
 import ./helpers { verdict }
-import ./phrase { Phrase }
+import ./phrase { Phrase, Pulse }
+import ./samples { Place, lesson_with }
 
 with test_tabs
 
@@ -75,4 +76,22 @@ test "no link is copied for a saved lesson that no link can open, until its phra
   expect tab.copied() is none and tab.has_text(css(".toast"), "“ta;ka”")
   for target in ["Phrases", "Reword ta;ka", "Save", "Copy link"] { tab.click(target) }
   expect tab.copied() is not none
+}
+
+const wordings: List<List<Pulse>> = [["tom", none], [none], [none, none], ["ta", "ka-di"]]
+
+test "whatever has been saved, Copy link gives a link that opens as that lesson, or says why not" {
+  set_time_limit(120s)
+  phrase = Phrase { pulses: wordings[each(0..wordings.size)] }
+  lesson = lesson_with(phrase, each(Place.entry, :clip, :ending))
+  tab = open_blank_tab()
+  tab.store(:local, "lesson", json.encode(lesson))
+  tab.visit("/")
+  tab.click("Copy link")
+  if tab.copied() is some(copied) {
+    expect link.lesson_in(copied.cut('#').1 else "") == lesson
+  } else {
+    expect link.lesson_in(link.fragment_for(lesson)) is none
+    expect tab.has_text(css(".toast"), "“{phrase.text()}”")
+  }
 }
