@@ -3,7 +3,7 @@ import codec
 import json
 import ./ending { Trio }
 import ./lesson { Lesson }
-import ./phrase { rest }
+import ./phrase { Phrase, rest }
 
 const prefix = "lesson="
 
@@ -32,18 +32,21 @@ pub fn lesson_in(fragment: Str) -> Lesson? {
 
   bytes = try codec.from_base64_exact(try fragment.strip_prefix(prefix), codec.base64_url_safe)
   lesson = try json.try_decode<Lesson>(try bytes.utf8())
-  if has_typed_phrases(lesson) { lesson } else { none }
+  if odd_phrase_in(lesson) is none { lesson } else { none }
 }
 
-// This isn't a rule of Lesson itself. A browser may have saved such a phrase from an earlier link,
-// and a saved lesson that broke a rule would be lost whole.
-fn has_typed_phrases(lesson: Lesson) -> Bool {
-  if lesson.ending?.trio is some(trio) {
-    if not [trio.first, trio.second, trio.third].all(phrase => phrase.can_be_typed()) {
-      return false
-    }
+// A phrase for which a link to this lesson would be refused. This isn't a rule of Lesson itself. A
+// browser may have saved such a phrase from an earlier link, and a saved lesson that broke a rule
+// would be lost whole.
+pub fn odd_phrase_in(lesson: Lesson) -> Phrase? {
+  if lesson.entries.first_where(entry => not entry.phrase.can_be_typed()) is some(entry) {
+    return entry.phrase
   }
 
-  lesson.entries.all(entry => entry.phrase.can_be_typed())
-    and lesson.clips.all(clip => clip.phrase == rest or clip.phrase.can_be_typed())
+  for clip in lesson.clips {
+    if clip.phrase != rest and not clip.phrase.can_be_typed() { return clip.phrase }
+  }
+
+  trio = try lesson.ending?.trio
+  [trio.first, trio.second, trio.third].first_where(phrase => not phrase.can_be_typed())
 }

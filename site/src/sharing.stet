@@ -12,6 +12,12 @@ import ./studio
 pub action copy_link() {
   skip if running
 
+  if link.odd_phrase_in(studio.lesson) is some(phrase) {
+    advice = "Reword or remove it in the phrases, the clips and the ending."
+    toasts.show("A link can't hold “{phrase.text()}”. {advice}", kind: :error, duration: 0s)
+    return
+  }
+
   (address, _) = window.location.href.cut('#')
   if await Clipboard.write("{address}#{link.fragment_for(studio.lesson)}") {
     toasts.show("Link copied. It holds the whole lesson.", kind: :success)
