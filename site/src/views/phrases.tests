@@ -59,3 +59,11 @@ test "a phrase that's unticked or removed is in no ending" {
   tab.click("Undo")
   expect spoken(tab, "statement-1") == "ta di gi na tom"
 }
+
+test "a phrase that's half typed is still there after a look at the endings" {
+  tab = open_phrases()
+  tab.type("New phrase", "ta ka ta ri ki")
+  tab.click("Ending")
+  tab.click("Phrases")
+  expect tab.value("New phrase") == "ta ka ta ri ki"
+}
