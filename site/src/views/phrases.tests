@@ -67,3 +67,31 @@ test "a phrase that's half typed is still there after a look at the endings" {
   tab.click("Phrases")
   expect tab.value("New phrase") == "ta ka ta ri ki"
 }
+
+fn leave_and_return(tab: BrowserTab, way: Str) {
+  if way == "reload" { tab.reload() } else { tab.click(way) }
+  tab.click("Phrases")
+}
+
+test "what's typed in any form stays there until it's saved or canceled" {
+  set_time_limit(120s)
+  way = each("Tala", "Clips", "Ending", "reload")
+  tab = open_phrases()
+  tab.type("New phrase", "na na")
+  tab.click("Reword ta ki ta")
+  tab.type("Reword the phrase", "ta ki na")
+  leave_and_return(tab, way)
+  expect tab.value("New phrase") == "na na" and tab.value("Reword the phrase") == "ta ki na"
+
+  // A form that comes back doesn't take the focus from someone who's going through the tabs.
+  expect tab.is_focused("Phrases")
+
+  // Undo brings back the first wording, whose form was finished with either way.
+  tab.click(each("Save", "Cancel"))
+  tab.press("ctrl+z")
+  tab.click("Add phrase")
+  leave_and_return(tab, way)
+  expect tab.value("New phrase") == "" and tab.count("Reword the phrase") == 0
+  tab.click("Reword ta ki ta")
+  expect tab.is_focused("Reword the phrase") and tab.value("Reword the phrase") == "ta ki ta"
+}
