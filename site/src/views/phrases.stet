@@ -4,9 +4,10 @@ import widgets/toasts
 import ../lesson { Entry, Refusal }
 import ../phrase { Misspelling, Phrase, parse }
 import ../studio
+import ../typing
 
 pub view PhrasesPanel() {
-  <PhraseForm label="New phrase" before={none} on.done={}/>
+  <PhraseForm label="New phrase" before={none}/>
   if studio.lesson.entries.is_empty() {
     <p class="empty">"No phrases yet. Write one above, such as “ta di gi na tom”."</p>
   } else {
@@ -18,9 +19,15 @@ pub view PhrasesPanel() {
 }
 
 view PhraseRow(entry: Entry) {
-  var is_editing = false
+  // A form that was left open comes back without taking the focus.
+  var was_clicked = false
 
   live words = entry.phrase.text()
+
+  fn reword() {
+    @was_clicked = true
+    typing.keep(entry.phrase, @words)
+  }
 
   fn remove() {
     toasts.show("Removed “{@words}”. Undo brings it back.")
@@ -28,12 +35,8 @@ view PhraseRow(entry: Entry) {
   }
 
   <li>
-    if @is_editing {
-      <PhraseForm
-        label="Reword the phrase"
-        before={copy entry.phrase}
-        on.done={@is_editing = false}
-      />
+    if typing.text_in(entry.phrase) is not none {
+      <PhraseForm label="Reword the phrase" before={copy entry.phrase} takes_focus={@was_clicked}/>
     } else {
       <label>
         <input
@@ -45,12 +48,7 @@ view PhraseRow(entry: Entry) {
         <b>"{entry.phrase.size()}"</b>
         <span>{@words}</span>
       </label>
-      <button
-        class="ghost icon"
-        aria-label="Reword {@words}"
-        data-tip="Reword"
-        on.click={@is_editing = true}
-      >
+      <button class="ghost icon" aria-label="Reword {@words}" data-tip="Reword" on.click={reword()}>
         <Icon name={icons.pencil}/>
       </button>
       <button class="ghost icon" aria-label="Remove {@words}" data-tip="Remove" on.click={remove()}>
@@ -61,10 +59,10 @@ view PhraseRow(entry: Entry) {
 }
 
 // Adds a phrase, or rewords the one in `before`.
-view PhraseForm(label: Str, before: Phrase?, on.done) {
-  var typed = before?.text() else ""
+view PhraseForm(label: Str, before: Phrase?, takes_focus: Bool = false) {
   var problem: Text? = none
 
+  live typed = typing.text_in(before) else ""
   live preview: Phrase? = parse(@typed) catch _ { none }
 
   fn save() {
@@ -75,8 +73,7 @@ view PhraseForm(label: Str, before: Phrase?, on.done) {
       lesson.add_phrase(after)
     })
 
-    @typed = ""
-    on.done()
+    typing.discard(before)
   }
 
   fn submit() {
@@ -88,7 +85,7 @@ view PhraseForm(label: Str, before: Phrase?, on.done) {
     }
   }
 
-  <form on.submit={submit()} on.keydown.escape={on.done()}>
+  <form on.submit={submit()} on.keydown.escape={if before is not none { typing.discard(before) }}>
     <input
       aria-label={label}
       aria-invalid={@problem is not none}
@@ -96,15 +93,18 @@ view PhraseForm(label: Str, before: Phrase?, on.done) {
       autocapitalize="none"
       autocomplete="off"
       spellcheck="false"
-      autofocus={before is not none}
-      value={edit @typed}
-      on.input={@problem = none}
+      autofocus={takes_focus}
+      value={@typed}
+      on.input={
+        typing.keep(before, value)
+        @problem = none
+      }
     />
     <button class="primary">
       if before is none { "Add phrase" } else { "Save" }
     </button>
     if before is not none {
-      <button type="button" on.click={on.done()}>"Cancel"</button>
+      <button type="button" on.click={typing.discard(before)}>"Cancel"</button>
     }
     if @problem is some(advice) {
       <p class="danger" role="alert">{advice}</p>

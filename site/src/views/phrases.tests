@@ -95,3 +95,12 @@ test "what's typed in any form stays there until it's saved or canceled" {
   tab.click("Reword ta ki ta")
   expect tab.is_focused("Reword the phrase") and tab.value("Reword the phrase") == "ta ki ta"
 }
+
+test "a phrase can be typed and added while storage is full" {
+  tab = open_phrases()
+  tab.set_storage_full(true)
+  tab.type("New phrase", "na na")
+  expect tab.texts(css(".preview")) == ["na na = 2 pulses"]
+  tab.click("Add phrase")
+  expect tab.value("New phrase") == "" and tab.is_visible("Reword na na")
+}
