@@ -44,3 +44,8 @@ test "every syllable and pause that's typed is kept, in its order" (marks: List<
     expect parse(typed).can_be_typed()
   }
 }
+
+test "a mark that can't be seen isn't a syllable" {
+  expect parse("ta ki ta ,\u{200e}").text() == "ta ki ta ,"
+  expect parse("\u{200b}") fails :no_syllables
+}
