@@ -27,6 +27,13 @@ pub fn parse(text: Str) -> Phrase {
     any pulse in result.pulses { pulse is not none }
   }
 
+  // No pulse is counted that the teacher can't see.
+  claim if succeeds {
+    every pulse in result.pulses {
+      if pulse is some(syllable) { can_be_seen(syllable) }
+    }
+  }
+
   var pulses = List<Pulse>()
   for word in spaced_out(text).words() {
     if word == "," {
@@ -39,6 +46,13 @@ pub fn parse(text: Str) -> Phrase {
   if pulses.all(pulse => pulse is none) { fail Misspelling.no_syllables }
   if pulses.size > max_pulses { fail Misspelling.too_many_pulses(pulses.size) }
   Phrase { pulses }
+}
+
+// Pasted text can have marks that show nothing, such as a zero-width space.
+fn can_be_seen(word: Str) -> Bool {
+  word.chars.any(
+    letter => unicode.is_printable(letter) and not unicode.is_default_ignorable(letter)
+  )
 }
 
 // Leaves only syllables and commas, with plain spaces between them.

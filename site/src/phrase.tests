@@ -16,19 +16,22 @@ test "whatever is typed reads back the same once it has been tidied" (text: Text
 }
 
 // Each way to write a pulse, and each way to keep two syllables apart.
-table Mark       | text: Str     | pulses: Str {
-  ta             | " ta"         | "ta"
-  hyphened       | "-ka"         | "ka"
-  dashed         | "–Thom"       | "Thom"
-  barred         | "|தோம்"        | "தோம்"
-  tabbed         | "\tdin"       | "din"
-  on_a_new_line  | "\nna"        | "na"
-  after_no_break | "\u{a0}gi"    | "gi"
-  longest        | " tadiginato" | "tadiginato"
-  comma          | ","           | ","
-  dot            | "."           | ","
-  semicolon      | ";"           | ", ,"
-  ellipsis       | "…"           | ", , ,"
+table Mark         | text: Str                         | pulses: Str {
+  ta               | " ta"                             | "ta"
+  hyphened         | "-ka"                             | "ka"
+  dashed           | "–Thom"                           | "Thom"
+  barred           | "|தோம்"                            | "தோம்"
+  tabbed           | "\tdin"                           | "din"
+  on_a_new_line    | "\nna"                            | "na"
+  after_no_break   | "\u{a0}gi"                        | "gi"
+  longest          | " tadiginato"                     | "tadiginato"
+  joined           | " ന്\u{200d}"                      | "ന്\u{200d}"
+  after_zero_width | " \u{200b} ki"                    | "ki"
+  after_unseen     | " \u{feff}\u{200e}\u{ad}\u{1} mi" | "mi"
+  comma            | ","                               | ","
+  dot              | "."                               | ","
+  semicolon        | ";"                               | ", ,"
+  ellipsis         | "…"                               | ", , ,"
 }
 
 test "every syllable and pause that's typed is kept, in its order" (marks: List<Mark>) {
