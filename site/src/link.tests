@@ -33,6 +33,11 @@ test "a link that has already been sent still opens" {
   expect lesson.ending?.formula() == "2 (1) 2 (1) 2" and lesson.ending?.nadai == :nine
 }
 
+test "so does one with a syllable that can't be seen, which typing used to give" {
+  sent = lesson_with(Phrase { pulses: ["ta", "\u{200b}"] }, each(Place.entry, :clip, :ending))
+  expect lesson_in(fragment_for(sent)) == sent
+}
+
 test "a link can't bring in an uneven ending, or a syllable that's really two" {
   sound = json.encode(Example.adi.lesson())
   (before, after) = each((`"third":{"pulses":[`, `"third":{"pulses":["ta",`), (`"ki"`, `"ki ta"`))

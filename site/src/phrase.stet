@@ -34,8 +34,12 @@ pub fn parse(text: Str) -> Phrase {
     }
   }
 
+  phrase_of(spaced_out(text).words().list().filter(word => can_be_seen(word)))
+}
+
+fn phrase_of(words: [Str]) -> Phrase {
   var pulses = List<Pulse>()
-  for word in spaced_out(text).words() {
+  for word in words {
     if word == "," {
       pulses.push(none)
     } else {
@@ -93,11 +97,12 @@ pub fn Phrase.size(self) -> Int { @pulses.size }
 pub fn Phrase.text(self) -> Text { @pulses.map(pulse => pulse else ",").join(" ") }
 
 // Whether typing this phrase out would give it back. One that came from outside may not.
+// A syllable that can't be seen passes, since earlier versions of the page put those in links.
 pub fn Phrase.can_be_typed(self) -> Bool {
   claim if result {
     any pulse in @pulses { pulse is not none }
   }
 
-  typed = parse(@text()) catch _ { return false }
+  typed = phrase_of(spaced_out(@text()).words().list()) catch _ { return false }
   typed == self
 }
