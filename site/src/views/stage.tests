@@ -79,3 +79,12 @@ test "the stage has the right hand count and syllable on every beat of the longe
     expect on_stage(tab)[..2] == ["{number} · {hands[beat].short}", syllable]
   }
 }
+
+test "Play starts over if the lesson has been shortened to before the playhead" {
+  tab = open_at_sixty()
+  tab.click(css(".tile[data-tone=statement-3]", text: "tom"))
+  tab.type("Cycle", "2")
+  tab.click("Play")
+  wait(1.2s)
+  expect tab.is_visible("Pause") and on_stage(tab)[2] == "cycle 1, beat 2"
+}
