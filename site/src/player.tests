@@ -1,4 +1,4 @@
-import test_tabs { open_tab, wait }
+import test_tabs { css, open_tab, wait }
 import ./beats { Nadai }
 import ./helpers { Silent, open_lesson }
 import ./lesson { Lesson }
@@ -120,4 +120,22 @@ test "a pause silences what had been sent ahead" with test_tabs, Speaker = Silen
   tab.click("Pause")
   wait(2s)
   expect Speaker.hush.calls.size == hushes + 1 and Speaker.play.calls.size == sounds
+}
+
+test "wherever the playhead has been left, Play is heard" with test_tabs, Speaker = Silent {} {
+  set_time_limit(120s)
+  tab = open_tab("/")
+  tab.set_frame_rate(7)
+  if each(false, true) { tab.click("Ending only") }
+  tab.click(css(".tile[data-tone={each("clip-2", "statement-3")}]", text: "tom"))
+  match each("earlier", "later", "shorter") {
+    "earlier" => tab.type("Cycle", "1")
+    "later" => tab.type("Cycle", "8")
+    else => for target in ["Tala", "Rupaka"] { tab.click(target) }
+  }
+
+  if each(false, true) { tab.press_in("Play", "right") }
+  tab.click("Play")
+  wait(0.5s)
+  expect tab.is_visible("Pause") and Speaker.play.calls.size > 0
 }
