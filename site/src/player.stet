@@ -65,7 +65,8 @@ pub fn toggle() {
 }
 
 fn start() {
-  if @playhead < @section.from { rewind() }
+  // The last tick is where a shortened score leaves the playhead, with nothing more to hear.
+  if @playhead < @section.from or @playhead == @section.to - 1 { rewind() }
   Speaker.wake()
   @is_playing = true
   @is_followed = true
