@@ -1,4 +1,4 @@
-import test_tabs { css, open_tab, role, wait }
+import test_tabs { BrowserTab, css, open_tab, role, wait }
 import ../beats { Nadai }
 import ../helpers { open_lesson, spoken, verdict }
 import ../lesson { Lesson }
@@ -132,4 +132,21 @@ test "at any subdivision, spelling and width, each syllable is inside its tile a
       expect tile.y > before.y or tile.x > before.x + before.width - 1.0
     }
   }
+}
+
+fn playing_in(width: Int) -> BrowserTab {
+  tab = open_tab("/")
+  tab.resize(width, 600)
+  tab.set_frame_rate(4)
+  tab.type("Tempo", "120")
+  tab.click("Play")
+  wait(0.5s)
+  tab
+}
+
+test "someone who tabs down to the endings isn't dragged back to the playhead" {
+  tab = playing_in(800)
+  tab.focus("Next page")
+  wait(5s)
+  expect 0.0 < tab.bounding_box("Next page").y < 600.0
 }
