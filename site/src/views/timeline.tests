@@ -137,8 +137,9 @@ test "at any subdivision, spelling and width, each syllable is inside its tile a
 fn playing_in(width: Int) -> BrowserTab {
   tab = open_tab("/")
   tab.resize(width, 600)
-  tab.set_frame_rate(4)
-  tab.type("Tempo", "120")
+  tab.set_frame_rate(5)
+  tab.type("Cycle", "8")
+  tab.type("Tempo", "200")
   tab.click("Play")
   wait(0.5s)
   tab
@@ -149,4 +150,39 @@ test "someone who tabs down to the endings isn't dragged back to the playhead" {
   tab.focus("Next page")
   wait(5s)
   expect 0.0 < tab.bounding_box("Next page").y < 600.0
+}
+
+// Whether the playhead is in the window on two lines that are too far apart to be there together.
+fn still_follows(tab: BrowserTab) -> Bool {
+  wait(6s)
+  was_in_view = 0.0 < tab.bounding_box(css(".playhead")).y < 600.0
+  wait(12s)
+  was_in_view and 0.0 < tab.bounding_box(css(".playhead")).y < 600.0
+}
+
+test "each key that scrolls the timeline stops the following" {
+  set_time_limit(120s)
+  tab = playing_in(each(800, 1280))
+  tab.press(each("up", "down", "pageup", "pagedown", "home", "end"))
+  expect not still_follows(tab)
+}
+
+test "using the desk stops the following just when it scrolls with the timeline" {
+  set_time_limit(120s)
+  width = each(999, 1000)
+  tab = playing_in(width)
+  match each("focus", "key", "wheel", "touchmove") {
+    "focus" => tab.focus("Same")
+    "key" => tab.press_in("Same", "pagedown")
+    event => tab.fire_event(css("aside"), event)
+  }
+
+  expect still_follows(tab) == (width >= 1000)
+}
+
+test "the player's own controls don't stop the following" {
+  tab = playing_in(800)
+  tab.press("tab")
+  tab.press_in("Tempo", "up")
+  expect still_follows(tab)
 }
