@@ -16,6 +16,11 @@ const config = site.Config { base: "./" }
 
 with Speaker = WebAudio {}
 
+// When the desk is under the timeline, following the playhead would scroll it out of reach.
+fn turn_to_desk() {
+  if not timeline.is_beside_desk { player.stop_following() }
+}
+
 view Page() {
   <div class="page" on.keydown={keys.press(event)}>
     <header>
@@ -32,7 +37,7 @@ view Page() {
         <Stage/>
         <div class="sheet"><Timeline/></div>
       </div>
-      <aside>
+      <aside on.focusin={turn_to_desk()} on.keydown={turn_to_desk()} on.wheel={turn_to_desk()} on.touchmove={turn_to_desk()}>
         <Verdict/>
         <Desk/>
       </aside>

@@ -27,7 +27,13 @@ fn belongs_to_control(key: KeyEvent) -> Bool {
   }
 }
 
+fn scrolls_timeline(key: KeyEvent) -> Bool {
+  is_elsewhere = document.active_element?.matches("aside *, input, [role=menuitem]") else false
+  not is_elsewhere and key.key is "ArrowUp" | "ArrowDown" | "PageUp" | "PageDown" | "Home" | "End"
+}
+
 pub fn press(key: KeyEvent) {
+  if scrolls_timeline(key) { player.stop_following() }
   if belongs_to_control(key) { return }
   shortcut = @listener.press(key, commands) else return
   match shortcut {

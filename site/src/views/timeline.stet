@@ -17,14 +17,10 @@ task follow_window {
   }
 }
 
-// This follows the columns in app.css, so that nothing has to be measured.
-live beside_lines = if @window_width >= 1000 {
-  540
-} else if @window_width >= 600 {
-  100
-} else {
-  50
-}
+// These follow the columns in app.css, so that nothing has to be measured.
+pub live is_beside_desk = @window_width >= 1000
+
+live beside_lines = if @is_beside_desk { 540 } else if @window_width >= 600 { 100 } else { 50 }
 
 live lines_width = min(@window_width - @beside_lines, paper_width)
 
