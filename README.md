@@ -10,6 +10,18 @@ It's written in Stet. Stet's pages are experimental, and this one has been tried
     stet prove
     stet release        # writes the site to site/dist
 
+## Open questions for the owner
+
+- **Should a mark such as "—", "॥" or "(" be a syllable?** Standing alone it is one now, and the
+  preview shows it as a pulse. It could be refused, or read as a space. Likewise, two phrases that
+  look alike but are encoded differently count as two, and both are offered.
+- **Should an ending follow its phrases through an uneven moment?** Rewording 5, 7 and 9 to 6, 8 and
+  10, one at a time, loses the chosen ending. The page says so, and she chooses it again.
+- **Should the page say when the saved lesson can't be read?** It opens on an example, or on what an
+  earlier version saved, without a word. At the next save the text is kept as "lesson.unread".
+- **Should the browser keep more than one lesson?** A link is the only other copy, and Undo ends
+  with a reload. A browser that won't copy text gives no link.
+
 ## How to use it
 
 The page opens on a finished lesson, so press **Play** first. To make your own, go through the tabs.
@@ -25,7 +37,8 @@ The playhead shows each syllable beside its hand count. To practice, turn on **E
 **Loop**, and silence the drum once you can say it alone. The arrow keys step by pulses.
 
 The browser keeps one lesson, with Undo. **Copy link** puts the whole lesson in a link, to send to
-students or to keep, and **Print** makes a practice sheet.
+students or to keep, and **Print** makes a practice sheet. A phrase that's half typed is kept until
+the browser's tab is closed.
 
 ## The rules, and what's proved
 
@@ -53,7 +66,10 @@ and the speaker.
 - **A moment has the right syllable and hand count.** Those are the pulse that's sounding then, if
   one is, and the hand that the teacher entered for that beat. (score.stet)
 - **No syllable is lost from the timeline.** Wherever the lines break, each pulse of the score is
-  written once, where it begins, and has tiles for its whole length. (sheet.stet)
+  written once, where it begins, on a tile of its whole length. If a line breaks in the middle of
+  one, that tile hangs over the line's end, and the sheet is wide enough for it. That the letters
+  fit in the tile is only tested. (sheet.stet)
+- **A typed phrase has a syllable, and none that's invisible.** (phrase.stet)
 - **No syllable is lost from the drum.** Each has one stroke, as it begins, and a pause has none.
   Each beat has its hand's sound unless the hand is still, and the bell rings once, on the landing.
   (cues.stet)
@@ -66,20 +82,24 @@ and the speaker.
 - A link is also refused if it has a phrase that typing wouldn't give, such as pauses alone or the
   syllable "ta;ka". A clip's rest is the one exception. It's proved that a link's every phrase goes
   through this check, and that one of pauses alone can't pass. The rest of the check is only tested.
+  It lets an invisible syllable through, since earlier versions of the page put those in links.
 - Storage doesn't get that second check, since a lesson that fails one is replaced whole. So one
-  that was saved from such a link, before they were refused, still opens with its odd phrase. A link
-  to it is refused until that phrase is reworded or removed wherever it's used.
+  that was saved from such a link, before they were refused, still opens with its odd phrase, and
+  can offer it. **Copy link** names that phrase, and gives no link until it's reworded or removed
+  wherever it's used.
 
 ## What's only tested
 
-- Reading a typed phrase, apart from its having a syllable.
+- The rest of reading a typed phrase.
 - Everything between the proofs and the screen: passing them the lesson, which edit a control makes,
   the filter by shape, the pages of endings, the wording of fractions, drawing the tiles, the
   brackets under them and the wheel.
 - Playing: which stroke a syllable gets, where **Ending only** begins, silencing the drum or the
   hands, and the clock. That uses floats to find which exact position has been reached, and tests
-  check when each sound is sent. The drum is synthesized, and no test or person has listened to it.
-- Saving, Undo, and that a sound lesson comes through a link unchanged.
+  check when each sound is sent. The drum is synthesized, and no person has listened to it.
+- Saving, Undo, and that a sound lesson comes through a link unchanged. A tab reads the newest saved
+  lesson before it changes it, but two that save within a few milliseconds can still lose a change.
+  The lesson is saved where it outlasts a crash, though no test crashes a browser.
 
 samples.tests has a plain model that counts a lesson out pulse by pulse. The score, the lines and the
 clock are compared with it on generated lessons, and the page itself on one of 256 beats and 40 clips.
@@ -94,12 +114,15 @@ clock are compared with it on generated lessons, and the page itself on one of 2
 - A lesson has up to 32 beats in a cycle, 8 cycles, 20 phrases of 32 pulses, and 40 clips. A gap has
   up to 12 pulses. A chapu tala has one beat here for each of its counts.
 - If the tala loses the landing's beat, the landing moves to the last one.
+- The timeline follows the playhead until someone scrolls it by wheel, finger or key, or turns to
+  the tabs when they're under it. **Play**, or moving the playhead, brings it back.
 
 ## The code
 
 It's all in site/src. The rules have no vars or views: beats, phrase, tala, passage, ending, fitting,
 lesson and score. Nor do sheet and spiral, which do the layout, cues and transport, which do the
-timing, and link. The state is in studio and player, the sound is in speaker, and views/ draws it.
+timing, and link. The state is in studio, player and typing, the sound is in speaker, and views/
+draws it.
 
 The page uses Stet's look, icons, tabs, menus, dialog, toasts, tooltips, shortcuts, sortable, undo
 and pagination. It leaves these parts:
