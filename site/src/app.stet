@@ -37,7 +37,12 @@ view Page() {
         <Stage/>
         <div class="sheet"><Timeline/></div>
       </div>
-      <aside on.focusin={turn_to_desk()} on.keydown={turn_to_desk()} on.wheel={turn_to_desk()} on.touchmove={turn_to_desk()}>
+      <aside
+        on.focusin={turn_to_desk()}
+        on.keydown={turn_to_desk()}
+        on.wheel={turn_to_desk()}
+        on.touchmove={turn_to_desk()}
+      >
         <Verdict/>
         <Desk/>
       </aside>
