@@ -36,7 +36,6 @@ h2 b {
 
 .staff {
   position: relative;
-  container-type: inline-size;
   grid-column: 2;
   height: 4.5rem;
 }

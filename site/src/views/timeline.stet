@@ -97,6 +97,10 @@ view Count(start: Int, line_start: Int) {
 view TileView(tile: Tile) {
   live width = across(tile.span.to - tile.span.from)
 
+  // This is in pixels, since container units make a long lesson slow to play.
+  live letter_room =
+    @width / 100.0 * F64(@lines_width) / F64(tile.note.syllable?.char_count() else 1)
+
   <div
     class="tile"
     role="presentation"
@@ -108,7 +112,7 @@ view TileView(tile: Tile) {
     data-tone={tone_of(tile.note.role)}
     style.left="{across(tile.span.from)}%"
     style.width="{@width}%"
-    style.--letter-room="{@width / F64(tile.note.syllable?.char_count() else 1)}cqw"
+    style.--letter-room="{@letter_room}px"
   >
     if not tile.is_continued { {tile.note.syllable else ","} }
   </div>
