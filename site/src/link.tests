@@ -38,6 +38,18 @@ test "so does one with a syllable that can't be seen, which typing used to give"
   expect lesson_in(fragment_for(sent)) == sent
 }
 
+test "so does one with any character that typing has ever left in a syllable" (drawn: Char) {
+  for character in "—।॥(_3{drawn}".chars {
+    if character.is_space() or ",.;…-–|\u{feff}".contains("{character}") { continue }
+    for syllable in ["{character}", "ta{character}ka"] {
+      for place in Place.all {
+        sent = lesson_with(Phrase { pulses: [syllable] }, place)
+        expect lesson_in(fragment_for(sent)) == sent
+      }
+    }
+  }
+}
+
 test "a link can't bring in an uneven ending, or a syllable that's really two" {
   sound = json.encode(Example.adi.lesson())
   (before, after) = each((`"third":{"pulses":[`, `"third":{"pulses":["ta",`), (`"ki"`, `"ki ta"`))

@@ -1,5 +1,5 @@
 import json
-import test_tabs { css, open_blank_tab, open_tab, wait }
+import test_tabs { BrowserTab, css, open_blank_tab, open_tab, wait }
 import ./helpers { verdict }
 import ./phrase { Phrase, Pulse }
 import ./samples { Place, lesson_with }
@@ -94,4 +94,46 @@ test "whatever has been saved, Copy link gives a link that opens as that lesson,
     expect link.lesson_in(link.fragment_for(lesson)) is none
     expect tab.has_text(css(".toast"), "“{phrase.text()}”")
   }
+}
+
+// The page made this link and this save when it still took any mark for a syllable.
+const marked_link = [
+  "lesson=eyJ0YWxhIjpbImNsYXAiLCJsaXR0bGUiLCJyaW5nIiwibWlkZGxlIiwiY2xhcCIsIndhdmUiLCJjbGFwIiwid",
+  "2F2ZSJdLCJsYW5kaW5nIjp7ImN5Y2xlIjoxLCJiZWF0IjowLCJvZmZzZXQiOjB9LCJlbnRyaWVzIjpbeyJwaHJhc2UiO",
+  "nsicHVsc2VzIjpbInRhIiwiZGkiLCJnaSIsIm5hIiwidG9tIiwi4KWlIl19LCJpc19jbG9zaW5nIjp0cnVlfSx7InBoc",
+  "mFzZSI6eyJwdWxzZXMiOlsidGEiLCJraSIsInRh4oCUdGEiLCIoIiwia2EiXX0sImlzX2Nsb3NpbmciOnRydWV9XSwiY",
+  "2xpcHMiOltdLCJlbmRpbmciOnsidHJpbyI6eyJmaXJzdCI6eyJwdWxzZXMiOlsidGEiLCJkaSIsImdpIiwibmEiLCJ0b",
+  "20iLCLgpaUiXX0sInNlY29uZCI6eyJwdWxzZXMiOlsidGEiLCJkaSIsImdpIiwibmEiLCJ0b20iLCLgpaUiXX0sInRoa",
+  "XJkIjp7InB1bHNlcyI6WyJ0YSIsImRpIiwiZ2kiLCJuYSIsInRvbSIsIuClpSJdfX0sImdhcCI6NiwibmFkYWkiOiJmb",
+  "3VyIn19",
+].join("")
+
+const marked_save = [
+  `{"tala":["clap","little","ring","middle","clap","wave","clap","wave"],`,
+  `"landing":{"cycle":1,"beat":0,"offset":0},`,
+  `"entries":[{"phrase":{"pulses":["ta","di","gi","na","tom","॥"]},"is_closing":true},`,
+  `{"phrase":{"pulses":["ta","ki","ta—ta","(","ka"]},"is_closing":true}],"clips":[],`,
+  `"ending":{"trio":{"first":{"pulses":["ta","di","gi","na","tom","॥"]},`,
+  `"second":{"pulses":["ta","di","gi","na","tom","॥"]},`,
+  `"third":{"pulses":["ta","di","gi","na","tom","॥"]}},"gap":6,"nadai":"four"}}`,
+].join("")
+
+fn open_marked(source: Str) -> BrowserTab {
+  tab = open_tab(if source == "link" { "/#{marked_link}" } else { "/" })
+  if source == "save" {
+    tab.store(:unsent, "lesson", marked_save, is_heard: false)
+    tab.reload()
+  }
+
+  tab.click("Phrases")
+  tab
+}
+
+test "a link or a save with marks for syllables opens as it did, and gives the same link" {
+  tab = open_marked(each("link", "save"))
+  expect tab.texts(css("li label b")) == ["6", "5"]
+  expect tab.texts(css("li label span")) == ["ta di gi na tom ॥", "ta ki ta—ta ( ka"]
+  expect verdict(tab)[0] == "6 (6) 6 (6) 6 = 30 pulses"
+  tab.click("Copy link")
+  expect tab.copied()?.cut('#').1 == marked_link
 }
