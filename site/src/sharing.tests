@@ -137,3 +137,10 @@ test "a link or a save with marks for syllables opens as it did, and gives the s
   tab.click("Copy link")
   expect tab.copied()?.cut('#').1 == marked_link
 }
+
+test "rewording such a phrase takes its bar line out of the ending" {
+  tab = open_marked(each("link", "save"))
+  tab.click("Reword ta di gi na tom ॥")
+  tab.click("Save")
+  expect verdict(tab)[0] == "5 (6) 5 (6) 5 = 27 pulses"
+}

@@ -31,6 +31,59 @@ test "a mistake is explained, and what was typed is kept" {
   expect tab.value("New phrase") == "ta  ki ta" and tab.is_disabled("Undo")
 }
 
+test "a bar line that's pasted with a phrase takes no time in its endings" {
+  tab = open_tab("/")
+  for target in ["Lessons", "An empty lesson", "Phrases"] { tab.click(target) }
+  tab.type("New phrase", "ta di gi na tom ॥")
+  expect tab.texts(css(".preview")) == ["ta di gi na tom = 5 pulses"]
+  tab.click("Add phrase")
+  tab.click("Ending")
+  expect tab.has_text(css("#offers li:first-child"), "from cycle 1, beat 2 + 1/4")
+  expect tab.texts(css(".formula"))[0] == "5 (6) 5 (6) 5"
+  tab.click("Phrases")
+  tab.type("New phrase", "ta di gi na tom ||")
+  tab.click("Add phrase")
+  expect tab.has_text(role(:alert), "You already have that phrase.")
+}
+
+test "a dash or a bar line parts two syllables, and isn't a pause" {
+  tab = open_phrases()
+  for (typed, preview) in [
+    ("ta ki ta — ta ka", "ta ki ta ta ka = 5 pulses"),
+    ("ta ki ta—ta ka", "ta ki ta ta ka = 5 pulses"),
+    ("ta ki ta । ta ka", "ta ki ta ta ka = 5 pulses"),
+    ("ta ki ta - ta ka", "ta ki ta ta ka = 5 pulses"),
+    ("தோம்॥ , ta", "தோம் , ta = 3 pulses"),
+    ("tam - - ta ka", "tam ta ka = 3 pulses"),
+    ("(ta ki ta) ta ka", "(ta ki ta) ta ka = 5 pulses"),
+    ("takadimi", "takadimi = 1 pulse"),
+  ] {
+    tab.type("New phrase", typed)
+    expect tab.texts(css(".preview")) == [preview]
+  }
+
+  tab.type("New phrase", "॥")
+  tab.click("Add phrase")
+  expect tab.has_text(role(:alert), "Write at least one syllable")
+}
+
+test "a word with no letter is refused by name, and is neither counted nor lost" {
+  (field, typed, word) = each(
+    ("New phrase", "( ta ki ta ) ta ka", "("),
+    ("New phrase", "tam _ _ ta", "_"),
+    ("Reword the phrase", "ta ki ta 3", "3"),
+  )
+  tab = open_phrases()
+  tab.click("Reword ta ki ta")
+  tab.type("Reword the phrase", "")
+  tab.type(field, typed)
+  expect tab.count(css(".preview")) == 0
+  tab.press_in(field, "enter")
+  expect tab.texts(css("form [role=alert]"))
+    == ["“{word}” has no letter in it. Write a comma for a pause, or leave it out."]
+  expect tab.value(field) == typed and tab.count(css(".preview")) == 0 and tab.is_disabled("Undo")
+}
+
 test "rewording reaches the clips and the ending" {
   tab = open_phrases()
   tab.click("Reword ta di gi na tom")
