@@ -34,6 +34,19 @@ pub fn parse(text: Str) -> Phrase {
     }
   }
 
+  // Nor is one that she can't say.
+  claim if succeeds {
+    every pulse in result.pulses {
+      if pulse is some(syllable) { syllable.chars.any(letter => unicode.is_letter(letter)) }
+    }
+  }
+
+  // Every word and pause that she can see is a pulse, in its place, and there are no others.
+  claim if succeeds {
+    result.pulses.map(pulse => pulse else ",")
+      == spaced_out(text).word_list().filter(word => can_be_seen(word))
+  }
+
   phrase_of(spaced_out(text).words().list().filter(word => can_be_seen(word)))
 }
 

@@ -21,6 +21,11 @@ table Mark         | text: Str                         | pulses: Str {
   hyphened         | "-ka"                             | "ka"
   dashed           | "–Thom"                           | "Thom"
   barred           | "|தோம்"                            | "தோம்"
+  long_dashed      | "—ta"                             | "ta"
+  after_danda      | "।धा"                             | "धा"
+  after_two_dandas | " ॥ ತ"                            | "ತ"
+  bracketed        | " (ta)"                           | "(ta)"
+  numbered         | " 2ta"                            | "2ta"
   tabbed           | "\tdin"                           | "din"
   on_a_new_line    | "\nna"                            | "na"
   after_no_break   | "\u{a0}gi"                        | "gi"
@@ -45,6 +50,33 @@ test "every syllable and pause that's typed is kept, in its order" (marks: List<
   } else {
     expect parse(typed).text() == meant and parse(typed).size() == words.size
     expect parse(typed).can_be_typed()
+  }
+}
+
+// A number in two scripts, a vowel sign, a symbol, a font's own glyph, a mark beside a letter that
+// shows nothing, and one that's longer than any syllable.
+const letterless: List<Text> = [
+  "(",
+  "_",
+  "3",
+  "௩",
+  "\u{bbe}",
+  "×3",
+  "−",
+  "🥁",
+  "\u{f0b7}",
+  "*\u{3164}",
+  "___________",
+]
+
+test "the first word with no letter is named, whatever is around it" (
+  before: List<Mark>,
+  after: Text,
+) {
+  for word in letterless {
+    typed = "{before.map(mark => mark.text).join("")} {word} {after}"
+    advice = parse(typed).text() catch mistake { mistake.advice() }
+    expect advice.starts_with("“{word}” has no letter")
   }
 }
 
