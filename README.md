@@ -12,9 +12,7 @@ It's written in Stet. Stet's pages are experimental, and this one has been tried
 
 ## Open questions for the owner
 
-- **Should a mark such as "—", "॥" or "(" be a syllable?** Standing alone it is one now, and the
-  preview shows it as a pulse. It could be refused, or read as a space. Likewise, two phrases that
-  look alike but are encoded differently count as two, and both are offered.
+- **Should two phrases that look alike but are encoded differently count as two?** They do now.
 - **Should an ending follow its phrases through an uneven moment?** Rewording 5, 7 and 9 to 6, 8 and
   10, one at a time, loses the chosen ending. The page says so, and she chooses it again.
 - **Should the page say when the saved lesson can't be read?** It opens on an example, or on what an
@@ -28,7 +26,10 @@ The page opens on a finished lesson, so press **Play** first. To make your own, 
 
 1. **Tala.** Pick a common one, or enter your own hand count for each beat.
 2. **Phrases.** Write syllables with spaces between them. A comma or a dot is a pause of one pulse,
-   and a semicolon is two. Tick the phrases that endings may use.
+   and a semicolon is two. A dash is never a pause: "-", "–" and "—", like the bar lines "|", "।"
+   and "॥", part two syllables and take no time. A word with a letter in it is one syllable, so
+   "takadimi" is one pulse. Any other word, such as "(", "_" or "3", is refused, since it may or may
+   not mean a pause. Tick the phrases that endings may use.
 3. **Clips.** Arrange phrases and rests from the first beat, each at 2 to 9 pulses to a beat.
 4. **Ending.** Say where the song returns, on a beat or between two, and choose an ending.
    `5 (3) 7 (3) 9` means phrases of 5, 7 and 9 pulses, with gaps of 3.
@@ -69,7 +70,10 @@ and the speaker.
   written once, where it begins, on a tile of its whole length. If a line breaks in the middle of
   one, that tile hangs over the line's end, and the sheet is wide enough for it. That the letters
   fit in the tile is only tested. (sheet.stet)
-- **A typed phrase has a syllable, and none that's invisible.** (phrase.stet)
+- **A typed phrase counts only what's said.** It has a syllable, and each of its syllables has a
+  letter in it. Each word and pause that's found in the text is one pulse, in order, and there are no
+  others. Words with letters are refused only if one is too long or the phrase is. Finding them is
+  only tested: which marks part words, which are pauses, and which can't be seen. (phrase.stet)
 - **No syllable is lost from the drum.** Each has one stroke, as it begins, and a pause has none.
   Each beat has its hand's sound unless the hand is still, and the bell rings once, on the landing.
   (cues.stet)
@@ -79,10 +83,12 @@ and the speaker.
 ## What's checked as the page runs
 
 - A lesson's limits are checked each time that it's read from storage or a link.
-- A link is also refused if it has a phrase that typing wouldn't give, such as pauses alone or the
+- A link is also refused if it has a phrase that typing has never given, such as pauses alone or the
   syllable "ta;ka". A clip's rest is the one exception. It's proved that a link's every phrase goes
   through this check, and that one of pauses alone can't pass. The rest of the check is only tested.
-  It lets an invisible syllable through, since earlier versions of the page put those in links.
+- Earlier versions of the page took "॥", "(", "ta—ta" or an invisible mark for a syllable. A link or
+  a save that has one opens with the same pulses and the same ending, and still gives a link. The
+  phrase changes only when it's reworded. This is only tested.
 - Storage doesn't get that second check, since a lesson that fails one is replaced whole. So one
   that was saved from such a link, before they were refused, still opens with its odd phrase, and
   can offer it. **Copy link** names that phrase, and gives no link until it's reworded or removed
@@ -90,7 +96,7 @@ and the speaker.
 
 ## What's only tested
 
-- The rest of reading a typed phrase.
+- The rest of reading a typed phrase, and which word a refusal names.
 - Everything between the proofs and the screen: passing them the lesson, which edit a control makes,
   the filter by shape, the pages of endings, the wording of fractions, drawing the tiles, the
   brackets under them and the wheel.

@@ -13,13 +13,13 @@ pub fn is_lesson(fragment: Str) -> Bool { fragment.starts_with(prefix) }
 
 // Returns none if the link was cut short, or holds a lesson that breaks a rule.
 pub fn lesson_in(fragment: Str) -> Lesson? {
-  // It brings in no phrase that the teacher couldn't have entered herself.
+  // It brings in no phrase that the teacher couldn't have entered herself, then or now.
   claim if result is some(lesson) {
-    every entry in lesson.entries { entry.phrase.can_be_typed() }
-      and every clip in lesson.clips { clip.phrase == rest or clip.phrase.can_be_typed() }
+    every entry in lesson.entries { entry.phrase.can_be_linked() }
+      and every clip in lesson.clips { clip.phrase == rest or clip.phrase.can_be_linked() }
       and if lesson.ending is some(ending) {
         Trio { first, second, third } = ending.trio
-        first.can_be_typed() and second.can_be_typed() and third.can_be_typed()
+        first.can_be_linked() and second.can_be_linked() and third.can_be_linked()
       }
   }
 
@@ -39,14 +39,14 @@ pub fn lesson_in(fragment: Str) -> Lesson? {
 // browser may have saved such a phrase from an earlier link, and a saved lesson that broke a rule
 // would be lost whole.
 pub fn odd_phrase_in(lesson: Lesson) -> Phrase? {
-  if lesson.entries.first_where(entry => not entry.phrase.can_be_typed()) is some(entry) {
+  if lesson.entries.first_where(entry => not entry.phrase.can_be_linked()) is some(entry) {
     return entry.phrase
   }
 
   for clip in lesson.clips {
-    if clip.phrase != rest and not clip.phrase.can_be_typed() { return clip.phrase }
+    if clip.phrase != rest and not clip.phrase.can_be_linked() { return clip.phrase }
   }
 
   trio = try lesson.ending?.trio
-  [trio.first, trio.second, trio.third].first_where(phrase => not phrase.can_be_typed())
+  [trio.first, trio.second, trio.third].first_where(phrase => not phrase.can_be_linked())
 }

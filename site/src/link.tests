@@ -57,7 +57,7 @@ test "a link can't bring in an uneven ending, or a syllable that's really two" {
   expect lesson_in(prefix + codec.base64_url(sound.replace(before, after))) is none
 }
 
-test "a link can't bring in a syllable that typing would have split or trimmed" {
+test "a link can't bring in a syllable that typing has always split or trimmed" {
   place = each(Place.entry, :clip, :ending)
   for syllable in ["ta;ka", "ta.ka", "ta-ka", "ta–ka", "ta|ka", "ta…", "ta\tka", "\u{a0}", ";"] {
     odd = Phrase { pulses: ["ta", syllable] }

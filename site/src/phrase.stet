@@ -18,10 +18,11 @@ pub Phrase is Json
 // A clip of silence. It's the only phrase that isn't typed.
 pub const rest = Phrase { pulses: [none] }
 
-pub type Misspelling = no_syllables | too_many_pulses(Int) | long_syllable(Text)
+pub type Misspelling = no_syllables | too_many_pulses(Int) | long_syllable(Text) | no_letter(Text)
 
 // Reads the usual notation, in which a comma is a pause of one pulse and a semicolon is two.
-// Teachers also write a dot for a pause, and hyphens between syllables.
+// Teachers also write a dot for a pause, and dashes or bar lines between syllables. Any other mark
+// that stands alone may or may not mean a pause, so it's refused.
 pub fn parse(text: Str) -> Phrase {
   claim if succeeds {
     any pulse in result.pulses { pulse is not none }
@@ -42,17 +43,25 @@ pub fn parse(text: Str) -> Phrase {
   }
 
   // Every word and pause that she can see is a pulse, in its place, and there are no others.
-  claim if succeeds {
-    result.pulses.map(pulse => pulse else ",")
-      == spaced_out(text).word_list().filter(word => can_be_seen(word))
+  claim if succeeds { result.pulses.map(pulse => pulse else ",") == words_in(text) }
+
+  // Words with letters in them are refused only if there are too many, or one is too long.
+  spec typed = words_in(text)
+  claim succeeds
+    == (typed.size <= max_pulses
+      and typed.any(word => word != ",")
+      and typed.all(word => word == "," or (has_letter(word) and Syllable.of(word) is not none)))
+
+  words = words_in(text)
+  if words.first_where(word => word != "," and not has_letter(word)) is some(word) {
+    fail Misspelling.no_letter(word)
   }
 
-  phrase_of(spaced_out(text).words().list().filter(word => can_be_seen(word)))
-}
-
-fn phrase_of(words: [Str]) -> Phrase {
   var pulses = List<Pulse>()
-  for word in words {
+  for at, word in words {
+    invariant pulses.size == at
+    invariant every done in 0..at { (pulses[done] else ",") == words[done] }
+
     if word == "," {
       pulses.push(none)
     } else {
@@ -65,14 +74,23 @@ fn phrase_of(words: [Str]) -> Phrase {
   Phrase { pulses }
 }
 
-// Pasted text can have marks that show nothing, such as a zero-width space.
-fn can_be_seen(word: Str) -> Bool {
-  word.chars.any(
-    letter => unicode.is_printable(letter) and not unicode.is_default_ignorable(letter)
-  )
+fn words_in(text: Str) -> List<Text> {
+  spaced_out(text).words().list().filter(word => can_be_seen(word)).map(word => Text(word))
 }
 
-// Leaves only syllables and commas, with plain spaces between them.
+// Pasted text can have marks that show nothing, such as a zero-width space. A few are even letters.
+fn shows(character: Char) -> Bool {
+  unicode.category(character) is not (:control | :format)
+    and not unicode.is_default_ignorable(character)
+}
+
+fn can_be_seen(word: Str) -> Bool { word.chars.any(character => shows(character)) }
+
+fn has_letter(word: Str) -> Bool {
+  word.chars.any(character => unicode.is_letter(character) and shows(character))
+}
+
+// Leaves only words and commas, with plain spaces between them.
 fn spaced_out(text: Str) -> Text {
   var spaced = ""
   for letter in text.chars {
@@ -80,7 +98,7 @@ fn spaced_out(text: Str) -> Text {
       ',' | '.' => spaced.add(" , ")
       ';' => spaced.add(" , , ")
       '…' => spaced.add(" , , , ")
-      '-' | '–' | '|' => spaced.add(" ")
+      '-' | '–' | '—' | '|' | '।' | '॥' => spaced.add(" ")
       else => if unicode.trim("{letter}").is_empty() {
         spaced.add(" ")
       } else {
@@ -97,6 +115,7 @@ pub fn Misspelling.advice(self) -> Text {
     :no_syllables => "Write at least one syllable, such as “ta”."
     :too_many_pulses(count) => "That is {count} pulses, and a phrase can have {max_pulses}."
     :long_syllable(word) => "“{word}” is too long for one syllable. Put spaces between syllables."
+    :no_letter(word) => "“{word}” has no letter in it. Write a comma for a pause, or leave it out."
   }
 }
 
@@ -109,13 +128,19 @@ pub fn Phrase.size(self) -> Int { @pulses.size }
 
 pub fn Phrase.text(self) -> Text { @pulses.map(pulse => pulse else ",").join(" ") }
 
-// Whether typing this phrase out would give it back. One that came from outside may not.
-// A syllable that can't be seen passes, since earlier versions of the page put those in links.
-pub fn Phrase.can_be_typed(self) -> Bool {
+// Whether typing has ever given this phrase, in any version of the page. One that came from outside
+// may not pass.
+pub fn Phrase.can_be_linked(self) -> Bool {
   claim if result {
     any pulse in @pulses { pulse is not none }
   }
 
-  typed = phrase_of(spaced_out(@text()).words().list()) catch _ { return false }
-  typed == self
+  @pulses.any(pulse => pulse is not none)
+    and not @pulses.any(pulse => pulse is some(syllable) and syllable.chars.any(was_always_a_break))
+}
+
+// Students have links with syllables such as "॥" and "ta—ta", so this list mustn't grow when
+// `spaced_out` learns another mark.
+fn was_always_a_break(character: Char) -> Bool {
+  character.is_space() or character is '\u{feff}' | ',' | '.' | ';' | '…' | '-' | '–' | '|'
 }

@@ -49,7 +49,7 @@ test "every syllable and pause that's typed is kept, in its order" (marks: List<
     expect parse(typed) fails :too_many_pulses(words.size)
   } else {
     expect parse(typed).text() == meant and parse(typed).size() == words.size
-    expect parse(typed).can_be_typed()
+    expect parse(typed).can_be_linked()
   }
 }
 
