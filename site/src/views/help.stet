@@ -6,6 +6,10 @@ import ../keys
 const glossary: List<(Text, Text)> = [
   ("Tala", "The repeating cycle of beats, counted with claps, waves and fingers."),
   ("Pulse", "An equal part of a beat. Each syllable takes one, and so does each comma."),
+  (
+    "Phrase",
+    "Syllables with spaces between them, so “takadimi” is one pulse. A dash is never a pause, and nor is a bar line. Write a comma for one.",
+  ),
   ("Clip", "A phrase that's repeated at one subdivision, or nadai, on the way to the ending."),
   (
     "Ending",

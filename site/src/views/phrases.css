@@ -24,6 +24,7 @@ form p {
   width: 100%;
   min-height: 1.5rem;
   font-size: 0.8rem;
+  overflow-wrap: anywhere;
 }
 
 .preview i:last-of-type {

@@ -157,3 +157,20 @@ test "a phrase can be typed and added while storage is full" {
   tab.click("Add phrase")
   expect tab.value("New phrase") == "" and tab.is_visible("Reword na na")
 }
+
+test "the help says how dashes and run-together syllables are counted" {
+  tab = open_tab("/")
+  tab.click("How it works")
+  expect tab.has_text(css("dialog"), "A dash is never a pause")
+  expect tab.has_text(css("dialog"), "“takadimi” is one pulse")
+}
+
+test "the advice about a long row of marks fits a phone" {
+  tab = open_phrases()
+  tab.resize(340, 700)
+  tab.type("New phrase", "tam {"_".repeat(120)}")
+  tab.click("Add phrase")
+  expect tab.has_text(css("form [role=alert]"), "has no letter")
+  expect not tab.overflows_horizontally(css("form [role=alert]"))
+  expect not tab.overflows_horizontally(css("html"))
+}
