@@ -35,6 +35,32 @@ test "a damaged save gives the first lesson" {
   expect tab.is_visible("5 (3) 7 (3) 9 = 27 pulses")
 }
 
+const adi = "5 (3) 7 (3) 9 = 27 pulses"
+const rupaka = "5 (2) 5 (2) 5 = 19 pulses"
+
+fn notices(tab: BrowserTab) -> Int { tab.count(css(".toast"), showing: "couldn't be read") }
+
+test "a save that was cut short is reported until that's dismissed, and its text is kept" {
+  tab = open_tab("/")
+  tab.type("Cycle", "4")
+  cut = (tab.stored(:unsent, "lesson") else "").first_bytes(200)
+  tab.store(:unsent, "lesson", cut, is_heard: false)
+  tab.reload()
+  wait(1m)
+  expect verdict(tab)[0] == adi and notices(tab) == 1
+  expect tab.has_text(css(".toast"), "this is another lesson")
+  expect tab.has_text(css(".toast"), "A link to yours would bring it back.")
+  tab.type("Cycle", "5")
+  wait(1m)
+  expect notices(tab) == 1
+  tab.click("Dismiss")
+  wait(1s)
+  expect notices(tab) == 0
+  tab.reload()
+  expect verdict(tab)[1].ends_with("to land on cycle 5, beat 1 + 1/2.") and notices(tab) == 0
+  expect tab.stored(:unsent, "lesson.unread") == cut
+}
+
 test "a lesson that was saved with a phrase from an unchecked link still opens, to be mended" {
   var earlier = Example.rupaka.lesson()
   earlier.add_phrase(Phrase { pulses: ["ta;ka"] })
