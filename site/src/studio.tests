@@ -1,6 +1,6 @@
 import json
 import test_tabs { BrowserTab, TabStorageArea, css, open_blank_tab, open_tab, wait }
-import ./helpers { verdict }
+import ./helpers { open_lesson, verdict }
 import ./phrase { Phrase, written }
 
 with test_tabs
@@ -36,6 +36,7 @@ test "a damaged save gives the first lesson" {
 }
 
 const adi = "5 (3) 7 (3) 9 = 27 pulses"
+const chapu = "7 + 6 + 5 = 18 pulses"
 const rupaka = "5 (2) 5 (2) 5 = 19 pulses"
 
 fn notices(tab: BrowserTab) -> Int { tab.count(css(".toast"), showing: "couldn't be read") }
@@ -59,6 +60,62 @@ test "a save that was cut short is reported until that's dismissed, and its text
   tab.reload()
   expect verdict(tab)[1].ends_with("to land on cycle 5, beat 1 + 1/2.") and notices(tab) == 0
   expect tab.stored(:unsent, "lesson.unread") == cut
+}
+
+// What may be found where a lesson is saved.
+type Save = absent | sound | cut_short | emptied | breaks_a_rule
+
+fn text_of(save: Save, example: Example) -> Text? {
+  whole = json.encode(example.lesson())
+  match save {
+    :absent => none
+    :sound => whole
+    :cut_short => whole.first_bytes(whole.size - 1)
+    :emptied => ""
+    :breaks_a_rule => whole.replace(`"beat":`, `"beat":9`)
+  }
+}
+
+test "the page opens on the newest save, or else says that it couldn't, until there's a new one" {
+  set_time_limit(120s)
+  newer = Save.all[each(0..Save.all.size)]
+  older = each(Save.absent, :sound, :cut_short)
+  tab = open_tab("/")
+  tab.store(:unsent, "lesson", text_of(newer, :chapu), is_heard: false)
+  tab.store(:local, "lesson", text_of(older, :rupaka), is_heard: false)
+  tab.reload()
+  expect verdict(tab)[0]
+    == if newer == :sound { chapu } else if older == :sound { rupaka } else { adi }
+  newest = if newer == :absent { older } else { newer }
+  expect notices(tab) == if newest is :absent | :sound { 0 } else { 1 }
+
+  tab.type("Cycle", "7")
+  tab.reload()
+  expect tab.value("Cycle") == "6" and notices(tab) == 0
+  expect tab.stored(:local, "lesson") == text_of(older, :rupaka)
+  expect tab.stored(:unsent, "lesson.unread")
+    == if newer == :sound { none } else { text_of(newer, :chapu) }
+}
+
+test "another tab's save that can't be read is reported too, and this tab keeps what it had" {
+  tab = open_tab("/")
+  area = each(TabStorageArea.local, :unsent)
+  had_save = each(true, false)
+  if had_save { tab.store(area, "lesson", text_of(:sound, :rupaka)) }
+  wait(1s)
+  expect notices(tab) == 0
+  tab.store(area, "lesson", text_of(:cut_short, :chapu))
+  wait(1s)
+  expect notices(tab) == 1 and verdict(tab)[0] == if had_save { rupaka } else { adi }
+}
+
+test "a link brings the lesson back, and doesn't hide that a save was lost" {
+  tab = open_tab("/")
+  tab.store(:unsent, "lesson", text_of(:cut_short, :rupaka), is_heard: false)
+  opened = open_lesson(Example.rupaka.lesson())
+  expect verdict(opened)[0] == rupaka and notices(opened) == 1
+  opened.reload()
+  expect verdict(opened)[0] == rupaka and notices(opened) == 0
 }
 
 test "a lesson that was saved with a phrase from an unchecked link still opens, to be mended" {
@@ -103,13 +160,16 @@ fn take_step(tab: BrowserTab, step: Step) {
   }
 }
 
-test "whatever a tab does next, a phrase that it hadn't heard of is kept" {
+// This leaves an example, which is replaced without a question, and a step to undo and to redo.
+fn open_for_any_step() -> BrowserTab {
   tab = open_tab("/")
-
-  // This leaves an example, which is replaced without a question, and a step to undo and to redo.
   for cycle in ["4", "3", "5"] { tab.type("Cycle", cycle) }
   tab.click("Undo")
+  tab
+}
 
+test "whatever a tab does next, a phrase that it hadn't heard of is kept" {
+  tab = open_for_any_step()
   var newer = Example.adi.lesson()
   newer.add_phrase(written("dhim ta"))
   tab.store(:unsent, "lesson", json.encode(newer), is_heard: false)
@@ -117,6 +177,14 @@ test "whatever a tab does next, a phrase that it hadn't heard of is kept" {
   tab.reload()
   tab.click("Phrases")
   expect tab.is_visible("dhim ta")
+}
+
+test "whatever a tab does next, a damaged save that it hadn't heard of is reported once" {
+  tab = open_for_any_step()
+  tab.store(:unsent, "lesson", text_of(:cut_short, :rupaka), is_heard: false)
+  take_step(tab, Step.all[each(0..Step.all.size)])
+  wait(1s)
+  expect notices(tab) == 1
 }
 
 test "a tab that missed a shorter tala changes that one, and Undo goes back to it" {
