@@ -15,8 +15,6 @@ It's written in Stet. Stet's pages are experimental, and this one has been tried
 - **Should two phrases that look alike but are encoded differently count as two?** They do now.
 - **Should an ending follow its phrases through an uneven moment?** Rewording 5, 7 and 9 to 6, 8 and
   10, one at a time, loses the chosen ending. The page says so, and she chooses it again.
-- **Should the page say when the saved lesson can't be read?** It opens on an example, or on what an
-  earlier version saved, without a word. At the next save the text is kept as "lesson.unread".
 - **Should the browser keep more than one lesson?** A link is the only other copy, and Undo ends
   with a reload. A browser that won't copy text gives no link.
 
@@ -40,6 +38,11 @@ The playhead shows each syllable beside its hand count. To practice, turn on **E
 The browser keeps one lesson, with Undo. **Copy link** puts the whole lesson in a link, to send to
 students or to keep, and **Print** makes a practice sheet. A phrase that's half typed is kept until
 the browser's tab is closed.
+
+If the saved lesson can't be read, the page opens on what an earlier version saved, or else on an
+example, and says so in a notice that stays until it's dismissed. The notice is shown at each visit
+until there's a new save, and also in an open tab that finds such a save. The unread text is kept:
+a new save first copies it to "lesson.unread", and never touches an earlier version's.
 
 ## The rules, and what's proved
 
@@ -103,9 +106,10 @@ and the speaker.
 - Playing: which stroke a syllable gets, where **Ending only** begins, silencing the drum or the
   hands, and the clock. That uses floats to find which exact position has been reached, and tests
   check when each sound is sent. The drum is synthesized, and no person has listened to it.
-- Saving, Undo, and that a sound lesson comes through a link unchanged. A tab reads the newest saved
-  lesson before it changes it, but two that save within a few milliseconds can still lose a change.
-  The lesson is saved where it outlasts a crash, though no test crashes a browser.
+- Saving, Undo, the notice of a save that can't be read, and that a sound lesson comes through a
+  link unchanged. A tab reads the newest saved lesson before it changes it, but two that save within
+  a few milliseconds can still lose a change. The lesson is saved where it outlasts a crash, though
+  no test crashes a browser.
 
 samples.tests has a plain model that counts a lesson out pulse by pulse. The score, the lines and the
 clock are compared with it on generated lessons, and the page itself on one of 256 beats and 40 clips.

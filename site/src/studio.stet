@@ -1,6 +1,7 @@
 // The lesson that's open, and what follows from it. It's saved in the browser at every change.
 import storage
 import extra/undo
+import widgets/toasts
 import ./examples { Example }
 import ./lesson { Lesson }
 import ./score { room_in, score_of, standing_in }
@@ -22,8 +23,26 @@ pub live standing = standing_in(@lesson)
 pub live can_undo = @history.can_undo()
 pub live can_redo = @history.can_redo()
 
+// What an earlier version saved stops mattering once there's a newer save.
+live is_unreadable = @saved.is_unreadable or (@saved.found is none and @saved_before.is_unreadable)
+
+// An edit can find such a save and write over it in one step, which the task below wouldn't see.
+var is_warning_due = false
+
+task warn_of_unreadable {
+  run while @is_unreadable or @is_warning_due
+
+  problem = "Your saved lesson couldn't be read, so this is another lesson."
+  toasts.show("{problem} A link to yours would bring it back.", kind: :error, duration: 0s)
+  @is_warning_due = false
+}
+
 // A tab that was frozen may not have heard of another's save, and mustn't write over it.
-pub fn catch_up() { @saved.read_again() }
+pub fn catch_up() {
+  was_unreadable = @is_unreadable
+  @saved.read_again()
+  if @is_unreadable and not was_unreadable { @is_warning_due = true }
+}
 
 // Every edit comes through here, and is one step for Undo.
 pub fn change<E>(make_change: fn(edit Lesson) fails E) fails E {

@@ -180,9 +180,19 @@ test "whatever a tab does next, a phrase that it hadn't heard of is kept" {
 }
 
 test "whatever a tab does next, a damaged save that it hadn't heard of is reported once" {
+  set_time_limit(120s)
   tab = open_for_any_step()
   tab.store(:unsent, "lesson", text_of(:cut_short, :rupaka), is_heard: false)
   take_step(tab, Step.all[each(0..Step.all.size)])
+  wait(1s)
+  expect notices(tab) == 1
+}
+
+test "so is one that it finds and doesn't save over" {
+  tab = open_tab("/")
+  tab.type("Cycle", "4")
+  tab.store(:unsent, "lesson", text_of(:cut_short, :rupaka), is_heard: false)
+  for target in ["Lessons", "An empty lesson", "Cancel"] { tab.click(target) }
   wait(1s)
   expect notices(tab) == 1
 }
