@@ -2,6 +2,7 @@ import site
 import widgets/dialog
 import widgets/toasts
 import widgets/tooltips
+import ./copier { BrowserClipboard, Copier }
 import ./keys
 import ./player
 import ./speaker { Speaker, WebAudio }
@@ -14,7 +15,7 @@ import ./views/verdict { Verdict }
 
 const config = site.Config { base: "./" }
 
-with Speaker = WebAudio {}
+with Speaker = WebAudio {}, Copier = BrowserClipboard {}
 
 // When the desk is under the timeline, following the playhead would scroll it out of reach.
 fn turn_to_desk() {

@@ -3,6 +3,7 @@ import browser
 import router
 import widgets/dialog
 import widgets/toasts
+import ./copier { Copier }
 import ./examples { Example }
 import ./lesson { Lesson }
 import ./link
@@ -19,7 +20,7 @@ pub action copy_link() {
   }
 
   (address, _) = window.location.href.cut('#')
-  if await Clipboard.write("{address}#{link.fragment_for(studio.lesson)}") {
+  if await Copier.write("{address}#{link.fragment_for(studio.lesson)}") is :copied {
     toasts.show("Link copied. It holds the whole lesson.", kind: :success)
   } else {
     toasts.show("This browser wouldn't copy the link.", kind: :error)
