@@ -144,3 +144,25 @@ test "rewording such a phrase takes its bar line out of the ending" {
   tab.click("Save")
   expect verdict(tab)[0] == "5 (6) 5 (6) 5 = 27 pulses"
 }
+
+data NoClipboard {}
+
+NoClipboard is Copier {
+  fn write(self, _text: Str) -> Copier.write { :refused }
+}
+
+const link_field = "Link to this lesson"
+
+test "a browser that won't copy shows the link, which opens in another"
+    with Copier = NoClipboard {} {
+  tab = open_tab("/")
+  tab.click("Copy link")
+  expect tab.has_text(css("dialog"), "by hand") and not tab.has_text(css("body"), "copied")
+  shown = tab.value(link_field)
+  expect shown == "https://page.test{link_to(:adi)}"
+
+  // An empty lesson comes first, since a new browser would show this example anyway.
+  student = open_tab(link_to(:blank), browser: "phone")
+  student.visit("/#{shown.cut('#').1 else ""}")
+  expect verdict(student)[0] == "5 (3) 7 (3) 9 = 27 pulses"
+}
