@@ -1,8 +1,8 @@
 import json
 import test_tabs { BrowserTab, css, open_blank_tab, open_tab, wait }
-import ./helpers { verdict }
-import ./phrase { Phrase, Pulse }
-import ./samples { Place, lesson_with }
+import ./helpers { open_lesson, verdict }
+import ./phrase { Phrase, Pulse, written }
+import ./samples { Place, largest, lesson_with }
 
 with test_tabs
 
@@ -165,4 +165,44 @@ test "a browser that won't copy shows the link, which opens in another"
   student = open_tab(link_to(:blank), browser: "phone")
   student.visit("/#{shown.cut('#').1 else ""}")
   expect verdict(student)[0] == "5 (3) 7 (3) 9 = 27 pulses"
+}
+
+test "any lesson's link is shown whole and selected, and fits a phone"
+    with Copier = NoClipboard {} {
+  set_time_limit(120s)
+  lesson =
+    [Example.blank.lesson(), lesson_with(written("த தி , தோம்"), :clip), largest(:five)][each(0..3)]
+  tab = open_lesson(lesson)
+  tab.resize(340, 600)
+  tab.click("Copy link")
+  box = tab.bounding_box(css("dialog"))
+  expect box.x >= 0.0
+    and box.x + box.width <= 340.0
+    and not tab.overflows_horizontally(css("dialog"))
+  close = tab.bounding_box("Close")
+  expect box.y >= 0.0 and close.y + close.height <= min(box.y + box.height, 600.0)
+  tab.press("ctrl+c")
+  expect tab.copied() == tab.value(link_field)
+  expect link.lesson_in(tab.value(link_field).cut('#').1 else "") == lesson
+}
+
+test "the link stays until it's closed, and the next one is up to date"
+    with Copier = NoClipboard {} {
+  tab = open_tab("/")
+  tab.click("Copy link")
+  wait(10m)
+  tab.point_at(css("html"), 2.0, 2.0)
+  tab.pointer_down()
+  tab.pointer_up()
+  expect tab.is_visible(link_field)
+  if each(true, false) { tab.click("Close") } else { tab.press("escape") }
+  expect tab.count(link_field) == 0
+  for target in ["Lessons", "An empty lesson", "Copy link"] { tab.click(target) }
+  expect tab.value(link_field).ends_with(link_to(:blank)) and tab.is_focused(link_field)
+}
+
+test "a link that was copied isn't shown" {
+  tab = open_tab("/")
+  tab.click("Copy link")
+  expect tab.has_text(css(".toast"), "Link copied.") and tab.count(css("dialog")) == 0
 }
