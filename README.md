@@ -16,7 +16,7 @@ It's written in Stet. Stet's pages are experimental, and this one has been tried
 - **Should an ending follow its phrases through an uneven moment?** Rewording 5, 7 and 9 to 6, 8 and
   10, one at a time, loses the chosen ending. The page says so, and she chooses it again.
 - **Should the browser keep more than one lesson?** A link is the only other copy, and Undo ends
-  with a reload. A browser that won't copy text gives no link.
+  with a reload.
 
 ## How to use it
 
@@ -36,8 +36,9 @@ The playhead shows each syllable beside its hand count. To practice, turn on **E
 **Loop**, and silence the drum once you can say it alone. The arrow keys step by pulses.
 
 The browser keeps one lesson, with Undo. **Copy link** puts the whole lesson in a link, to send to
-students or to keep, and **Print** makes a practice sheet. A phrase that's half typed is kept until
-the browser's tab is closed.
+students or to keep. If the browser won't copy it, the page shows it, selected, to copy by hand.
+**Print** makes a practice sheet. A phrase that's half typed is kept until the browser's tab is
+closed.
 
 If the saved lesson can't be read, the page opens on what an earlier version saved, or else on an
 example, and says so in a notice that stays until it's dismissed. The notice is shown at each visit
@@ -110,6 +111,7 @@ and the speaker.
   link unchanged. A tab reads the newest saved lesson before it changes it, but two that save within
   a few milliseconds can still lose a change. The lesson is saved where it outlasts a crash, though
   no test crashes a browser.
+- Copying a link, and showing it when the browser won't.
 
 samples.tests has a plain model that counts a lesson out pulse by pulse. The score, the lines and the
 clock are compared with it on generated lessons, and the page itself on one of 256 beats and 40 clips.
@@ -131,8 +133,8 @@ clock are compared with it on generated lessons, and the page itself on one of 2
 
 It's all in site/src. The rules have no vars or views: beats, phrase, tala, passage, ending, fitting,
 lesson and score. Nor do sheet and spiral, which do the layout, cues and transport, which do the
-timing, and link. The state is in studio, player and typing, the sound is in speaker, and views/
-draws it.
+timing, and link. The state is in studio, player and typing, the sound is in speaker, the
+clipboard is in copier, and views/ draws it.
 
 The page uses Stet's look, icons, tabs, menus, dialog, toasts, tooltips, shortcuts, sortable, undo
 and pagination. It leaves these parts:

@@ -10,6 +10,11 @@ import ./link
 import ./player
 import ./studio
 
+// A link that the browser wouldn't copy, which is shown until it's closed.
+pub var uncopied_link: Text? = none
+
+pub fn close_link() { @uncopied_link = none }
+
 pub action copy_link() {
   skip if running
 
@@ -20,10 +25,11 @@ pub action copy_link() {
   }
 
   (address, _) = window.location.href.cut('#')
-  if await Copier.write("{address}#{link.fragment_for(studio.lesson)}") is :copied {
+  whole_link = "{address}#{link.fragment_for(studio.lesson)}"
+  if await Copier.write(whole_link) is :copied {
     toasts.show("Link copied. It holds the whole lesson.", kind: :success)
   } else {
-    toasts.show("This browser wouldn't copy the link.", kind: :error)
+    @uncopied_link = whole_link
   }
 }
 

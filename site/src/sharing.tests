@@ -181,9 +181,14 @@ test "any lesson's link is shown whole and selected, and fits a phone"
     and not tab.overflows_horizontally(css("dialog"))
   close = tab.bounding_box("Close")
   expect box.y >= 0.0 and close.y + close.height <= min(box.y + box.height, 600.0)
+  shown = tab.value(link_field)
+  expect link.lesson_in(shown.cut('#').1 else "") == lesson
+
+  // `tab.copied()` doesn't see what the keyboard copies, so this pastes it.
   tab.press("ctrl+c")
-  expect tab.copied() == tab.value(link_field)
-  expect link.lesson_in(tab.value(link_field).cut('#').1 else "") == lesson
+  for target in ["Close", "Phrases"] { tab.click(target) }
+  tab.press_in("New phrase", "ctrl+v")
+  expect tab.value("New phrase") == shown
 }
 
 test "the link stays until it's closed, and the next one is up to date"
@@ -191,7 +196,7 @@ test "the link stays until it's closed, and the next one is up to date"
   tab = open_tab("/")
   tab.click("Copy link")
   wait(10m)
-  tab.point_at(css("html"), 2.0, 2.0)
+  tab.point_at(css("dialog"), -20.0, -20.0)
   tab.pointer_down()
   tab.pointer_up()
   expect tab.is_visible(link_field)

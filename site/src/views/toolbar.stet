@@ -5,6 +5,7 @@ import ../examples { Example }
 import ../sharing
 import ../studio
 import ./help { Help }
+import ./link_dialog { LinkDialog }
 
 pub view Toolbar() {
   var shows_help = false
@@ -50,4 +51,5 @@ pub view Toolbar() {
     </button>
   </div>
   if @shows_help { <Help on.close={@shows_help = false}/> }
+  if sharing.uncopied_link is some(link) { <LinkDialog link={link} on.close={sharing.close_link()}/> }
 }
