@@ -10,14 +10,6 @@ It's written in Stet. Stet's pages are experimental, and this one has been tried
     stet prove
     stet release        # writes the site to site/dist
 
-## Open questions for the owner
-
-- **Should two phrases that look alike but are encoded differently count as two?** They do now.
-- **Should an ending follow its phrases through an uneven moment?** Rewording 5, 7 and 9 to 6, 8 and
-  10, one at a time, loses the chosen ending. The page says so, and she chooses it again.
-- **Should the browser keep more than one lesson?** A link is the only other copy, and Undo ends
-  with a reload.
-
 ## How to use it
 
 The page opens on a finished lesson, so press **Play** first. To make your own, go through the tabs.
@@ -35,7 +27,7 @@ The page opens on a finished lesson, so press **Play** first. To make your own, 
 The playhead shows each syllable beside its hand count. To practice, turn on **Ending only** and
 **Loop**, and silence the drum once you can say it alone. The arrow keys step by pulses.
 
-The browser keeps one lesson, with Undo. **Copy link** puts the whole lesson in a link, to send to
+The browser keeps the lesson, with Undo. **Copy link** puts the whole lesson in a link, to send to
 students or to keep. If the browser won't copy it, the page shows it, selected, to copy by hand.
 **Print** makes a practice sheet. A phrase that's half typed is kept until the browser's tab is
 closed.
@@ -44,6 +36,13 @@ If the saved lesson can't be read, the page opens on what an earlier version sav
 example, and says so in a notice that stays until it's dismissed. The notice is shown at each visit
 until there's a new save, and also in an open tab that finds such a save. The unread text is kept:
 a new save first copies it to "lesson.unread", and never touches an earlier version's.
+
+## Limits
+
+- Two spellings that look alike but are encoded differently are two phrases.
+- Rewording that makes the chosen ending uneven loses it, and the teacher chooses it again.
+- The browser keeps one lesson. A link is the only other copy, and Undo ends with a reload.
+- A saved lesson with an odd phrase, such as "ta;ka", opens, though a link to it is refused.
 
 ## The rules, and what's proved
 

@@ -8,7 +8,7 @@ const glossary: List<(Text, Text)> = [
   ("Pulse", "An equal part of a beat. Each syllable takes one, and so does each comma."),
   (
     "Phrase",
-    "Syllables with spaces between them, so “takadimi” is one pulse. A dash is never a pause, and nor is a bar line. Write a comma for one.",
+    "Syllables with spaces between them, so “takadimi” is one pulse. A dash is never a pause, and nor is a bar line. For a pause, write a comma.",
   ),
   ("Clip", "A phrase that's repeated at one subdivision, or nadai, on the way to the ending."),
   (
