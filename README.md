@@ -74,9 +74,10 @@ and the speaker.
   one, that tile hangs over the line's end, and the sheet is wide enough for it. That the letters
   fit in the tile is only tested. (sheet.stet)
 - **A typed phrase counts only what's said.** It has a syllable, and each of its syllables has a
-  letter in it. Each word and pause that's found in the text is one pulse, in order, and there are no
-  others. Words with letters are refused only if one is too long or the phrase is. Finding them is
-  only tested: which marks part words, which are pauses, and which can't be seen. (phrase.stet)
+  letter in it. Each word and pause that's found in the text is one pulse, in order, and there are
+  no others. If every word has a letter, it's refused only if a word or the phrase is too long.
+  Finding the words is only tested: which marks part them, which are pauses, and which can't be
+  seen. (phrase.stet)
 - **No syllable is lost from the drum.** Each has one stroke, as it begins, and a pause has none.
   Each beat has its hand's sound unless the hand is still, and the bell rings once, on the landing.
   (cues.stet)
@@ -89,13 +90,13 @@ and the speaker.
 - A link is also refused if it has a phrase that typing has never given, such as pauses alone or the
   syllable "ta;ka". A clip's rest is the one exception. It's proved that a link's every phrase goes
   through this check, and that one of pauses alone can't pass. The rest of the check is only tested.
-- Earlier versions of the page took "॥", "(", "ta—ta" or an invisible mark for a syllable. A link or
-  a save that has one opens with the same pulses and the same ending, and still gives a link. The
-  phrase changes only when it's reworded. This is only tested.
 - Storage doesn't get that second check, since a lesson that fails one is replaced whole. So one
   that was saved from such a link, before they were refused, still opens with its odd phrase, and
   can offer it. **Copy link** names that phrase, and gives no link until it's reworded or removed
   wherever it's used.
+- Earlier versions of the page took "॥", "(", "ta—ta" or an invisible mark for a syllable. A link or
+  a save that has one opens with the same pulses and the same ending, and still gives a link. The
+  phrase changes only when it's reworded. This is only tested.
 
 ## What's only tested
 
