@@ -51,5 +51,7 @@ pub view Toolbar() {
     </button>
   </div>
   if @shows_help { <Help on.close={@shows_help = false}/> }
-  if sharing.uncopied_link is some(link) { <LinkDialog link={link} on.close={sharing.close_link()}/> }
+  if sharing.uncopied_link is some(link) {
+    <LinkDialog link={link} on.close={sharing.close_link()}/>
+  }
 }
