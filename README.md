@@ -19,7 +19,7 @@ The page opens on a finished lesson, so press **Play** first. To make your own, 
    and a semicolon is two. A dash is never a pause: "-", "–" and "—", like the bar lines "|", "।"
    and "॥", part two syllables and take no time. A word with a letter in it is one syllable, so
    "takadimi" is one pulse. Any other word, such as "(", "_" or "3", is refused, since it may or may
-   not mean a pause. Tick the phrases that endings may use.
+   not mean a pause. Tick the phrases that an ending's statements may use.
 3. **Clips.** Arrange phrases and rests from the first beat, each at 2 to 9 pulses to a beat.
 4. **Ending.** Say where the song returns, on a beat or between two, and choose an ending.
    `5 (3) 7 (3) 9` means phrases of 5, 7 and 9 pulses, with gaps of 3.
@@ -36,6 +36,36 @@ If the saved lesson can't be read, the page opens on what an earlier version sav
 example, and says so in a notice that stays until it's dismissed. The notice is shown at each visit
 until there's a new save, and also in an open tab that finds such a save. The unread text is kept:
 a new save first copies it to "lesson.unread", and never touches an earlier version's.
+
+## Repeats and struck gaps
+
+**Repeats,** in the Ending tab, is the most times that a statement may say its phrase, from 1 to 4.
+There's no gap between repeats, and a statement may pass 32 pulses. There are two kinds of ending:
+
+- Three statements that are each said the same number of times, as in `5×2 (3) 6×2 (3) 7×2`.
+- One phrase said 1, 2, 3 times or 2, 3, 4 times, or either in reverse, as in `5 (3) 5×2 (3) 5×3`.
+
+Same, Growing and Shrinking go by the statements' whole lengths. Endings from different phrases are
+different, even if they sound alike. The least rest comes first, then the fewest repeats in all,
+then Same, Growing and Shrinking, then the shortest gap, and then the order of the phrases. When
+nothing listed fills the room, the page names the least number of repeats that would, if there is
+one. The timeline and the printout mark where each repeat begins, and the playhead counts them.
+
+**Gaps say** is nothing, or any one phrase of up to 12 pulses, ticked or not. Each gap begins with
+that whole phrase and is silent for the rest, so "tam" in a gap of 3 is "tam , ,". A gap that's
+shorter than the phrase is never offered. The formula keeps its numbers, and the gap's words are
+given beside it.
+
+- Changing either choice never changes the chosen ending. When an Undo, a reload or a link brings an
+  ending, the choices go to where it's listed. **Repeats** is only raised for that, as the longest
+  gap is.
+- Rewording a statement's phrase changes every repeat. Rewording the gap's changes both gaps, and
+  keeps their length.
+- If the gap's phrase is removed, or reworded to be longer than the gap, the ending has lost a
+  phrase. It keeps the old words, and comes back when she has them again.
+- **Gaps say** follows its phrase when that's reworded, and goes back to nothing once the phrase is
+  gone or has more than 12 pulses.
+- A link is refused if its ending has any other repeats, or a phrase that's longer than its gap.
 
 ## Limits
 
@@ -119,8 +149,7 @@ clock are compared with it on generated lessons, and the page itself on one of 2
 ## Where the brief was silent
 
 - An ending lands when its last pulse ends. The landing itself belongs to the song, and has a bell.
-- Gaps are silent, since a syllable in one wouldn't be from the teacher's phrases.
-- Each statement is one of her phrases as she wrote it. Phrases aren't joined or stretched.
+- Each statement says one of her phrases as she wrote it. Phrases aren't joined or stretched.
 - An ending that's shorter than the room is offered too, with the exact rest before it. Those that
   need no rest come first.
 - A lesson has up to 32 beats in a cycle, 8 cycles, 20 phrases of 32 pulses, and 40 clips. A gap has
