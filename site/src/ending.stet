@@ -2,12 +2,16 @@
 // own: it's always laid out backward from the landing point, so it can't miss.
 import json { Json }
 import ./beats { Nadai }
-import ./passage { Passage, Role }
+import ./passage { Passage, Repeat, Role, take_turns }
 import ./phrase { Phrase, Pulse }
 
 pub const max_gap = 12
+pub const max_times = 4
 
 pub type Gap = Int where 0 <= it <= max_gap
+
+// How many times a statement says its phrase.
+pub type Times = Int where 1 <= it <= max_times
 
 pub table Shape | label: Str {
   same          | "Same"
@@ -27,17 +31,6 @@ pub fn are_even(first: Phrase, second: Phrase, third: Phrase) -> Bool {
 
 pub data Trio { first: Phrase, second: Phrase, third: Phrase } where are_even(first, second, third)
 
-pub fn Trio.size(self) -> Int { @first.size() + @second.size() + @third.size() }
-
-pub fn Trio.shape(self) -> Shape {
-  claim (result == :same) == (@first == @second and @second == @third)
-  claim (result == :growing) == (@first.pulses.size < @second.pulses.size < @third.pulses.size)
-  claim (result == :shrinking) == (@first.pulses.size > @second.pulses.size > @third.pulses.size)
-
-  if @first.size() < @second.size() { return :growing }
-  if @first.size() > @second.size() { :shrinking } else { :same }
-}
-
 pub fn Trio.is_from(self, phrases: [Phrase]) -> Bool {
   claim result == (phrases.has(@first) and phrases.has(@second) and phrases.has(@third))
 
@@ -56,46 +49,144 @@ pub fn Trio.reworded(self, before: Phrase, after: Phrase) -> Trio? {
   if are_even(first, second, third) { Trio { first, second, third } } else { none }
 }
 
-pub data Ending { trio: Trio, gap: Gap, nadai: Nadai }
+// The times for each of the three statements. Saves and links hold these names.
+pub table Pattern | first: Times | second: Times | third: Times {
+  once            | 1            | 1             | 1
+  twice           | 2            | 2             | 2
+  thrice          | 3            | 3             | 3
+  four_times      | 4            | 4             | 4
+  one_two_three   | 1            | 2             | 3
+  two_three_four  | 2            | 3             | 4
+  three_two_one   | 3            | 2             | 1
+  four_three_two  | 4            | 3             | 2
+}
 
-pub Ending is Json
+// The patterns are just those whose times stay the same, or step up or down by one.
+claim every first in 1..=4 {
+  every second in 1..=4 {
+    every third in 1..=4 {
+      Pattern.all.count(it => it.first == first and it.second == second and it.third == third)
+        == if second - first == third - second and -1 <= second - first <= 1 { 1 } else { 0 }
+    }
+  }
+}
 
-pub fn Ending.size(self) -> Int { @trio.size() + 2 * @gap }
+pub fn Pattern.most(self) -> Times { max(@first, @third) }
+
+pub fn Pattern.total(self) -> Int { @first + @second + @third }
+
+// Only one phrase can be said more or fewer times as the ending goes on.
+pub fn Pattern.suits(self, trio: Trio) -> Bool {
+  claim result
+    == ((@first == @second and @second == @third)
+      or (trio.first == trio.second and trio.second == trio.third))
+
+  @first == @second or trio.first.size() == trio.second.size()
+}
+
+// The pulses in all three statements.
+pub fn Trio.size(self, repeats: Pattern) -> Int {
+  repeats.first * @first.size() + repeats.second * @second.size() + repeats.third * @third.size()
+}
+
+pub fn Trio.shape(self, repeats: Pattern) -> Shape {
+  proved require repeats.suits(self)
+
+  // It goes by the statements' whole lengths.
+  spec a = repeats.first * @first.pulses.size
+  spec b = repeats.second * @second.pulses.size
+  spec c = repeats.third * @third.pulses.size
+  claim (result == :same) == (@first == @second and @second == @third and a == b and b == c)
+  claim (result == :growing) == (a < b < c)
+  claim (result == :shrinking) == (a > b > c)
+
+  step = repeats.second * @second.size() - repeats.first * @first.size()
+  if step > 0 { return :growing }
+  if step < 0 { :shrinking } else { :same }
+}
+
+pub data Ending { trio: Trio, gap: Gap, nadai: Nadai, repeats: Pattern = :once }
+  where repeats.suits(trio)
+
+// An ending with no repeats is written just as it was before there were any.
+pub Ending is Json { omits_defaults = true }
+
+pub fn Ending.size(self) -> Int { @trio.size(@repeats) + 2 * @gap }
 
 pub fn Ending.length(self) -> Int { @size() * @nadai.pulse }
 
-// The lengths in pulses, with the gaps in brackets, as in "5 (2) 5 (2) 5".
-pub fn Ending.formula(self) -> Text {
-  between = if @gap == 0 { " + " } else { " ({@gap}) " }
-  [@trio.first, @trio.second, @trio.third].map(phrase => "{phrase.size()}").join(between)
+pub fn Ending.shape(self) -> Shape { @trio.shape(@repeats) }
+
+// Writes the three statements, each with its times unless it's said once.
+pub fn Ending.spelled(self, between: Str, spell: fn(Phrase) -> Text) -> Text {
+  [(@trio.first, @repeats.first), (@trio.second, @repeats.second), (@trio.third, @repeats.third)]
+    .map(((phrase, times)) => if times == 1 { spell(phrase) } else { "{spell(phrase)}×{times}" })
+    .join(between)
 }
 
+// The lengths in pulses, with the gaps in brackets, as in "5 (2) 5×2 (2) 5×3".
+pub fn Ending.formula(self) -> Text {
+  @spelled(if @gap == 0 { " + " } else { " ({@gap}) " }, phrase => "{phrase.size()}")
+}
+
+// These passages are a statement, which says the whole phrase this many times and counts them.
+spec fn are_statement(passages: [Passage], number: Int, phrase: Phrase, times: Int) -> Bool {
+  passages.size == times and every done, passage in passages {
+    passage.role == :statement(number)
+      and passage.pulses == phrase.pulses
+      and if passage.repeat is some(repeat) {
+        times > 1 and repeat.number == done + 1 and repeat.out_of == times
+      } else {
+        times == 1
+      }
+  }
+}
+
+// There's a passage for each repeat and for each gap.
 pub fn Ending.passages(self, landing: Int) -> List<Passage> {
-  claim result.size == 5
+  claim result.size == @repeats.total() + 2
 
   // It runs without a break, at one speed, and its last pulse ends exactly on the landing point.
   claim result[0].start == landing - @length()
-  claim every i in 1..5 { result[i].start == result[i - 1].end() }
+  claim every i in 1..result.size { result[i].start == result[i - 1].end() }
   claim every passage in result { passage.nadai == @nadai }
-  claim result[4].end() == landing
+  claim result[result.size - 1].end() == landing
 
-  claim result.map(passage => passage.role)
-    == [:statement(1), :gap, :statement(2), :gap, :statement(3)]
+  // Every repeat is there whole.
+  spec early = @repeats.first
+  spec late = early + 1 + @repeats.second
+  claim are_statement(result[..early], 1, @trio.first, @repeats.first)
+  claim are_statement(result[early + 1..late], 2, @trio.second, @repeats.second)
+  claim are_statement(result[late + 1..], 3, @trio.third, @repeats.third)
 
-  // Each phrase is there whole, and the gaps are equal and silent.
-  claim result[0].pulses == @trio.first.pulses
-  claim result[2].pulses == @trio.second.pulses
-  claim result[4].pulses == @trio.third.pulses
-  claim result[1].pulses == result[3].pulses and result[1].pulses.size == @gap
-  claim every pulse in result[1].pulses { pulse is none }
+  // The gaps are equal and silent.
+  claim result[early].role == :gap and result[late].role == :gap
+  claim result[early].pulses == result[late].pulses and result[early].pulses.size == @gap
+  claim every pulse in result[early].pulses { pulse is none }
 
   silence = List<Pulse>.filled(@gap, none)
-  third = ending_at(landing, :statement(3), @nadai, @trio.third.pulses)
-  second_gap = ending_at(third.start, :gap, @nadai, silence)
-  second = ending_at(second_gap.start, :statement(2), @nadai, @trio.second.pulses)
-  first_gap = ending_at(second.start, :gap, @nadai, silence)
-  first = ending_at(first_gap.start, :statement(1), @nadai, @trio.first.pulses)
-  [first, first_gap, second, second_gap, third]
+  third = statement_ending_at(landing, 3, @nadai, @trio.third, @repeats.third)
+  second_gap = ending_at(third[0].start, :gap, @nadai, silence)
+  second = statement_ending_at(second_gap.start, 2, @nadai, @trio.second, @repeats.second)
+  first_gap = ending_at(second[0].start, :gap, @nadai, silence)
+  first = statement_ending_at(first_gap.start, 1, @nadai, @trio.first, @repeats.first)
+  first + [first_gap] + second + [second_gap] + third
+}
+
+fn statement_ending_at(
+  end: Int,
+  number: Int,
+  nadai: Nadai,
+  phrase: Phrase,
+  times: Times,
+) -> List<Passage> {
+  List.filled_by(times, done => Passage {
+    role: :statement(number),
+    start: end - (times - done) * phrase.size() * nadai.pulse,
+    nadai,
+    pulses: phrase.pulses,
+    repeat: if times == 1 { none } else { Repeat { number: done + 1, out_of: times } },
+  })
 }
 
 fn ending_at(end: Int, role: Role, nadai: Nadai, pulses: [Pulse]) -> Passage {

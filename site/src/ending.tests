@@ -1,3 +1,4 @@
+import json
 import ./beats { fraction_text, ticks_per_beat }
 import ./phrase { written }
 
@@ -13,7 +14,7 @@ expect not are_even(four, written("ta ka ju nu"), four)
 test "a growing ending in fives lands half a beat after the tenth beat has gone" {
   ending = Ending { trio: Trio { first: three, second: four, third: five }, gap: 2, nadai: :five }
   passages = ending.passages(10 * ticks_per_beat + 1260)
-  expect ending.formula() == "3 (2) 4 (2) 5" and ending.trio.shape() == :growing
+  expect ending.formula() == "3 (2) 4 (2) 5" and ending.shape() == :growing
 
   // Sixteen pulses are 3 1/5 beats, and 10 1/2 less that is 7 3/10.
   expect passages.map(passage => fraction_text(passage.start))
@@ -22,4 +23,37 @@ test "a growing ending in fives lands half a beat after the tenth beat has gone"
   expect notes.map(note => note.syllable else ",").join(" ")
     == "ta ki ta , , ta ka di mi , , ta di gi na tom"
   expect fraction_text(notes[15].start) == "10 3/10" and fraction_text(notes[15].end) == "10 1/2"
+}
+
+const fives = Trio { first: five, second: five, third: five }
+const rising = Trio { first: three, second: four, third: five }
+
+test "a formula gives each statement's repeats, and its shape goes by their whole lengths" {
+  endings = Pattern.all.map(repeats => Ending { trio: fives, gap: 3, nadai: :four, repeats })
+  expect endings.map(ending => (ending.formula(), ending.size(), ending.shape())) == [
+    ("5 (3) 5 (3) 5", 21, :same),
+    ("5×2 (3) 5×2 (3) 5×2", 36, :same),
+    ("5×3 (3) 5×3 (3) 5×3", 51, :same),
+    ("5×4 (3) 5×4 (3) 5×4", 66, :same),
+    ("5 (3) 5×2 (3) 5×3", 36, :growing),
+    ("5×2 (3) 5×3 (3) 5×4", 51, :growing),
+    ("5×3 (3) 5×2 (3) 5", 36, :shrinking),
+    ("5×4 (3) 5×3 (3) 5×2", 51, :shrinking),
+  ]
+  expect Ending { trio: rising, gap: 0, nadai: :four, repeats: :twice }.formula()
+    == "3×2 + 4×2 + 5×2"
+}
+
+test "repeats follow one another with no gap, and are counted" {
+  ending = Ending { trio: fives, gap: 2, nadai: :four, repeats: :one_two_three }
+  passages = ending.passages(34 * 630)
+  expect passages.map(passage => passage.start / 630) == [0, 5, 7, 12, 17, 19, 24, 29]
+  expect passages.map(passage => passage.repeat.map(it => "{it.number}/{it.out_of}") else "-")
+    == ["-", "-", "1/2", "2/2", "-", "1/3", "2/3", "3/3"]
+}
+
+test "three different phrases can't be read with times that step" {
+  saved = json.encode(Ending { trio: rising, gap: 0, nadai: :four, repeats: :twice })
+  expect json.try_decode<Ending>(saved.replace("twice", "thrice"))?.repeats == :thrice
+  expect json.try_decode<Ending>(saved.replace("twice", "one_two_three")) is none
 }

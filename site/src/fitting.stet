@@ -104,19 +104,19 @@ pub fn offers(phrases: [Phrase], nadai: Nadai, longest_gap: Gap, room: Room) -> 
   var found = endings(trios(phrases), nadai, longest_gap)
     .filter(ending => ending.length() <= room.length())
     .map(ending => Offer { ending, start: room.landing - ending.length() })
-  found.sort_by(offer => (offer.start, Int(offer.ending.trio.shape()), offer.ending.gap))
+  found.sort_by(offer => (offer.start, Int(offer.ending.shape()), offer.ending.gap))
   found
 }
 
 // How many of these trios can fill the room exactly, so that the ending follows on from the clips.
 pub fn count_seamless(choices: [Trio], nadai: Nadai, longest_gap: Gap, room: Room) -> Int {
   claim result == choices.count(trio => any gap in 0..=longest_gap {
-    (trio.size() + 2 * gap) * nadai.pulse == room.length()
+    (trio.size(:once) + 2 * gap) * nadai.pulse == room.length()
   })
 
   if room.length() % nadai.pulse != 0 { return 0 }
   choices.count(trio => {
-    for_gaps = room.length() / nadai.pulse - trio.size()
+    for_gaps = room.length() / nadai.pulse - trio.size(:once)
     0 <= for_gaps <= 2 * longest_gap and for_gaps % 2 == 0
   })
 }

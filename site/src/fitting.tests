@@ -28,7 +28,7 @@ expect offers(phrases, :four, 12, Room { from: 99_999, landing: 0 }).is_empty()
 
 test "two phrases of one length are never mixed as if they were the same" {
   twins: List<Phrase> = [written("ta ka di mi"), written("ta ka ju nu")]
-  expect trios(twins).map(trio => trio.shape()) == [:same, :same]
+  expect trios(twins).map(trio => trio.shape(:once)) == [:same, :same]
 }
 
 test "the count of seamless endings agrees with the offers" {

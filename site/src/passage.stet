@@ -1,11 +1,21 @@
-// A passage is a phrase or a gap that has been given a speed and a place in time.
+// A passage is one saying of a phrase, or a gap, that has been given a speed and a place in time.
 import ./beats { Nadai, ticks_per_beat }
 import ./phrase { Pulse }
 
 // The three statements of an ending are numbered from 1.
 pub type Role = clip(id: Int) | statement(number: Int) | gap
 
-pub data Passage { role: Role, start: Int, nadai: Nadai, pulses: List<Pulse> }
+// Which saying of its phrase a statement has reached, counted from 1.
+pub data Repeat { number: Int, out_of: Int }
+
+// Only a statement that says its phrase more than once has its repeats counted.
+pub data Passage {
+  role: Role,
+  start: Int,
+  nadai: Nadai,
+  pulses: List<Pulse>,
+  repeat: Repeat? = none,
+}
 
 pub fn Passage.end(self) -> Int { @start + @pulses.size * @nadai.pulse }
 

@@ -98,8 +98,12 @@ pub fn counted_out(lesson: Lesson) -> List<Said> {
   Landing { cycle, beat, offset } = lesson.landing
   if lesson.ending is some(ending) {
     gap = List<Pulse>.filled(ending.gap, none)
-    pulses =
-      ending.trio.first.pulses + gap + ending.trio.second.pulses + gap + ending.trio.third.pulses
+    var pulses = List<Pulse>()
+    for _ in 0..ending.repeats.first { pulses.extend(ending.trio.first.pulses) }
+    pulses.extend(gap)
+    for _ in 0..ending.repeats.second { pulses.extend(ending.trio.second.pulses) }
+    pulses.extend(gap)
+    for _ in 0..ending.repeats.third { pulses.extend(ending.trio.third.pulses) }
     now = (cycle * lesson.tala.size + beat) * 2520
       + offset
       - pulses.size * 2520 / ending.nadai.per_beat

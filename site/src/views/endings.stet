@@ -20,14 +20,14 @@ task follow_chosen {
   ending = studio.lesson.ending else return
   @nadai = ending.nadai
   @longest_gap = max(@longest_gap, ending.gap)
-  if @shape != ending.trio.shape() { @shape = none }
+  if @shape != ending.shape() { @shape = none }
 }
 
 live phrases = studio.lesson.closing_phrases()
-live choices = trios(@phrases).filter(trio => is_wanted(trio.shape()))
+live choices = trios(@phrases).filter(trio => is_wanted(trio.shape(:once)))
 
 live found = offers(@phrases, @nadai, @longest_gap, studio.room)
-  .filter(offer => is_wanted(offer.ending.trio.shape()))
+  .filter(offer => is_wanted(offer.ending.shape()))
 
 fn is_wanted(candidate: Shape) -> Bool { @shape is none or @shape == candidate }
 

@@ -1,6 +1,6 @@
 // One ending on offer, drawn to scale against the landing point at its right.
 import ../beats { length_text, position_text }
-import ../ending { Ending, Trio }
+import ../ending { Ending }
 import ../fitting { Offer }
 import ../studio
 import ./symbols { Lamp, tone_of }
@@ -10,9 +10,12 @@ fn toggle(ending: Ending) {
   studio.change(lesson => lesson.choose(if lesson.ending == ending { none } else { ending }))
 }
 
-fn words_of(trio: Trio) -> Text {
-  if trio.shape() == :same { return "{trio.first.text()}  × 3" }
-  [trio.first, trio.second, trio.third].map(phrase => phrase.text()).join("  →  ")
+fn words_of(ending: Ending) -> Text {
+  if ending.shape() == :same and ending.repeats == :once {
+    return "{ending.trio.first.text()}  × 3"
+  }
+
+  ending.spelled("  →  ", phrase => phrase.text())
 }
 
 // `scale` is the number of ticks that the full width stands for.
@@ -42,6 +45,6 @@ pub view OfferCard(offer: Offer, scale: Int) {
       }
       <Lamp/>
     </span>
-    <span class="phrases">{words_of(@ending.trio)}</span>
+    <span class="phrases">{words_of(@ending)}</span>
   </button>
 }
