@@ -71,7 +71,7 @@ claim every first in 1..=4 {
   }
 }
 
-pub fn Pattern.most(self) -> Times { max(@first, @third) }
+pub fn Pattern.most(self) -> Times { max(@first, max(@second, @third)) }
 
 pub fn Pattern.total(self) -> Int { @first + @second + @third }
 
@@ -117,16 +117,20 @@ pub fn Ending.length(self) -> Int { @size() * @nadai.pulse }
 
 pub fn Ending.shape(self) -> Shape { @trio.shape(@repeats) }
 
-// Writes the three statements, each with its times unless it's said once.
-pub fn Ending.spelled(self, between: Str, spell: fn(Phrase) -> Text) -> Text {
+// Each statement's phrase, and how many times it's said.
+pub fn Ending.sayings(self) -> List<(Phrase, Times)> {
   [(@trio.first, @repeats.first), (@trio.second, @repeats.second), (@trio.third, @repeats.third)]
-    .map(((phrase, times)) => if times == 1 { spell(phrase) } else { "{spell(phrase)}×{times}" })
-    .join(between)
 }
 
 // The lengths in pulses, with the gaps in brackets, as in "5 (2) 5×2 (2) 5×3".
 pub fn Ending.formula(self) -> Text {
-  @spelled(if @gap == 0 { " + " } else { " ({@gap}) " }, phrase => "{phrase.size()}")
+  @sayings()
+    .map(((phrase, times)) => if times == 1 {
+      "{phrase.size()}"
+    } else {
+      "{phrase.size()}×{times}"
+    })
+    .join(if @gap == 0 { " + " } else { " ({@gap}) " })
 }
 
 // These passages are a statement, which says the whole phrase this many times and counts them.

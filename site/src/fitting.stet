@@ -1,6 +1,6 @@
 // Finds the endings that can be made from the teacher's phrases in the room that she has left.
 import ./beats { Nadai, ticks_per_beat }
-import ./ending { Ending, Gap, Trio, are_even }
+import ./ending { Ending, Gap, Pattern, Times, Trio, are_even }
 import ./phrase { Phrase }
 
 // The time between the end of the clips and the landing point. It's negative if they overrun.
@@ -10,7 +10,7 @@ pub fn Room.length(self) -> Int { @landing - @from }
 
 pub data Offer { ending: Ending, start: Int }
 
-// Every way to choose three statements.
+// Every way to choose the phrases of three statements.
 pub fn trios(phrases: [Phrase]) -> List<Trio> {
   claim every trio in result { trio.is_from(phrases) }
   claim every first in phrases {
@@ -50,48 +50,103 @@ spec fn comes_before(trio: Trio, phrases: [Phrase], i: Size, j: Size, k: Size) -
       and any at in 0..k { phrases.get(at) == trio.third })
 }
 
-// Each trio with each gap.
-fn endings(choices: [Trio], nadai: Nadai, longest_gap: Gap) -> List<Ending> {
-  claim every ending in result {
-    choices.has(ending.trio) and ending.nadai == nadai and ending.gap <= longest_gap
+// An ending without its gaps or its speed.
+pub data Statements { trio: Trio, repeats: Pattern } where repeats.suits(trio)
+
+// Each trio with each way to repeat it.
+pub fn statements(choices: [Trio], most_times: Times) -> List<Statements> {
+  claim every it in result {
+    choices.has(it.trio)
+      and it.repeats.first <= most_times
+      and it.repeats.second <= most_times
+      and it.repeats.third <= most_times
   }
 
   claim every trio in choices {
-    every gap in 0..=longest_gap { result.has(Ending { trio, gap, nadai }) }
+    every repeats: Pattern {
+      if repeats.suits(trio) and repeats.most() <= most_times {
+        result.has(Statements { trio, repeats })
+      }
+    }
   }
 
-  claim if choices.all_distinct(trio => trio) { result.all_distinct(ending => ending) }
+  claim if choices.all_distinct(trio => trio) { result.all_distinct(it => it) }
+
+  var found = List<Statements>()
+  for at, trio in choices {
+    invariant every it in found { choices[..at].has(it.trio) }
+
+    for repeats in Pattern.all {
+      if repeats.most() <= most_times and repeats.suits(trio) {
+        found.push(Statements { trio, repeats })
+      }
+    }
+  }
+
+  found
+}
+
+// Each choice of statements with each gap.
+fn endings(choices: [Statements], nadai: Nadai, longest_gap: Gap) -> List<Ending> {
+  claim every ending in result {
+    choices.has(Statements { trio: ending.trio, repeats: ending.repeats })
+      and ending.nadai == nadai
+      and ending.gap <= longest_gap
+  }
+
+  claim every it in choices {
+    every gap in 0..=longest_gap {
+      result.has(Ending { trio: it.trio, gap, nadai, repeats: it.repeats })
+    }
+  }
+
+  claim if choices.all_distinct(it => it) { result.all_distinct(ending => ending) }
 
   var found = List<Ending>()
-  for at, trio in choices {
-    invariant every ending in found { choices[..at].has(ending.trio) }
+  for at, choice in choices {
+    invariant every ending in found {
+      choices[..at].has(Statements { trio: ending.trio, repeats: ending.repeats })
+    }
 
-    for gap in 0..=longest_gap { found.push(Ending { trio, gap, nadai }) }
+    Statements { trio, repeats } = choice
+    for gap in 0..=longest_gap { found.push(Ending { trio, gap, nadai, repeats }) }
   }
 
   found
 }
 
 // The endings that fit, beginning with those that leave the least rest after the clips.
-pub fn offers(phrases: [Phrase], nadai: Nadai, longest_gap: Gap, room: Room) -> List<Offer> {
+pub fn offers(
+  phrases: [Phrase],
+  nadai: Nadai,
+  longest_gap: Gap,
+  room: Room,
+  most_times: Times = 1,
+) -> List<Offer> {
   // Counted forward from its start, pulse by pulse, each offer arrives exactly at the landing
   // point.
   claim every offer in result {
-    Ending { trio, gap, .. } = offer.ending
-    pulses = trio.first.size() + gap + trio.second.size() + gap + trio.third.size()
+    Ending { trio, gap, repeats, .. } = offer.ending
+    pulses = repeats.first * trio.first.size()
+      + gap
+      + repeats.second * trio.second.size()
+      + gap
+      + repeats.third * trio.third.size()
     (room.landing - offer.start) * nadai.per_beat == pulses * ticks_per_beat
   }
 
   // It's made of her phrases, it's what was asked for, and it doesn't talk over the clips.
   claim every offer in result { offer.ending.trio.is_from(phrases) }
   claim every offer in result {
-    offer.ending.nadai == nadai and offer.ending.gap <= longest_gap
+    offer.ending.nadai == nadai
+      and offer.ending.gap <= longest_gap
+      and offer.ending.repeats.most() <= most_times
   }
 
   claim every offer in result { offer.start >= room.from }
 
-  // Nothing that fits is left out, since `trios` and `endings` leave nothing out either.
-  claim every ending in endings(trios(phrases), nadai, longest_gap) {
+  // Nothing that fits is left out, since `trios`, `statements` and `endings` leave nothing out.
+  claim every ending in endings(statements(trios(phrases), most_times), nadai, longest_gap) {
     start = room.landing - ending.length()
     if start >= room.from { result.has(Offer { ending, start }) }
   }
@@ -99,24 +154,61 @@ pub fn offers(phrases: [Phrase], nadai: Nadai, longest_gap: Gap, room: Room) -> 
   // No ending is offered twice, as long as no phrase is given twice. A lesson's never are.
   claim if phrases.all_distinct(phrase => phrase) { result.all_distinct(offer => offer.ending) }
 
+  // The least rest comes first, and then the fewest repeats.
   claim every i in 1..result.size { result[i - 1].start <= result[i].start }
+  claim every i in 1..result.size {
+    if result[i - 1].start == result[i].start {
+      result[i - 1].ending.repeats.total() <= result[i].ending.repeats.total()
+    }
+  }
 
-  var found = endings(trios(phrases), nadai, longest_gap)
+  var found = endings(statements(trios(phrases), most_times), nadai, longest_gap)
     .filter(ending => ending.length() <= room.length())
     .map(ending => Offer { ending, start: room.landing - ending.length() })
-  found.sort_by(offer => (offer.start, Int(offer.ending.shape()), offer.ending.gap))
+  found.sort_by(
+    offer => (
+      offer.start,
+      offer.ending.repeats.total(),
+      Int(offer.ending.shape()),
+      offer.ending.gap,
+    )
+  )
   found
 }
 
-// How many of these trios can fill the room exactly, so that the ending follows on from the clips.
-pub fn count_seamless(choices: [Trio], nadai: Nadai, longest_gap: Gap, room: Room) -> Int {
-  claim result == choices.count(trio => any gap in 0..=longest_gap {
-    (trio.size(:once) + 2 * gap) * nadai.pulse == room.length()
+// Whether one of the gaps makes these fill the room exactly, and so follow on from the clips.
+fn Statements.can_fill(self, nadai: Nadai, longest_gap: Gap, room: Room) -> Bool {
+  claim result == any gap in 0..=longest_gap {
+    (@trio.size(@repeats) + 2 * gap) * nadai.pulse == room.length()
+  }
+
+  if room.length() % nadai.pulse != 0 { return false }
+  for_gaps = room.length() / nadai.pulse - @trio.size(@repeats)
+  0 <= for_gaps <= 2 * longest_gap and for_gaps % 2 == 0
+}
+
+// How many of these can fill the room exactly.
+pub fn count_seamless(choices: [Statements], nadai: Nadai, longest_gap: Gap, room: Room) -> Int {
+  claim result == choices.count(it => any gap in 0..=longest_gap {
+    (it.trio.size(it.repeats) + 2 * gap) * nadai.pulse == room.length()
   })
 
-  if room.length() % nadai.pulse != 0 { return 0 }
-  choices.count(trio => {
-    for_gaps = room.length() / nadai.pulse - trio.size(:once)
-    0 <= for_gaps <= 2 * longest_gap and for_gaps % 2 == 0
-  })
+  choices.count(it => it.can_fill(nadai, longest_gap, room))
+}
+
+// The lowest limit on repeats under which one of these fills the room.
+pub fn times_to_fill(choices: [Statements], nadai: Nadai, longest_gap: Gap, room: Room) -> Times? {
+  claim every it in choices {
+    if it.can_fill(nadai, longest_gap, room) {
+      result is some(times) and times <= it.repeats.most()
+    }
+  }
+
+  claim if result is some(times) {
+    any it in choices {
+      it.can_fill(nadai, longest_gap, room) and it.repeats.most() == times
+    }
+  }
+
+  choices.filter(it => it.can_fill(nadai, longest_gap, room)).map(it => it.repeats.most()).min()
 }

@@ -15,7 +15,7 @@ test "seventeen pulses take these endings, the fullest first" {
     "5 + 5 + 5", "3 + 5 + 7", "7 + 5 + 3",
     "3 (2) 3 (2) 3", "3 (1) 3 (1) 3", "3 + 3 + 3",
   ]
-  expect count_seamless(trios(phrases), :four, 2, room) == 3
+  expect count_seamless(statements(trios(phrases), 1), :four, 2, room) == 3
 }
 
 test "a room that is one tick too short gets no offer, and no shortened phrase" {
@@ -32,11 +32,76 @@ test "two phrases of one length are never mixed as if they were the same" {
 }
 
 test "the count of seamless endings agrees with the offers" {
+  most: Times = each(1, 2, 3, 4)
   for nadai in Nadai.all {
     for quarters in -4..60 {
       room = Room { from: 2520, landing: 2520 + quarters * 630 }
-      seamless = offers(phrases, nadai, 5, room).count(offer => offer.start == room.from)
-      expect count_seamless(trios(phrases), nadai, 5, room) == seamless
+      seamless = offers(phrases, nadai, 5, room, most).count(offer => offer.start == room.from)
+      expect count_seamless(statements(trios(phrases), most), nadai, 5, room) == seamless
     }
   }
+}
+
+// An ending as the model sees it: the places of its phrases in her list, their times and the gap.
+data Plain { places: List<Int>, times: List<Int>, gap: Int }
+
+// A slow model of the list, in a room of so many pulses. It must never call the code that it
+// checks.
+fn listed_plainly(sizes: [Int], most: Int, longest_gap: Int, pulses: Int) -> List<Plain> {
+  var found = List<((Int, Int, Int, Int, List<Int>), Plain)>()
+  for i, a in sizes {
+    for j, b in sizes {
+      for k, c in sizes {
+        is_one_phrase = i == j and j == k
+        if not is_one_phrase and (a == b or b - a != c - b) { continue }
+        var ways: List<List<Int>> = [[1, 1, 1], [2, 2, 2], [3, 3, 3], [4, 4, 4]]
+        if is_one_phrase { ways += [[1, 2, 3], [2, 3, 4], [3, 2, 1], [4, 3, 2]] }
+        for times in ways.filter(way => way.all(count => count <= most)) {
+          (first, second, third) = (a * times[0], b * times[1], c * times[2])
+          shape = if first == third { 0 } else if first < third { 1 } else { 2 }
+          for gap in 0..=longest_gap {
+            rest = pulses - (first + gap + second + gap + third)
+            places: List<Int> = [i, j, k]
+            if rest >= 0 {
+              found.push(((rest, times.sum(), shape, gap, places), Plain { places, times, gap }))
+            }
+          }
+        }
+      }
+    }
+  }
+
+  found.sorted_by(((rank, _)) => rank).map(((_, plain)) => plain)
+}
+
+type Sizes = List<Times> where it.size <= 6
+type Pulses = Int where -2 <= it <= 80
+
+test "the offers, their order and the repeats that would fill the room are as in the model" (
+  drawn: Sizes,
+  most: Times,
+  longest_gap: Gap,
+  nadai: Nadai,
+  pulses: Pulses,
+) {
+  sizes = drawn.map(size => Int(size))
+  hers = List.filled_by(sizes.size, at => written("ta{at} ".repeat(sizes[at])))
+  room = Room { from: 7, landing: 7 + pulses * nadai.pulse }
+  listed = offers(hers, nadai, longest_gap, room, most).map(offer => {
+    Ending { trio, gap, repeats, .. } = offer.ending
+    places = [trio.first, trio.second, trio.third].map(
+      phrase => Int(hers.find(phrase) else panic("it's hers"))
+    )
+    Plain { places, times: [repeats.first, repeats.second, repeats.third], gap }
+  })
+
+  expect listed == listed_plainly(sizes, most, longest_gap, pulses)
+
+  // An ending fills the room if it doesn't fit in one that's a pulse shorter.
+  least = [1, 2, 3, 4].first_where(
+    limit => listed_plainly(sizes, limit, longest_gap, pulses).size
+      > listed_plainly(sizes, limit, longest_gap, pulses - 1).size
+  )
+  expect times_to_fill(statements(trios(hers), 4), nadai, longest_gap, room).map(it => Int(it))
+    == least
 }

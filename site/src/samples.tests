@@ -1,13 +1,13 @@
 // Lessons that go where the examples don't, to every subdivision and to each of the limits, and a
 // plain model of what they should sound like.
 import ./beats { Nadai }
-import ./ending { Ending, Gap, Trio }
+import ./ending { Ending, Gap, Times, Trio }
 import ./examples { Example }
 import ./fitting { offers }
-import ./lesson { Cycle, Landing, Lesson, Repeats }
+import ./lesson { Cycle, Landing, Lesson, Offset, Repeats }
 import ./phrase { Phrase, Pulse, written }
 import ./score { room_in }
-import ./tala { Hand, Tala }
+import ./tala { Hand, Preset, Tala }
 
 const wordings: List<Text> = [
   "ta",
@@ -31,6 +31,7 @@ pub data Sketch {
   clips: Clips,
   nadai: Nadai,
   longest_gap: Gap,
+  most_times: Times,
   pick: u16,
 }
 
@@ -38,7 +39,7 @@ pub fn Sketch.lesson(self) -> Lesson {
   offset = @pulses_past % @between.per_beat * @between.pulse
   landing = Landing { cycle: @cycle, beat: @beat % @tala.size, offset }
   var lesson = arranged(@tala, landing, @clips)
-  found = offers(lesson.closing_phrases(), @nadai, @longest_gap, room_in(lesson))
+  found = offers(lesson.closing_phrases(), @nadai, @longest_gap, room_in(lesson), @most_times)
   if not found.is_empty() { lesson.choose(found[@pick % found.size].ending) }
   lesson
 }
@@ -61,6 +62,26 @@ fn arranged(tala: Tala, landing: Landing, clips: [(Wording, Nadai, Repeats)]) ->
   for words in wordings { lesson.add_phrase(written(words)) }
   for (wording, nadai, repeats) in clips {
     lesson.add_clip(written(wordings[wording]), nadai, repeats)
+  }
+
+  lesson
+}
+
+// "ta di gi na tom" is ticked and "tam" isn't. It lands this many ticks into the second cycle.
+pub fn small_lesson(offset: Offset) -> Lesson {
+  var lesson = Lesson(Preset.adi.tala())
+  lesson.set_landing(Landing { cycle: 1, beat: 0, offset })
+  lesson.add_phrase(written("ta di gi na tom"))
+  lesson.add_phrase(written("tam"), is_closing: false)
+  lesson
+}
+
+// The 20 longest phrases that make so many trios, with room for any ending.
+pub fn most_phrases() -> Lesson {
+  var lesson = Lesson(List.filled(32, Hand.clap))
+  lesson.set_landing(Landing { cycle: 7, beat: 31, offset: 0 })
+  for at in 0..20 {
+    lesson.add_phrase(written("ta ".repeat(29 + at / 7) + "tom{at}"))
   }
 
   lesson

@@ -63,6 +63,30 @@ p {
   width: auto;
 }
 
+.wording {
+  display: grid;
+  grid-template-columns: 6.5rem minmax(0, 1fr);
+  gap: 0.5rem;
+}
+
+.wording label {
+  min-width: 0;
+  color: var(--muted-foreground);
+  font-size: 0.78rem;
+  gap: 0.1rem;
+}
+
+.wording select {
+  width: 100%;
+  color: var(--foreground);
+  text-overflow: ellipsis;
+}
+
+.hint {
+  color: var(--success);
+  font-weight: 600;
+}
+
 .summary {
   color: var(--muted-foreground);
 }

@@ -1,8 +1,8 @@
 // The endings on offer, and the choices that narrow them down.
 import extra/data_table/pagination { Pagination }
 import ../beats { Nadai, length_text }
-import ../ending { Gap, Shape, max_gap }
-import ../fitting { Offer, count_seamless, offers, trios }
+import ../ending { Gap, Shape, Times, max_gap, max_times }
+import ../fitting { Offer, count_seamless, offers, statements, times_to_fill, trios }
 import ../studio
 import ./landing { LandingFields }
 import ./offer_card { OfferCard }
@@ -12,6 +12,7 @@ const page_size = 8
 var nadai = Nadai.four
 var shape: Shape? = none
 var longest_gap: Gap = 6
+var most_times: Times = 1
 
 // After an Undo, or when another lesson is opened, the list goes to where its ending is.
 task follow_chosen {
@@ -20,13 +21,18 @@ task follow_chosen {
   ending = studio.lesson.ending else return
   @nadai = ending.nadai
   @longest_gap = max(@longest_gap, ending.gap)
+  @most_times = max(@most_times, ending.repeats.most())
   if @shape != ending.shape() { @shape = none }
 }
 
 live phrases = studio.lesson.closing_phrases()
-live choices = trios(@phrases).filter(trio => is_wanted(trio.shape(:once)))
 
-live found = offers(@phrases, @nadai, @longest_gap, studio.room)
+live choices_at_most =
+  statements(trios(@phrases), max_times).filter(it => is_wanted(it.trio.shape(it.repeats)))
+
+live choices = @choices_at_most.filter(it => it.repeats.most() <= @most_times)
+
+live found = offers(@phrases, @nadai, @longest_gap, studio.room, @most_times)
   .filter(offer => is_wanted(offer.ending.shape()))
 
 fn is_wanted(candidate: Shape) -> Bool { @shape is none or @shape == candidate }
@@ -37,12 +43,17 @@ pub view EndingsPanel() {
   <LandingFields/>
   <NadaiPicker/>
   <Filters/>
+  <Wording/>
   if @found.is_empty() {
     <p class="empty">{why_none()}</p>
+    <RepeatsHint/>
   } else {
     <p class="summary">{summary()}</p>
+    <RepeatsHint/>
     <OfferList
-      key={"{@nadai.name} {@shape?.name else ""} {@longest_gap} {studio.room.length()}"}
+      key={
+        "{@nadai.name} {@shape?.name else ""} {@longest_gap} {@most_times} {studio.room.length()}"
+      }
       found={@found}
     />
   }
@@ -69,6 +80,14 @@ fn why_none() -> Text {
   }
 
   "Nothing fits whole in {length_text(studio.room.length())}. Try more pulses to a beat, a shorter phrase or a later landing."
+}
+
+view RepeatsHint() {
+  live needed = times_to_fill(@choices_at_most, @nadai, @longest_gap, studio.room)
+
+  if @needed is some(times) and times > @most_times {
+    <p class="hint">"{times} repeats would fill the room."</p>
+  }
 }
 
 view NadaiPicker() {
@@ -109,6 +128,21 @@ view Filters() {
         </option>
       }
     </select>
+  </div>
+}
+
+view Wording() {
+  <div class="wording">
+    <label>
+      "Repeats"
+      <select value={Int(@most_times)} on.change={@most_times = Times.of(value) else return}>
+        for times in 1..=max_times {
+          <option value="{times}">
+            if times == 1 { "1" } else { "Up to {times}" }
+          </option>
+        }
+      </select>
+    </label>
   </div>
 }
 

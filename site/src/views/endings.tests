@@ -1,6 +1,8 @@
 import test_tabs { BrowserTab, css, open_tab }
 import ../examples { Example }
 import ../helpers { on_stage, open_lesson, spoken, verdict }
+import ../phrase { written }
+import ../samples { most_phrases, small_lesson }
 
 with test_tabs
 
@@ -141,4 +143,65 @@ test "in each subdivision, the ending that's chosen is the one that its card des
     tab.click(css(".tile[data-tone=statement-1]:not(:empty)", text: "ta"))
     expect on_stage(tab)[2] == start
   }
+}
+
+fn notes(tab: BrowserTab) -> List<Text> { tab.texts(css(".summary, .empty, .hint")) }
+
+test "repeats fill a room that one phrase can't, and the page names how many" {
+  tab = open_lesson(small_lesson(0))
+  expect notes(tab) == ["7 endings fit in 8 beats, after a rest.", "2 repeats would fill the room."]
+  tab.type("Repeats", "Up to 3")
+  expect notes(tab) == ["13 endings fit in 8 beats, 3 with no rest."]
+  expect tab.texts(css(".formula"))[..3]
+    == ["5×2 (1) 5×2 (1) 5×2", "5 (1) 5×2 (1) 5×3", "5×3 (1) 5×2 (1) 5"]
+  expect tab.texts(css(".offer .phrases"))[1]
+    == "ta di gi na tom → ta di gi na tom ×2 → ta di gi na tom ×3"
+  expect tab.texts(css(".nadais .seamless")) == ["4", "5"]
+  tab.type("Repeats", "Up to 4")
+  expect tab.texts(css(".nadais .seamless")) == ["4", "5", "8", "9"]
+
+  tab.type("Repeats", "1")
+  tab.click("Growing")
+  expect tab.count(css(".formula")) == 0 and notes(tab)[1] == "3 repeats would fill the room."
+  tab.type("Repeats", "Up to 3")
+  expect tab.texts(css(".formula")) == ["5 (1) 5×2 (1) 5×3", "5 + 5×2 + 5×3"]
+}
+
+test "a phrase that sounds like two of another makes its own ending, which comes first" {
+  var lesson = small_lesson(0)
+  lesson.add_phrase(written("ta di gi na tom ta di gi na tom"))
+  tab = open_lesson(lesson)
+  tab.type("Repeats", "Up to 2")
+  expect tab.texts(css(".formula"))[..2] == ["10 (1) 10 (1) 10", "5×2 (1) 5×2 (1) 5×2"]
+}
+
+test "the first lesson's phrases fill two cycles with repeats" {
+  tab = open_tab("/")
+  expect notes(tab) == ["125 endings fit in 6 3/4 beats, 11 with no rest."]
+  tab.click("Clips")
+  for _ in 0..5 { tab.click("Remove clip 1") }
+  tab.click("Ending")
+  tab.type("Past the beat", "on the beat")
+  tab.type("Repeats", "Up to 3")
+  expect notes(tab) == ["555 endings fit in 16 beats, 10 with no rest."]
+  formulas = tab.texts(css(".formula"))
+  expect formulas[..3] == ["9×2 (5) 9×2 (5) 9×2", "9 (5) 9×2 (5) 9×3", "9×3 (5) 9×2 (5) 9"]
+  expect formulas[6] == "5×3 (5) 6×3 (5) 7×3"
+  expect verdict(tab)[0] == "5 (3) 7 (3) 9 = 27 pulses"
+
+  tab.click("Next page")
+  tab.type("Repeats", "Up to 2")
+  expect tab.texts(css(".formula"))[0] == "9×2 (5) 9×2 (5) 9×2"
+}
+
+test "the most phrases can have the most repeats and the longest gaps" {
+  set_time_limit(120s)
+  tab = open_lesson(most_phrases())
+  tab.type("Longest gap", "Gaps to 12")
+  expect notes(tab) == ["7,904 endings fit in 255 beats, after a rest."]
+  tab.type("Repeats", "Up to 4")
+  expect notes(tab) == ["32,656 endings fit in 255 beats, after a rest."]
+  tab.click(css("#offers li:first-child .offer"))
+  expect verdict(tab)[0] == "32×4 (12) 32×4 (12) 32×4 = 408 pulses"
+  expect verdict(tab)[1].contains("Start at cycle 5, beat 26 to land")
 }

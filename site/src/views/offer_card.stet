@@ -15,7 +15,10 @@ fn words_of(ending: Ending) -> Text {
     return "{ending.trio.first.text()}  × 3"
   }
 
-  ending.spelled("  →  ", phrase => phrase.text())
+  ending
+    .sayings()
+    .map(((phrase, times)) => if times == 1 { phrase.text() } else { "{phrase.text()} ×{times}" })
+    .join("  →  ")
 }
 
 // `scale` is the number of ticks that the full width stands for.
