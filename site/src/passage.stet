@@ -8,6 +8,8 @@ pub type Role = clip(id: Int) | statement(number: Int) | gap
 // Which saying of its phrase a statement has reached, counted from 1.
 pub data Repeat { number: Int, out_of: Int }
 
+pub fn Repeat.text(self) -> Text { "{@number} of {@out_of}" }
+
 // Only a statement that says its phrase more than once has its repeats counted.
 pub data Passage {
   role: Role,

@@ -134,6 +134,27 @@ pub fn counted_out(lesson: Lesson) -> List<Said> {
   said.filter(pulse => pulse.start < (cycle + 1) * lesson.tala.size * 2520)
 }
 
+// Where each repeat begins, in the statements that have more than one. It's counted from the end.
+pub fn repeats_begun(lesson: Lesson) -> List<Int> {
+  Ending { trio, gap, nadai, repeats, .. } = lesson.ending else return []
+  Landing { cycle, beat, offset } = lesson.landing
+  var now = (cycle * lesson.tala.size + beat) * 2520 + offset, starts = List<Int>()
+  for (phrase, times) in [
+    (trio.third, repeats.third),
+    (trio.second, repeats.second),
+    (trio.first, repeats.first),
+  ] {
+    for _ in 0..times {
+      now -= phrase.pulses.size * 2520 / nadai.per_beat
+      if times > 1 { starts.push(now) }
+    }
+
+    now -= gap * 2520 / nadai.per_beat
+  }
+
+  starts.reversed()
+}
+
 fn say(pulses: [Pulse], nadai: Nadai, edit now: Int, edit said: List<Said>) {
   for syllable in pulses {
     said.push(Said { start: now, end: now + 2520 / nadai.per_beat, syllable })

@@ -16,8 +16,8 @@ pub data Tile { span: Span, note: Note, is_continued: Bool }
 
 pub type Stretch = passage(Role) | rest | song
 
-// A labeled bracket under the tiles.
-pub data Band { span: Span, stretch: Stretch, caption: Text }
+// A labeled bracket under the tiles. A repeat's is marked only on the line where it begins.
+pub data Band { span: Span, stretch: Stretch, caption: Text, opens_repeat: Bool = false }
 
 pub data Line { key start: Int, end: Int, tiles: List<Tile>, bands: List<Band> }
 
@@ -92,7 +92,7 @@ pub fn lines_of(score: Score, beats_per_line: Int) -> List<Line> {
       start,
       end: line.to,
       tiles: score.notes.filter_map(note => tile_on(line, note)),
-      bands: bands.filter_map(band => Band { ..band, span: try line.part_of(band.span) }),
+      bands: bands.filter_map(band => band_on(line, band)),
     })
 
     start = line.to
@@ -135,6 +135,11 @@ fn tile_on(line: Span, note: Note) -> Tile? {
   }
 }
 
+fn band_on(line: Span, band: Band) -> Band? {
+  span = try line.part_of(band.span)
+  Band { ..band, span, opens_repeat: band.opens_repeat and band.span.from >= line.from }
+}
+
 // The bands of the whole score, as if it were one long line.
 fn bands_of(score: Score) -> List<Band> {
   var bands = List<Band>(), reached = 0
@@ -142,7 +147,12 @@ fn bands_of(score: Score) -> List<Band> {
     bands.push(rest_between(reached, passage.start))
     reached = passage.end()
     span = Span { from: passage.start, to: min(reached, score.landing) }
-    bands.push(Band { span, stretch: :passage(passage.role), caption: caption_of(passage) })
+    bands.push(Band {
+      span,
+      stretch: :passage(passage.role),
+      caption: caption_of(passage),
+      opens_repeat: passage.repeat is not none,
+    })
   }
 
   bands.push(rest_between(reached, score.landing))
@@ -160,7 +170,10 @@ fn rest_between(from: Int, to: Int) -> Band {
 fn caption_of(passage: Passage) -> Text {
   match passage.role {
     :clip(_) => passage.nadai.label
-    :statement(number) => "{["1st", "2nd", "3rd"][number - 1]} · {passage.pulses.size}"
+    :statement(number) => {
+      caption = "{["1st", "2nd", "3rd"][number - 1]} · {passage.pulses.size}"
+      if passage.repeat is some(repeat) { "{caption} · {repeat.text()}" } else { caption }
+    }
     :gap => "({passage.pulses.size})"
   }
 }

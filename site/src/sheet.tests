@@ -1,7 +1,7 @@
 import ./examples { Example }
 import ./phrase { written }
 import ./lesson { Lesson }
-import ./samples { Said, Sketch, counted_out, largest }
+import ./samples { Said, Sketch, counted_out, largest, repeats_begun }
 import ./score { score_of }
 
 test "a cycle breaks evenly, and sooner when its pulses are dense" {
@@ -43,7 +43,7 @@ test "however the lines break, each note is written once and drawn for its whole
 
 fn expect_written_out(lesson: Lesson, width: Int) {
   score = score_of(lesson)
-  var written_out = List<Said>(), reached = 0
+  var written_out = List<Said>(), reached = 0, marks = List<Int>()
   for line in lines_of(score, beats_per_line(score, width)) {
     for tile in line.tiles {
       if tile.is_continued { continue }
@@ -60,6 +60,7 @@ fn expect_written_out(lesson: Lesson, width: Int) {
           == (score.note_at(reached).map(note => Stretch.passage(note.role)) else :rest)
       }
 
+      if band.opens_repeat { marks.push(reached) }
       reached = line.start + band.span.to
     }
 
@@ -67,6 +68,7 @@ fn expect_written_out(lesson: Lesson, width: Int) {
   }
 
   expect written_out == counted_out(lesson)
+  expect marks == repeats_begun(lesson)
 }
 
 type Width = Int where -50 <= it <= 760

@@ -15,8 +15,7 @@ fn words_of(ending: Ending) -> Text {
     return "{ending.trio.first.text()}  × 3"
   }
 
-  ending
-    .sayings()
+  ending.sayings()
     .map(((phrase, times)) => if times == 1 { phrase.text() } else { "{phrase.text()} ×{times}" })
     .join("  →  ")
 }

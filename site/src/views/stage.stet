@@ -65,7 +65,8 @@ fn describe(passage: Passage) -> Text {
     :gap => "Gap"
   }
 
-  "{part} · {passage.nadai.title()}"
+  repeat = passage.repeat.map(it => ", repeat {it.text()}") else ""
+  "{part}{repeat} · {passage.nadai.title()}"
 }
 
 view Controls() {

@@ -1,6 +1,6 @@
 import test_tabs { BrowserTab, css, open_tab, wait }
 import ../helpers { Silent, on_stage, open_lesson }
-import ../samples { counted_out, hands_of, largest }
+import ../samples { counted_out, hands_of, largest, small_lesson }
 import ../speaker { Speaker }
 
 with test_tabs, Speaker = Silent {}
@@ -87,4 +87,22 @@ test "Play starts over if the lesson has been shortened to before the playhead" 
   tab.click("Play")
   wait(1.2s)
   expect tab.is_visible("Pause") and on_stage(tab)[2] == "cycle 1, beat 2"
+}
+
+const first_cycle = ".line:not(#line-{8 * 2520}, #line-{8 * 2520} ~ *)"
+
+test "the playhead shows one repeat's words, and says which it is" {
+  tab = open_lesson(small_lesson(0))
+  tab.type("Repeats", "Up to 3")
+  tab.click(css(".formula", text: "5 (1) 5×2 (1) 5×3"))
+  for (beat, doing) in [
+    ("1", "Ending, 1 of 3"),
+    ("3", "Ending, 2 of 3, repeat 1 of 2"),
+    ("4", "Ending, 2 of 3, repeat 2 of 2"),
+    ("8", "Ending, 3 of 3, repeat 3 of 3"),
+  ] {
+    tab.click(css("{first_cycle} .count b", text: beat))
+    expect tab.texts(css(".doing, .words"))
+      == ["{doing} · 4 to a beat (chatusra)", "ta di gi na tom"]
+  }
 }

@@ -1,6 +1,7 @@
 .timeline {
   padding: 0.25rem 1.25rem 1rem 0.75rem;
   overflow-x: clip;
+  isolation: isolate;
 }
 
 .line {
@@ -143,6 +144,19 @@ h2 b {
 .band[data-tone="rest"] span {
   border-top-style: dotted;
   text-align: center;
+}
+
+/* This is a border, so that it prints even without backgrounds. It stands over the tiles. */
+.band.opens-repeat::before {
+  content: "";
+  position: absolute;
+  z-index: 1;
+  inset: -0.15rem auto 0.1rem -1px;
+  border-left: 2px solid var(--foreground);
+}
+
+.band.opens-repeat span {
+  padding-left: 0.25rem;
 }
 
 /* The song is a wavy line of melody, where the drum has tiles. */

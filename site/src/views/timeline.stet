@@ -127,6 +127,7 @@ view BandView(band: Band) {
 
   <div
     class="band"
+    class.opens-repeat={band.opens_repeat}
     data-tone={@tone}
     style.left="{across(band.span.from)}%"
     style.width="{across(band.span.to - band.span.from)}%"

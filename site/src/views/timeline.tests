@@ -3,7 +3,7 @@ import ../beats { Nadai }
 import ../helpers { open_lesson, spoken, verdict }
 import ../lesson { Lesson }
 import ../phrase { rest, written }
-import ../samples { counted_out, hands_of, largest }
+import ../samples { counted_out, hands_of, largest, small_lesson }
 import ../tala { Preset }
 
 with test_tabs
@@ -185,4 +185,20 @@ test "the player's own controls don't stop the following" {
   tab.press("tab")
   tab.press_in("Tempo", "up")
   expect still_follows(tab)
+}
+
+test "each repeat is marked once, at its first syllable, on the screen and on paper" {
+  tab = open_lesson(small_lesson(0))
+  tab.type("Repeats", "Up to 3")
+  tab.click(css(".formula", text: "5 (1) 5×2 (1) 5×3"))
+  tab.set_printing(each(false, true))
+  expect tab.texts(css(".opens-repeat")) == [
+    "2nd · 5 · 1 of 2", "2nd · 5 · 2 of 2", "3rd · 5 · 1 of 3", "3rd · 5 · 2 of 3",
+    "3rd · 5 · 3 of 3",
+  ]
+  tiles = tab.bounding_boxes(css(".tile"))
+  marks = tab.bounding_boxes(css(".opens-repeat"))
+  for i, pulse in [6, 11, 17, 22, 27] {
+    expect (marks[i].x - tiles[pulse].x).abs() < 1.0 and (marks[i].y - tiles[pulse].y).abs() < 1.0
+  }
 }
