@@ -105,11 +105,41 @@ pub fn Trio.shape(self, repeats: Pattern) -> Shape {
   if step < 0 { :shrinking } else { :same }
 }
 
-pub data Ending { trio: Trio, gap: Gap, nadai: Nadai, repeats: Pattern = :once }
-  where repeats.suits(trio)
+// A gap has to hold the whole of its phrase, which is none for a silent one.
+pub fn shortest_gap(gap_phrase: read Phrase?) -> Int {
+  claim result == if gap_phrase is some(phrase) { phrase.pulses.size } else { 0 }
 
-// An ending with no repeats is written just as it was before there were any.
+  gap_phrase?.size() else 0
+}
+
+pub data Ending {
+  trio: Trio,
+  gap: Gap,
+  nadai: Nadai,
+  repeats: Pattern = :once,
+  gap_phrase: Phrase? = none,
+} where repeats.suits(trio) and shortest_gap(gap_phrase) <= gap
+
+// An ending with no repeats and silent gaps is written just as it was before there were others.
 pub Ending is Json { omits_defaults = true }
+
+// The statements keep their old words if the new would be uneven, and the gaps keep theirs if the
+// new wouldn't fit. The ending has then lost a phrase, and isn't cut or stretched.
+pub fn Ending.reworded(self, before: Phrase, after: Phrase) -> Ending {
+  claim result.gap == @gap and result.nadai == @nadai and result.repeats == @repeats
+  claim result.trio == (@trio.reworded(before, after) else @trio)
+  claim if @gap_phrase == before and after.pulses.size <= @gap {
+    result.gap_phrase == after
+  } else {
+    result.gap_phrase == @gap_phrase
+  }
+
+  Ending {
+    ..self,
+    trio: @trio.reworded(before, after) else @trio,
+    gap_phrase: if @gap_phrase == before and after.size() <= @gap { after } else { @gap_phrase },
+  }
+}
 
 pub fn Ending.size(self) -> Int { @trio.size(@repeats) + 2 * @gap }
 
@@ -131,6 +161,20 @@ pub fn Ending.formula(self) -> Text {
       "{phrase.size()}×{times}"
     })
     .join(if @gap == 0 { " + " } else { " ({@gap}) " })
+}
+
+fn Ending.gap_pulses(self) -> List<Pulse> {
+  List.filled_by(@gap, at => if @gap_phrase is some(phrase) and at < phrase.size() {
+    phrase.pulses[at]
+  } else {
+    none
+  })
+}
+
+// What each gap says, as in "tam , ,". It's none if they're silent.
+pub fn Ending.gap_words(self) -> Text? {
+  if @gap_phrase is none { return none }
+  Phrase { pulses: @gap_pulses() }.text()
 }
 
 // These passages are a statement, which says the whole phrase this many times and counts them.
@@ -163,16 +207,21 @@ pub fn Ending.passages(self, landing: Int) -> List<Passage> {
   claim are_statement(result[early + 1..late], 2, @trio.second, @repeats.second)
   claim are_statement(result[late + 1..], 3, @trio.third, @repeats.third)
 
-  // The gaps are equal and silent.
+  // The gaps are equal. Each has the whole of its phrase, if there is one, and then only silence.
   claim result[early].role == :gap and result[late].role == :gap
   claim result[early].pulses == result[late].pulses and result[early].pulses.size == @gap
-  claim every pulse in result[early].pulses { pulse is none }
+  claim if @gap_phrase is some(phrase) {
+    result[early].pulses[..phrase.pulses.size] == phrase.pulses
+      and every pulse in result[early].pulses[phrase.pulses.size..] { pulse is none }
+  } else {
+    every pulse in result[early].pulses { pulse is none }
+  }
 
-  silence = List<Pulse>.filled(@gap, none)
+  gap = @gap_pulses()
   third = statement_ending_at(landing, 3, @nadai, @trio.third, @repeats.third)
-  second_gap = ending_at(third[0].start, :gap, @nadai, silence)
+  second_gap = ending_at(third[0].start, :gap, @nadai, gap)
   second = statement_ending_at(second_gap.start, 2, @nadai, @trio.second, @repeats.second)
-  first_gap = ending_at(second[0].start, :gap, @nadai, silence)
+  first_gap = ending_at(second[0].start, :gap, @nadai, gap)
   first = statement_ending_at(first_gap.start, 1, @nadai, @trio.first, @repeats.first)
   first + [first_gap] + second + [second_gap] + third
 }

@@ -57,3 +57,27 @@ test "three different phrases can't be read with times that step" {
   expect json.try_decode<Ending>(saved.replace("twice", "thrice"))?.repeats == :thrice
   expect json.try_decode<Ending>(saved.replace("twice", "one_two_three")) is none
 }
+
+test "a gap says its whole phrase, pauses and all, and is then silent" {
+  silent = Ending { trio: fives, gap: 6, nadai: :four }
+  struck = Ending { ..silent, gap_phrase: written("tam , ta") }
+  expect silent.gap_words() is none and struck.gap_words() == "tam , ta , , ,"
+  expect Ending { ..struck, gap: 3 }.gap_words() == "tam , ta"
+  expect struck.formula() == "5 (6) 5 (6) 5"
+  expect struck.passages(0).filter(passage => passage.role == :gap).map(passage => passage.pulses)
+    == List.filled(2, written("tam , ta , , ,").pulses)
+}
+
+test "a phrase that's in both the statements and the gaps is reworded wherever it can be" {
+  ending = Ending { trio: rising, gap: 4, nadai: :four, gap_phrase: three }
+  other = written("na na na")
+  expect ending.reworded(three, other).trio.first == other
+  expect ending.reworded(three, other).gap_phrase == other
+
+  // Either way a phrase is lost, and rewording it back restores the ending.
+  uneven = ending.reworded(three, written("na"))
+  expect uneven.trio == rising and uneven.reworded(written("na"), three) == ending
+  same = Ending { ..ending, trio: Trio { first: three, second: three, third: three } }
+  expect same.reworded(three, five).gap_phrase == three
+  expect same.reworded(three, five).reworded(five, three) == same
+}

@@ -2,7 +2,7 @@
 // keep it sound. So does reading one from storage or from a link.
 import json { Json }
 import ./beats { Nadai, ticks_per_beat }
-import ./ending { Ending }
+import ./ending { Ending, max_gap }
 import ./phrase { Phrase }
 import ./tala { Tala }
 
@@ -22,7 +22,7 @@ pub type Offset = Int
 // Where the song returns. The cycle and the beat count from 0.
 pub data Landing { cycle: Cycle, beat: Size, offset: Offset }
 
-// Endings are made only of the phrases that are marked as closing ones.
+// An ending's statements are made only of the phrases that are marked as closing ones.
 pub data Entry { phrase: Phrase, is_closing: Bool }
 
 pub data Clip { key id: ClipId, phrase: Phrase, nadai: Nadai, repeats: Repeats }
@@ -78,6 +78,24 @@ pub fn Lesson.closing_phrases(self) -> List<Phrase> {
   claim result.all_distinct(phrase => phrase)
 
   @entries.filter(entry => entry.is_closing).map(entry => entry.phrase)
+}
+
+// The phrases that a gap may say, whether or not they're closing ones.
+pub fn Lesson.gap_phrases(self) -> List<Phrase> {
+  claim every phrase in result {
+    phrase.pulses.size <= 12 and any entry in @entries { entry.phrase == phrase }
+  }
+
+  claim every entry in @entries {
+    if entry.phrase.pulses.size <= 12 { result.has(entry.phrase) }
+  }
+
+  @entries.map(entry => entry.phrase).filter(phrase => phrase.size() <= max_gap)
+}
+
+// Whether a gap may say this. Silence is always allowed.
+pub fn Lesson.allows_in_gaps(self, gap_phrase: read Phrase?) -> Bool {
+  if gap_phrase is some(phrase) { @gap_phrases().has(phrase) } else { true }
 }
 
 // If the landing's beat is gone from the cycle, it moves to the last one.
@@ -142,7 +160,7 @@ spec fn swapped(phrase: Phrase, before: Phrase, after: Phrase) -> Phrase {
   if phrase == before { after } else { phrase }
 }
 
-// The clips that say the phrase follow it, and so does the ending if it stays even.
+// The clips that say the phrase follow it, and so does the ending as far as it can.
 pub fn Lesson.reword(edit self, before: Phrase, after: Phrase) {
   spec is_hers = any entry in old @entries { entry.phrase == before }
   claim fails == (before != after and any entry in old @entries { entry.phrase == after })
@@ -160,10 +178,7 @@ pub fn Lesson.reword(edit self, before: Phrase, after: Phrase) {
   }
 
   claim if succeeds and is_hers {
-    @ending == (old @ending).map(ending => Ending {
-      ..ending,
-      trio: ending.trio.reworded(before, after) else ending.trio,
-    })
+    @ending == (old @ending).map(ending => ending.reworded(before, after))
   }
 
   if before == after { return }
@@ -172,9 +187,7 @@ pub fn Lesson.reword(edit self, before: Phrase, after: Phrase) {
   @entries[at].phrase = after
   @clips =
     @clips.map(clip => if clip.phrase == before { Clip { ..clip, phrase: after } } else { clip })
-  if edit @ending is some(ending) and ending.trio.reworded(before, after) is some(trio) {
-    ending.trio = trio
-  }
+  @ending = @ending.map(ending => ending.reworded(before, after))
 }
 
 pub fn Lesson.add_clip(edit self, take phrase: Phrase, nadai: Nadai, repeats: Repeats = 1) {

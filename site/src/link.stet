@@ -1,7 +1,7 @@
 // A lesson as the end of a link, after the "#", which a browser never sends to a server.
 import codec
 import json
-import ./ending { Trio }
+import ./ending { Ending, Trio }
 import ./lesson { Lesson }
 import ./phrase { Phrase, rest }
 
@@ -19,7 +19,10 @@ pub fn lesson_in(fragment: Str) -> Lesson? {
       and every clip in lesson.clips { clip.phrase == rest or clip.phrase.can_be_linked() }
       and if lesson.ending is some(ending) {
         Trio { first, second, third } = ending.trio
-        first.can_be_linked() and second.can_be_linked() and third.can_be_linked()
+        first.can_be_linked()
+          and second.can_be_linked()
+          and third.can_be_linked()
+          and if ending.gap_phrase is some(phrase) { phrase.can_be_linked() }
       }
   }
 
@@ -47,6 +50,7 @@ pub fn odd_phrase_in(lesson: Lesson) -> Phrase? {
     if clip.phrase != rest and not clip.phrase.can_be_linked() { return clip.phrase }
   }
 
-  trio = try lesson.ending?.trio
+  Ending { trio, gap_phrase, .. } = try lesson.ending
+  if gap_phrase is some(phrase) and not phrase.can_be_linked() { return phrase }
   [trio.first, trio.second, trio.third].first_where(phrase => not phrase.can_be_linked())
 }

@@ -1,7 +1,6 @@
-import ./ending { Ending }
 import ./examples { Example }
 import ./phrase { Phrase, parse, written }
-import ./samples { Place, Sketch, largest, lesson_with }
+import ./samples { Place, Sketch, largest, lesson_with, struck_lesson }
 
 test "a lesson comes through a link unchanged, in any script" {
   var lesson = each(Example.adi, :rupaka, :chapu, :blank).lesson()
@@ -34,7 +33,7 @@ test "a link that has already been sent still opens" {
 }
 
 test "so does one with a syllable that can't be seen, which typing used to give" {
-  sent = lesson_with(Phrase { pulses: ["ta", "\u{200b}"] }, each(Place.entry, :clip, :ending))
+  sent = lesson_with(Phrase { pulses: ["ta", "\u{200b}"] }, each(Place.entry, :clip, :ending, :gap))
   expect lesson_in(fragment_for(sent)) == sent
 }
 
@@ -58,7 +57,7 @@ test "a link can't bring in an uneven ending, or a syllable that's really two" {
 }
 
 test "a link can't bring in a syllable that typing has always split or trimmed" {
-  place = each(Place.entry, :clip, :ending)
+  place = each(Place.entry, :clip, :ending, :gap)
   for syllable in ["ta;ka", "ta.ka", "ta-ka", "ta–ka", "ta|ka", "ta…", "ta\tka", "\u{a0}", ";"] {
     odd = Phrase { pulses: ["ta", syllable] }
     expect lesson_in(fragment_for(lesson_with(odd, place))) is none
@@ -69,7 +68,7 @@ test "a link can't bring in a syllable that typing has always split or trimmed" 
 }
 
 test "a link can't bring in a phrase of pauses alone, except for a clip's rest" {
-  place = each(Place.entry, :clip, :ending)
+  place = each(Place.entry, :clip, :ending, :gap)
   expect lesson_in(fragment_for(lesson_with(Phrase { pulses: [none, none] }, place))) is none
   resting = lesson_with(Phrase { pulses: [none] }, place)
   expect lesson_in(fragment_for(resting)) == if place == :clip { resting } else { none }

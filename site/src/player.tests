@@ -3,7 +3,7 @@ import ./beats { Nadai }
 import ./helpers { Silent, open_lesson }
 import ./lesson { Lesson }
 import ./phrase { written }
-import ./samples { counted_out, hands_of, largest }
+import ./samples { counted_out, hands_of, largest, struck_lesson }
 import ./tala { Preset }
 
 // The times of the sounds that were sent, in milliseconds after the first.
@@ -138,4 +138,17 @@ test "wherever the playhead has been left, Play is heard" with test_tabs, Speake
   tab.click("Play")
   wait(0.5s)
   expect tab.is_visible("Pause") and Speaker.play.calls.size > 0
+}
+
+test "the drum strikes every repeat, and what the gaps say" with test_tabs, Speaker = Silent {} {
+  tab = open_lesson(struck_lesson())
+  tab.set_frame_rate(7)
+  tab.type("Tempo", "60")
+  tab.click("Play")
+  wait(20s)
+
+  // A pulse takes 250 ms. Of the 34, only the second of each gap is silent.
+  drum = times_of(sound => sound is :drum(_))
+  expect drum.size == 32 and drum.last() == "8250"
+  expect drum[5..7] == ["1250", "1750"] and drum[16..18] == ["4250", "4750"]
 }

@@ -76,6 +76,22 @@ pub fn small_lesson(offset: Offset) -> Lesson {
   lesson
 }
 
+// The small lesson, with "5 (2) 5×2 (2) 5×3" and "tam" in its gaps.
+pub fn struck_lesson() -> Lesson {
+  var lesson = small_lesson(1260)
+  five = written("ta di gi na tom")
+  trio = Trio { first: five, second: five, third: five }
+  lesson.choose(Ending {
+    trio,
+    gap: 2,
+    nadai: :four,
+    repeats: :one_two_three,
+    gap_phrase: written("tam"),
+  })
+
+  lesson
+}
+
 // The 20 longest phrases that make so many trios, with room for any ending.
 pub fn most_phrases() -> Lesson {
   var lesson = Lesson(List.filled(32, Hand.clap))
@@ -87,7 +103,7 @@ pub fn most_phrases() -> Lesson {
   lesson
 }
 
-pub type Place = entry | clip | ending
+pub type Place = entry | clip | ending | gap
 
 // The first example, with one more phrase in it.
 pub fn lesson_with(phrase: Phrase, place: Place) -> Lesson {
@@ -99,6 +115,7 @@ pub fn lesson_with(phrase: Phrase, place: Place) -> Lesson {
       trio = Trio { first: phrase, second: phrase, third: phrase }
       lesson.choose(Ending { trio, gap: 0, nadai: :four })
     }
+    :gap => lesson.choose(lesson.ending.map(ending => Ending { ..ending, gap_phrase: phrase }))
   }
 
   lesson
@@ -118,7 +135,9 @@ pub fn counted_out(lesson: Lesson) -> List<Said> {
 
   Landing { cycle, beat, offset } = lesson.landing
   if lesson.ending is some(ending) {
-    gap = List<Pulse>.filled(ending.gap, none)
+    var gap = List<Pulse>()
+    if ending.gap_phrase is some(phrase) { gap.extend(phrase.pulses) }
+    while gap.size < ending.gap { gap.push(none) }
     var pulses = List<Pulse>()
     for _ in 0..ending.repeats.first { pulses.extend(ending.trio.first.pulses) }
     pulses.extend(gap)

@@ -1,5 +1,6 @@
 // Puts a lesson's clips and its ending on one line of time, for the page to draw and play.
 import ./beats { ticks_per_beat }
+import ./ending { Ending }
 import ./fitting { Offer, Room }
 import ./lesson { Clip, Lesson }
 import ./passage { Note, Passage, are_in_order, take_turns }
@@ -38,11 +39,19 @@ pub fn room_in(lesson: Lesson) -> Room {
   }
 }
 
+// The statements say closing phrases, and the gaps say nothing or any phrase of hers.
+spec fn has_its_phrases(ending: Ending, lesson: Lesson) -> Bool {
+  ending.trio.is_from(lesson.closing_phrases())
+    and if ending.gap_phrase is some(phrase) {
+      any entry in lesson.entries { entry.phrase == phrase }
+    }
+}
+
 pub fn standing_in(lesson: Lesson) -> Standing {
-  // An ending is kept just as long as it's made of closing phrases and has room.
+  // An ending is kept just as long as it has its phrases and has room.
   claim (result is :lands(_))
     == (lesson.ending is some(ending)
-      and ending.trio.is_from(lesson.closing_phrases())
+      and has_its_phrases(ending, lesson)
       and ending.length() <= room_in(lesson).length())
   claim if result is :lands(offer) {
     lesson.ending == offer.ending and offer.start + offer.ending.length() == room_in(lesson).landing
@@ -51,12 +60,13 @@ pub fn standing_in(lesson: Lesson) -> Standing {
   // Otherwise she's told the right reason, and exactly how much room is missing.
   claim (result is :unchosen) == (lesson.ending is none)
   claim if lesson.ending is some(ending) {
-    (result is :phrase_gone) == not ending.trio.is_from(lesson.closing_phrases())
+    (result is :phrase_gone) == not has_its_phrases(ending, lesson)
       and if result is :too_long(by) { room_in(lesson).length() + by == ending.length() }
   }
 
   ending = lesson.ending else return :unchosen
   if not ending.trio.is_from(lesson.closing_phrases()) { return :phrase_gone }
+  if not lesson.allows_in_gaps(ending.gap_phrase) { return :phrase_gone }
   room = room_in(lesson)
   start = room.landing - ending.length()
   if start < room.from { :too_long(room.from - start) } else { :lands(Offer { ending, start }) }

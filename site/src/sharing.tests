@@ -1,8 +1,9 @@
+import codec
 import json
 import test_tabs { BrowserTab, css, open_blank_tab, open_tab, wait }
-import ./helpers { open_lesson, verdict }
+import ./helpers { open_lesson, spoken, verdict }
 import ./phrase { Phrase, Pulse, written }
-import ./samples { Place, largest, lesson_with }
+import ./samples { Place, largest, lesson_with, struck_lesson }
 
 with test_tabs
 
@@ -83,7 +84,7 @@ const wordings: List<List<Pulse>> = [["tom", none], [none], [none, none], ["ta",
 test "whatever has been saved, Copy link gives a link that opens as that lesson, or says why not" {
   set_time_limit(120s)
   phrase = Phrase { pulses: wordings[each(0..wordings.size)] }
-  lesson = lesson_with(phrase, each(Place.entry, :clip, :ending))
+  lesson = lesson_with(phrase, each(Place.entry, :clip, :ending, :gap))
   tab = open_blank_tab()
   tab.store(:local, "lesson", json.encode(lesson))
   tab.visit("/")
@@ -210,4 +211,63 @@ test "a link that was copied isn't shown" {
   tab = open_tab("/")
   tab.click("Copy link")
   expect tab.has_text(css(".toast"), "Link copied.") and tab.count(css("dialog")) == 0
+}
+
+fn link_with(text: Str) -> Text { "/#lesson={codec.base64_url(text)}" }
+
+test "a link whose repeats or gaps break the rules is refused, and changes nothing" {
+  set_time_limit(120s)
+  sound = json.encode(struck_lesson())
+  expect verdict(open_tab(link_with(sound), browser: "phone"))[0] == "5 (2) 5×2 (2) 5×3 = 34 pulses"
+
+  // A link holds the name of a pattern, so other repeats are tried both by name and as numbers.
+  (repeats, gap) = (`"one_two_three"`, `"gap_phrase":{"pulses":["tam"`)
+  (before, after) = each(
+    (repeats, `"one_two_four"`),
+    (repeats, `[1,2,4]`),
+    (repeats, `"five_times"`),
+    (repeats, `[5,5,5]`),
+    (gap, `"gap_phrase":{"pulses":["tam",null,"ta"`),
+    (gap, `"gap_phrase":{"pulses":["ta;ka"`),
+  )
+  expect sound.contains(before)
+  tab = open_tab(link_with(sound.replace(before, after)))
+  wait(1s)
+  expect tab.has_text(css(".toast"), "That link is damaged") and tab.is_disabled("Undo")
+  expect verdict(tab)[0] == "5 (3) 7 (3) 9 = 27 pulses"
+}
+
+// The page saved this for the Adi example before it had repeats. Its link held the same text.
+const plain_save = [
+  `{"tala":["clap","little","ring","middle","clap","wave","clap","wave"],"landing":{"cycle":2,`,
+  `"beat":0,"offset":1260},"entries":[{"phrase":{"pulses":["ta","ki","ta"]},"is_closing":true},`,
+  `{"phrase":{"pulses":["ta","ka","di","mi"]},"is_closing":true},{"phrase":{"pulses":["ta","di",`,
+  `"gi","na","tom"]},"is_closing":true},{"phrase":{"pulses":["ta","di",null,"gi","na","tom"]},`,
+  `"is_closing":true},{"phrase":{"pulses":["ta",null,"di",null,"gi","na","tom"]},`,
+  `"is_closing":true},{"phrase":{"pulses":["ta","di",null,"gi",null,"na",null,"tom"]},`,
+  `"is_closing":true},{"phrase":{"pulses":["ta",null,"di",null,"gi",null,"na",null,"tom"]},`,
+  `"is_closing":true},{"phrase":{"pulses":["ta",null,"din",null,"din",null,"na",null]},`,
+  `"is_closing":false},{"phrase":{"pulses":["ta","ka","di","mi","ta","ka","ju","nu"]},`,
+  `"is_closing":false}],"clips":[{"id":0,"phrase":{"pulses":["ta",null,"din",null,"din",null,`,
+  `"na",null]},"nadai":"four","repeats":2},{"id":1,"phrase":{"pulses":["ta","ki","ta"]},`,
+  `"nadai":"three","repeats":2},{"id":2,"phrase":{"pulses":["ta","di","gi","na","tom"]},`,
+  `"nadai":"five","repeats":1},{"id":3,"phrase":{"pulses":["ta","ka","di","mi","ta","ka","ju",`,
+  `"nu"]},"nadai":"four","repeats":1},{"id":4,"phrase":{"pulses":["ta","ki","ta"]},`,
+  `"nadai":"four","repeats":1}],"ending":{"trio":{"first":{"pulses":["ta","di","gi","na","tom"]},`,
+  `"second":{"pulses":["ta",null,"di",null,"gi","na","tom"]},"third":{"pulses":["ta",null,"di",`,
+  `null,"gi",null,"na",null,"tom"]}},"gap":3,"nadai":"four"}}`,
+].join("")
+
+test "a link or a save from before there were repeats has the same ending, with silent gaps" {
+  // Another lesson comes first, since a new browser would show this example anyway.
+  tab = open_lesson(Example.rupaka.lesson())
+  if each("link", "save") == "link" {
+    tab.visit(link_with(plain_save))
+  } else {
+    tab.store(:unsent, "lesson", plain_save, is_heard: false)
+    tab.reload()
+  }
+
+  expect verdict(tab)[0] == "5 (3) 7 (3) 9 = 27 pulses" and verdict(tab).size == 2
+  expect spoken(tab, "gap") == ", , , , , ,"
 }

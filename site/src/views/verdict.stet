@@ -50,4 +50,5 @@ view Landed(offer: Offer) {
     <b>{position(studio.room.landing)}</b>
     "."
   </p>
+  if @ending.gap_words() is some(words) { <p>"Each gap is “{words}”."</p> }
 }
