@@ -1,6 +1,6 @@
 // Finds the endings that can be made from the teacher's phrases in the room that she has left.
 import ./beats { Nadai, ticks_per_beat }
-import ./ending { Ending, Gap, Pattern, Times, Trio, are_even }
+import ./ending { Ending, Gap, Pattern, Times, Trio, are_even, shortest_gap }
 import ./phrase { Phrase }
 
 // The time between the end of the clips and the landing point. It's negative if they overrun.
@@ -86,17 +86,23 @@ pub fn statements(choices: [Trio], most_times: Times) -> List<Statements> {
   found
 }
 
-// Each choice of statements with each gap.
-fn endings(choices: [Statements], nadai: Nadai, longest_gap: Gap) -> List<Ending> {
+// Each choice of statements with each gap that can hold the gap's phrase.
+fn endings(
+  choices: [Statements],
+  nadai: Nadai,
+  longest_gap: Gap,
+  gap_phrase: read Phrase?,
+) -> List<Ending> {
   claim every ending in result {
     choices.has(Statements { trio: ending.trio, repeats: ending.repeats })
       and ending.nadai == nadai
       and ending.gap <= longest_gap
+      and ending.gap_phrase == gap_phrase
   }
 
   claim every it in choices {
-    every gap in 0..=longest_gap {
-      result.has(Ending { trio: it.trio, gap, nadai, repeats: it.repeats })
+    every gap in shortest_gap(gap_phrase)..=longest_gap {
+      result.has(Ending { trio: it.trio, gap, nadai, repeats: it.repeats, gap_phrase })
     }
   }
 
@@ -109,7 +115,9 @@ fn endings(choices: [Statements], nadai: Nadai, longest_gap: Gap) -> List<Ending
     }
 
     Statements { trio, repeats } = choice
-    for gap in 0..=longest_gap { found.push(Ending { trio, gap, nadai, repeats }) }
+    for gap in shortest_gap(gap_phrase)..=longest_gap {
+      found.push(Ending { trio, gap, nadai, repeats, gap_phrase })
+    }
   }
 
   found
@@ -122,6 +130,7 @@ pub fn offers(
   longest_gap: Gap,
   room: Room,
   most_times: Times = 1,
+  gap_phrase: read Phrase? = none,
 ) -> List<Offer> {
   // Counted forward from its start, pulse by pulse, each offer arrives exactly at the landing
   // point.
@@ -141,12 +150,18 @@ pub fn offers(
     offer.ending.nadai == nadai
       and offer.ending.gap <= longest_gap
       and offer.ending.repeats.most() <= most_times
+      and offer.ending.gap_phrase == gap_phrase
   }
 
   claim every offer in result { offer.start >= room.from }
 
   // Nothing that fits is left out, since `trios`, `statements` and `endings` leave nothing out.
-  claim every ending in endings(statements(trios(phrases), most_times), nadai, longest_gap) {
+  claim every ending in endings(
+    statements(trios(phrases), most_times),
+    nadai,
+    longest_gap,
+    gap_phrase,
+  ) {
     start = room.landing - ending.length()
     if start >= room.from { result.has(Offer { ending, start }) }
   }
@@ -162,7 +177,7 @@ pub fn offers(
     }
   }
 
-  var found = endings(statements(trios(phrases), most_times), nadai, longest_gap)
+  var found = endings(statements(trios(phrases), most_times), nadai, longest_gap, gap_phrase)
     .filter(ending => ending.length() <= room.length())
     .map(ending => Offer { ending, start: room.landing - ending.length() })
   found.sort_by(
@@ -177,38 +192,59 @@ pub fn offers(
 }
 
 // Whether one of the gaps makes these fill the room exactly, and so follow on from the clips.
-fn Statements.can_fill(self, nadai: Nadai, longest_gap: Gap, room: Room) -> Bool {
-  claim result == any gap in 0..=longest_gap {
+fn Statements.can_fill(
+  self,
+  nadai: Nadai,
+  longest_gap: Gap,
+  room: Room,
+  gap_phrase: read Phrase?,
+) -> Bool {
+  claim result == any gap in shortest_gap(gap_phrase)..=longest_gap {
     (@trio.size(@repeats) + 2 * gap) * nadai.pulse == room.length()
   }
 
   if room.length() % nadai.pulse != 0 { return false }
   for_gaps = room.length() / nadai.pulse - @trio.size(@repeats)
-  0 <= for_gaps <= 2 * longest_gap and for_gaps % 2 == 0
+  2 * shortest_gap(gap_phrase) <= for_gaps <= 2 * longest_gap and for_gaps % 2 == 0
 }
 
 // How many of these can fill the room exactly.
-pub fn count_seamless(choices: [Statements], nadai: Nadai, longest_gap: Gap, room: Room) -> Int {
-  claim result == choices.count(it => any gap in 0..=longest_gap {
+pub fn count_seamless(
+  choices: [Statements],
+  nadai: Nadai,
+  longest_gap: Gap,
+  room: Room,
+  gap_phrase: read Phrase?,
+) -> Int {
+  claim result == choices.count(it => any gap in shortest_gap(gap_phrase)..=longest_gap {
     (it.trio.size(it.repeats) + 2 * gap) * nadai.pulse == room.length()
   })
 
-  choices.count(it => it.can_fill(nadai, longest_gap, room))
+  choices.count(it => it.can_fill(nadai, longest_gap, room, gap_phrase))
 }
 
 // The lowest limit on repeats under which one of these fills the room.
-pub fn times_to_fill(choices: [Statements], nadai: Nadai, longest_gap: Gap, room: Room) -> Times? {
+pub fn times_to_fill(
+  choices: [Statements],
+  nadai: Nadai,
+  longest_gap: Gap,
+  room: Room,
+  gap_phrase: read Phrase?,
+) -> Times? {
   claim every it in choices {
-    if it.can_fill(nadai, longest_gap, room) {
+    if it.can_fill(nadai, longest_gap, room, gap_phrase) {
       result is some(times) and times <= it.repeats.most()
     }
   }
 
   claim if result is some(times) {
     any it in choices {
-      it.can_fill(nadai, longest_gap, room) and it.repeats.most() == times
+      it.can_fill(nadai, longest_gap, room, gap_phrase) and it.repeats.most() == times
     }
   }
 
-  choices.filter(it => it.can_fill(nadai, longest_gap, room)).map(it => it.repeats.most()).min()
+  choices
+    .filter(it => it.can_fill(nadai, longest_gap, room, gap_phrase))
+    .map(it => it.repeats.most())
+    .min()
 }

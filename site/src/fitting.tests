@@ -15,7 +15,7 @@ test "seventeen pulses take these endings, the fullest first" {
     "5 + 5 + 5", "3 + 5 + 7", "7 + 5 + 3",
     "3 (2) 3 (2) 3", "3 (1) 3 (1) 3", "3 + 3 + 3",
   ]
-  expect count_seamless(statements(trios(phrases), 1), :four, 2, room) == 3
+  expect count_seamless(statements(trios(phrases), 1), :four, 2, room, none) == 3
 }
 
 test "a room that is one tick too short gets no offer, and no shortened phrase" {
@@ -33,11 +33,13 @@ test "two phrases of one length are never mixed as if they were the same" {
 
 test "the count of seamless endings agrees with the offers" {
   most: Times = each(1, 2, 3, 4)
+  said: Phrase? = each(none, written("tam ,"))
   for nadai in Nadai.all {
     for quarters in -4..60 {
       room = Room { from: 2520, landing: 2520 + quarters * 630 }
-      seamless = offers(phrases, nadai, 5, room, most).count(offer => offer.start == room.from)
-      expect count_seamless(statements(trios(phrases), most), nadai, 5, room) == seamless
+      seamless =
+        offers(phrases, nadai, 5, room, most, said).count(offer => offer.start == room.from)
+      expect count_seamless(statements(trios(phrases), most), nadai, 5, room, said) == seamless
     }
   }
 }
@@ -47,7 +49,13 @@ data Plain { places: List<Int>, times: List<Int>, gap: Int }
 
 // A slow model of the list, in a room of so many pulses. It must never call the code that it
 // checks.
-fn listed_plainly(sizes: [Int], most: Int, longest_gap: Int, pulses: Int) -> List<Plain> {
+fn listed_plainly(
+  sizes: [Int],
+  most: Int,
+  struck: Int,
+  longest_gap: Int,
+  pulses: Int,
+) -> List<Plain> {
   var found = List<((Int, Int, Int, Int, List<Int>), Plain)>()
   for i, a in sizes {
     for j, b in sizes {
@@ -62,7 +70,7 @@ fn listed_plainly(sizes: [Int], most: Int, longest_gap: Int, pulses: Int) -> Lis
           for gap in 0..=longest_gap {
             rest = pulses - (first + gap + second + gap + third)
             places: List<Int> = [i, j, k]
-            if rest >= 0 {
+            if rest >= 0 and gap >= struck {
               found.push(((rest, times.sum(), shape, gap, places), Plain { places, times, gap }))
             }
           }
@@ -80,14 +88,16 @@ type Pulses = Int where -2 <= it <= 80
 test "the offers, their order and the repeats that would fill the room are as in the model" (
   drawn: Sizes,
   most: Times,
+  struck: Gap,
   longest_gap: Gap,
   nadai: Nadai,
   pulses: Pulses,
 ) {
   sizes = drawn.map(size => Int(size))
   hers = List.filled_by(sizes.size, at => written("ta{at} ".repeat(sizes[at])))
+  said: Phrase? = if struck == 0 { none } else { written("tam ".repeat(struck)) }
   room = Room { from: 7, landing: 7 + pulses * nadai.pulse }
-  listed = offers(hers, nadai, longest_gap, room, most).map(offer => {
+  listed = offers(hers, nadai, longest_gap, room, most, said).map(offer => {
     Ending { trio, gap, repeats, .. } = offer.ending
     places = [trio.first, trio.second, trio.third].map(
       phrase => Int(hers.find(phrase) else panic("it's hers"))
@@ -95,13 +105,14 @@ test "the offers, their order and the repeats that would fill the room are as in
     Plain { places, times: [repeats.first, repeats.second, repeats.third], gap }
   })
 
-  expect listed == listed_plainly(sizes, most, longest_gap, pulses)
+  expect listed == listed_plainly(sizes, most, struck, longest_gap, pulses)
 
   // An ending fills the room if it doesn't fit in one that's a pulse shorter.
   least = [1, 2, 3, 4].first_where(
-    limit => listed_plainly(sizes, limit, longest_gap, pulses).size
-      > listed_plainly(sizes, limit, longest_gap, pulses - 1).size
+    limit => listed_plainly(sizes, limit, struck, longest_gap, pulses).size
+      > listed_plainly(sizes, limit, struck, longest_gap, pulses - 1).size
   )
-  expect times_to_fill(statements(trios(hers), 4), nadai, longest_gap, room).map(it => Int(it))
+  expect times_to_fill(statements(trios(hers), 4), nadai, longest_gap, room, said)
+      .map(it => Int(it))
     == least
 }

@@ -32,6 +32,7 @@ pub data Sketch {
   nadai: Nadai,
   longest_gap: Gap,
   most_times: Times,
+  gap_wording: Wording?,
   pick: u16,
 }
 
@@ -39,7 +40,9 @@ pub fn Sketch.lesson(self) -> Lesson {
   offset = @pulses_past % @between.per_beat * @between.pulse
   landing = Landing { cycle: @cycle, beat: @beat % @tala.size, offset }
   var lesson = arranged(@tala, landing, @clips)
-  found = offers(lesson.closing_phrases(), @nadai, @longest_gap, room_in(lesson), @most_times)
+  gap_phrase = @gap_wording.map(wording => written(wordings[wording]))
+  found =
+    offers(lesson.closing_phrases(), @nadai, @longest_gap, room_in(lesson), @most_times, gap_phrase)
   if not found.is_empty() { lesson.choose(found[@pick % found.size].ending) }
   lesson
 }

@@ -1,8 +1,9 @@
 // The endings on offer, and the choices that narrow them down.
 import extra/data_table/pagination { Pagination }
 import ../beats { Nadai, length_text }
-import ../ending { Gap, Shape, Times, max_gap, max_times }
+import ../ending { Gap, Shape, Times, max_gap, max_times, shortest_gap }
 import ../fitting { Offer, count_seamless, offers, statements, times_to_fill, trios }
+import ../phrase { Phrase }
 import ../studio
 import ./landing { LandingFields }
 import ./offer_card { OfferCard }
@@ -13,16 +14,32 @@ var nadai = Nadai.four
 var shape: Shape? = none
 var longest_gap: Gap = 6
 var most_times: Times = 1
+var gap_phrase: Phrase? = none
 
-// After an Undo, or when another lesson is opened, the list goes to where its ending is.
+live has_gap_phrase = studio.lesson.allows_in_gaps(studio.lesson.ending?.gap_phrase)
+
+// After an Undo, or when another lesson is opened, the list goes to where its ending is. An ending
+// doesn't change when its gap's phrase goes or comes back, so that has to be watched too.
 task follow_chosen {
-  restart on studio.lesson.ending
+  restart on studio.lesson.ending, @has_gap_phrase
 
   ending = studio.lesson.ending else return
   @nadai = ending.nadai
   @longest_gap = max(@longest_gap, ending.gap)
   @most_times = max(@most_times, ending.repeats.most())
   if @shape != ending.shape() { @shape = none }
+  if @has_gap_phrase { @gap_phrase = ending.gap_phrase }
+}
+
+task forget_lost_gap_phrase {
+  restart on studio.lesson.entries, @gap_phrase
+
+  if not studio.lesson.allows_in_gaps(@gap_phrase) { @gap_phrase = none }
+}
+
+// A phrase is known by its words, so the choice has to be told of new ones.
+pub fn follow_rewording(before: Phrase, after: Phrase) {
+  if @gap_phrase == before { @gap_phrase = after }
 }
 
 live phrases = studio.lesson.closing_phrases()
@@ -32,12 +49,16 @@ live choices_at_most =
 
 live choices = @choices_at_most.filter(it => it.repeats.most() <= @most_times)
 
-live found = offers(@phrases, @nadai, @longest_gap, studio.room, @most_times)
+live found = offers(@phrases, @nadai, @longest_gap, studio.room, @most_times, @gap_phrase)
   .filter(offer => is_wanted(offer.ending.shape()))
 
 fn is_wanted(candidate: Shape) -> Bool { @shape is none or @shape == candidate }
 
-fn seamless_in(speed: Nadai) -> Int { count_seamless(@choices, speed, @longest_gap, studio.room) }
+fn seamless_in(speed: Nadai) -> Int {
+  count_seamless(@choices, speed, @longest_gap, studio.room, @gap_phrase)
+}
+
+fn gap_choice() -> Text { @gap_phrase?.text() else "" }
 
 pub view EndingsPanel() {
   <LandingFields/>
@@ -52,7 +73,7 @@ pub view EndingsPanel() {
     <RepeatsHint/>
     <OfferList
       key={
-        "{@nadai.name} {@shape?.name else ""} {@longest_gap} {@most_times} {studio.room.length()}"
+        "{@nadai.name} {@shape?.name else ""} {@longest_gap} {@most_times} {gap_choice()} {studio.room.length()}"
       }
       found={@found}
     />
@@ -75,6 +96,10 @@ fn why_none() -> Text {
     return "There's no room before the landing. Land later, or shorten the clips."
   }
 
+  if shortest_gap(@gap_phrase) > @longest_gap {
+    return "“{gap_choice()}” needs a gap of {shortest_gap(@gap_phrase)}. Allow longer gaps, or change what they say."
+  }
+
   if @choices.is_empty() {
     return "No three of your closing phrases step evenly in length, as 5, 7 and 9 do."
   }
@@ -83,7 +108,7 @@ fn why_none() -> Text {
 }
 
 view RepeatsHint() {
-  live needed = times_to_fill(@choices_at_most, @nadai, @longest_gap, studio.room)
+  live needed = times_to_fill(@choices_at_most, @nadai, @longest_gap, studio.room, @gap_phrase)
 
   if @needed is some(times) and times > @most_times {
     <p class="hint">"{times} repeats would fill the room."</p>
@@ -132,6 +157,8 @@ view Filters() {
 }
 
 view Wording() {
+  live sayable = studio.lesson.gap_phrases()
+
   <div class="wording">
     <label>
       "Repeats"
@@ -140,6 +167,18 @@ view Wording() {
           <option value="{times}">
             if times == 1 { "1" } else { "Up to {times}" }
           </option>
+        }
+      </select>
+    </label>
+    <label>
+      "Gaps say"
+      <select
+        value={gap_choice()}
+        on.change={@gap_phrase = @sayable.first_where(phrase => phrase.text() == value)}
+      >
+        <option value="">"Nothing"</option>
+        for phrase in @sayable key phrase.text() {
+          <option value={phrase.text()}>{phrase.text()}</option>
         }
       </select>
     </label>

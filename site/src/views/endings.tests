@@ -2,7 +2,7 @@ import test_tabs { BrowserTab, css, open_tab }
 import ../examples { Example }
 import ../helpers { on_stage, open_lesson, spoken, verdict }
 import ../phrase { written }
-import ../samples { most_phrases, small_lesson }
+import ../samples { most_phrases, small_lesson, struck_lesson }
 
 with test_tabs
 
@@ -204,4 +204,120 @@ test "the most phrases can have the most repeats and the longest gaps" {
   tab.click(css("#offers li:first-child .offer"))
   expect verdict(tab)[0] == "32×4 (12) 32×4 (12) 32×4 = 408 pulses"
   expect verdict(tab)[1].contains("Start at cycle 5, beat 26 to land")
+}
+
+const struck = "5 (2) 5×2 (2) 5×3 = 34 pulses"
+
+fn chosen_in_list(tab: BrowserTab) -> List<Text> {
+  tab.texts(css(".offer[aria-pressed=true] :is(.formula, .gaps)"))
+}
+
+fn expect_struck(tab: BrowserTab) {
+  expect verdict(tab)[0] == struck and verdict(tab)[2] == "Each gap is “tam ,”."
+  expect chosen_in_list(tab) == ["5 (2) 5×2 (2) 5×3", "Each gap: tam ,"]
+}
+
+test "an ending with struck gaps is chosen, shown, saved and sent" {
+  set_time_limit(120s)
+  tab = open_lesson(small_lesson(1260))
+  expect tab.value("Repeats") == "1" and tab.value("Gaps say") == ""
+  tab.type("Repeats", "Up to 3")
+  tab.type("Gaps say", "tam")
+  expect notes(tab) == ["12 endings fit in 8 1/2 beats, 3 with no rest."]
+  tab.click(css("#offers li:nth-child(2) .offer"))
+  expect_struck(tab)
+  expect verdict(tab)[1].contains("Start at cycle 1, beat 1 to")
+    and spoken(tab, "gap") == "tam , tam ,"
+  for (tile, shown) in [
+    (6, ["2 · little", "tam", "cycle 1, beat 2 + 1/4"]),
+    (18, ["5 · clap", "tam", "cycle 1, beat 5 + 1/4"]),
+    (25, ["7 · clap", "ta", "cycle 1, beat 7"]),
+  ] {
+    tab.press("0")
+    for _ in 1..tile { tab.press("right") }
+    expect on_stage(tab) == shown.map(part => Text(part))
+  }
+
+  expect tab.texts(css(".doing")) == ["Ending, 3 of 3, repeat 2 of 3 · 4 to a beat (chatusra)"]
+  tab.click("Copy link")
+  expect_struck(open_tab("/#{tab.copied()?.cut('#').1 else ""}", browser: "phone"))
+  tab.reload()
+  expect_struck(tab)
+  tab.set_printing(true)
+  expect tab.is_visible("Each gap is “tam ,”.")
+}
+
+test "no gap is offered that's shorter than its phrase" {
+  var lesson = struck_lesson()
+  lesson.add_phrase(written("tam , ta"), is_closing: false)
+  tab = open_lesson(lesson)
+  tab.type("Gaps say", "tam , ta")
+  expect notes(tab) == ["4 endings fit in 8 1/2 beats, after a rest."]
+  expect tab.texts(css(".formula")) == [6, 5, 4, 3].map(gap => "5 ({gap}) 5 ({gap}) 5")
+  expect tab.texts(css(".gaps"))[0] == "Each gap: tam , ta , , ,"
+  expect tab.texts(css(".nadais .seamless")) == ["6"]
+  tab.type("Longest gap", "Gaps to 2")
+  expect notes(tab) == ["“tam , ta” needs a gap of 3. Allow longer gaps, or change what they say."]
+  expect tab.count(css(".formula")) == 0 and tab.count(css(".nadais .seamless")) == 0
+  expect verdict(tab)[0] == struck and spoken(tab, "gap") == "tam , tam ,"
+}
+
+test "the gaps may say any phrase of up to 12 pulses, ticked or not" {
+  var lesson = small_lesson(0)
+  for size in [12, 13] { lesson.add_phrase(written("na ".repeat(size))) }
+  tab = open_lesson(lesson)
+  expect tab.texts(css(".wording label:last-child option"))
+    == ["Nothing", "ta di gi na tom", "tam", "na ".repeat(12).trim()]
+}
+
+// An empty wording removes the phrase.
+fn change_tam(tab: BrowserTab, wording: Str) {
+  tab.click("Phrases")
+  if wording.is_empty() {
+    tab.click("Remove tam")
+  } else {
+    tab.click("Reword tam")
+    tab.type("Reword the phrase", wording)
+    tab.click("Save")
+  }
+
+  tab.click("Ending")
+}
+
+test "the choice follows its phrase or goes back to silence, and Undo takes it to the ending" {
+  set_time_limit(120s)
+  (wording, choice) =
+    each(("ta tam", "ta tam"), ("ta ki tam", "ta ki tam"), ("na ".repeat(13), ""), ("", ""))
+  is_chosen = each(true, false)
+  tab = open_lesson(struck_lesson())
+  if not is_chosen { tab.click(css(".offer[aria-pressed=true]")) }
+  change_tam(tab, wording)
+  expect tab.value("Gaps say") == choice
+  expect (tab.count(css(".gaps")) == 0) == choice.is_empty() and tab.count(css(".offer")) > 0
+  tab.click("Undo")
+  if is_chosen { expect_struck(tab) } else { expect tab.value("Gaps say") == "" }
+}
+
+test "Undo and Redo keep repeats and gaps, and take the choices to them" {
+  tab = open_lesson(struck_lesson())
+  tab.type("Repeats", "1")
+  tab.type("Gaps say", "Nothing")
+  expect verdict(tab)[0] == struck and chosen_in_list(tab).is_empty()
+  tab.click(css(".formula", text: "5 (2) 5 (2) 5"))
+  tab.click("Undo")
+  expect_struck(tab)
+  tab.click("Redo")
+
+  // The repeats aren't lowered again, so longer endings are listed before this one.
+  tab.click("Next page")
+  expect chosen_in_list(tab) == ["5 (2) 5 (2) 5"] and spoken(tab, "gap") == ", , , ,"
+}
+
+test "an ending that has lost its gap's phrase is still lost after a reload or a link" {
+  var lesson = struck_lesson()
+  lesson.remove_phrase(written("tam"))
+  tab = open_lesson(lesson)
+  if each(true, false) { tab.reload() }
+  expect verdict(tab)[0] == "Your ending has lost a phrase" and tab.count(css(".gaps")) == 0
+  expect notes(tab) == ["16 endings fit in 8 1/2 beats, 3 with no rest."]
 }

@@ -32,7 +32,8 @@
 
 .start,
 .rest,
-.phrases {
+.phrases,
+.gaps {
   color: var(--muted-foreground);
   font-size: 0.75rem;
 }

@@ -48,5 +48,6 @@ pub view OfferCard(offer: Offer, scale: Int) {
       <Lamp/>
     </span>
     <span class="phrases">{words_of(@ending)}</span>
+    if @ending.gap_words() is some(words) { <span class="gaps">"Each gap: {words}"</span> }
   </button>
 }

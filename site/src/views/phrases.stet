@@ -5,13 +5,16 @@ import ../lesson { Entry, Refusal }
 import ../phrase { Misspelling, Phrase, parse }
 import ../studio
 import ../typing
+import ./endings
 
 pub view PhrasesPanel() {
   <PhraseForm label="New phrase" before={none}/>
   if studio.lesson.entries.is_empty() {
     <p class="empty">"No phrases yet. Write one above, such as “ta di gi na tom”."</p>
   } else {
-    <p class="muted">"Endings are made only from the ticked phrases, and always say them whole."</p>
+    <p class="muted">
+      "An ending's statements say only the ticked phrases, and always say them whole."
+    </p>
     <ul tabindex="-1" aria-label="Phrases">
       for entry in studio.lesson.entries key entry.phrase.text() { <PhraseRow entry={entry}/> }
     </ul>
@@ -73,6 +76,7 @@ view PhraseForm(label: Str, before: Phrase?, takes_focus: Bool = false) {
       lesson.add_phrase(after)
     })
 
+    if before is some(phrase) { endings.follow_rewording(phrase, after) }
     typing.discard(before)
   }
 
