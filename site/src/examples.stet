@@ -9,6 +9,7 @@ pub table Example | label: Str {
   adi             | "Adi: growing, half a beat after the clap"
   rupaka          | "Rupaka: three fives, on the clap"
   chapu           | "Misra chapu: shrinking, just before the cycle"
+  struck          | "Adi: once, twice, three times, with struck gaps"
   blank           | "An empty lesson"
 }
 
@@ -46,8 +47,24 @@ fn build(example: Example) -> Lesson {
       [(three, :two, 1), (four, :two, 1), (three, :two, 1), (four, :three, 2)],
       mora(seven, six, five, 0, :three),
     )
+    :struck => struck_gaps()
     :blank => Lesson(Preset.adi.tala())
   }
+}
+
+fn struck_gaps() -> Lesson {
+  tam = written("tam")
+  var lesson = Lesson(Preset.adi.tala())
+  lesson.set_landing(Landing { cycle: 1, beat: 0, offset: Nadai.two.pulse })
+  lesson.add_phrase(written(five))
+  lesson.add_phrase(tam, is_closing: false)
+  lesson.choose(Ending {
+    ..mora(five, five, five, 2, :four),
+    repeats: :one_two_three,
+    gap_phrase: tam,
+  })
+
+  lesson
 }
 
 fn mora(first: Str, second: Str, third: Str, gap: Gap, nadai: Nadai) -> Ending {

@@ -3,7 +3,7 @@ import ./phrase { Phrase, parse, written }
 import ./samples { Place, Sketch, largest, lesson_with, struck_lesson }
 
 test "a lesson comes through a link unchanged, in any script" {
-  var lesson = each(Example.adi, :rupaka, :chapu, :blank).lesson()
+  var lesson = each(Example.adi, :rupaka, :chapu, :struck, :blank).lesson()
   lesson.add_phrase(written("த தி , கி ண தோம்"))
   expect lesson_in(fragment_for(lesson)) == lesson
 }

@@ -106,6 +106,17 @@ pub fn most_phrases() -> Lesson {
   lesson
 }
 
+// The same, with its longest ending, and a phrase of 12 pulses in the gaps.
+pub fn longest_ending() -> Lesson {
+  var lesson = most_phrases()
+  gap_phrase = written("tharikitaa ".repeat(12))
+  lesson.reword(lesson.entries[0].phrase, gap_phrase)
+  lesson.choose(
+    offers(lesson.closing_phrases(), :four, 12, room_in(lesson), 4, gap_phrase)[0].ending
+  )
+  lesson
+}
+
 pub type Place = entry | clip | ending | gap
 
 // The first example, with one more phrase in it.

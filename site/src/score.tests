@@ -7,7 +7,7 @@ import ./samples { Said, Sketch, counted_out, hands_of, largest }
 import ./tala { Preset }
 
 test "each example's ending follows straight on from its clips" {
-  lesson = each(Example.adi, :rupaka, :chapu).lesson()
+  lesson = each(Example.adi, :rupaka, :chapu, :struck).lesson()
   expect standing_in(lesson) is :lands(offer) and offer.start == room_in(lesson).from
 }
 

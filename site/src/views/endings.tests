@@ -1,8 +1,8 @@
-import test_tabs { BrowserTab, css, open_tab }
+import test_tabs { BrowserTab, css, open_tab, wait }
 import ../examples { Example }
 import ../helpers { on_stage, open_lesson, spoken, verdict }
 import ../phrase { written }
-import ../samples { most_phrases, small_lesson, struck_lesson }
+import ../samples { counted_out, longest_ending, most_phrases, small_lesson, struck_lesson }
 
 with test_tabs
 
@@ -320,4 +320,32 @@ test "an ending that has lost its gap's phrase is still lost after a reload or a
   if each(true, false) { tab.reload() }
   expect verdict(tab)[0] == "Your ending has lost a phrase" and tab.count(css(".gaps")) == 0
   expect notes(tab) == ["16 endings fit in 8 1/2 beats, 3 with no rest."]
+}
+
+test "the menu has a lesson with repeats and struck gaps, and the help explains both" {
+  expect Example.struck.lesson() == struck_lesson()
+  tab = open_tab("/")
+  for target in ["Lessons", Example.struck.label] { tab.click(target) }
+  expect_struck(tab)
+  tab.click("How it works")
+  expect tab.has_text(css("dialog"), "said once, twice and three times")
+  expect tab.has_text(css("dialog"), "“tam” in a gap of 3 is “tam , ,”")
+}
+
+test "with every choice at its most, the ending is written out whole and the page fits a phone" {
+  set_time_limit(120s)
+  lesson = longest_ending()
+  tab = open_lesson(lesson)
+  tab.resize(340, 700)
+  wait(100ms)
+  expect verdict(tab)[0] == "32×4 (12) 32×4 (12) 32×4 = 408 pulses"
+  expect tab.texts(css(".tile:not(:empty)"))
+    == counted_out(lesson).map(pulse => copy (pulse.syllable else ","))
+  expect tab.count(css(".opens-repeat")) == 12
+  for part in ["html", ".verdict", ".wording", ".offer"] {
+    expect not tab.overflows_horizontally(css(part))
+  }
+
+  tab.click("How it works")
+  expect not tab.overflows_horizontally(css("dialog"))
 }

@@ -15,7 +15,16 @@ const glossary: List<(Text, Text)> = [
     "Ending",
     "A mora: one phrase three times, or three that grow or shrink evenly, with equal gaps.",
   ),
-  ("5 (2) 5 (2) 5", "Three phrases of five pulses, with silent gaps of two."),
+  ("5 (2) 5 (2) 5", "Three phrases of five pulses, with gaps of two."),
+  (
+    "Repeats",
+    "The most times that a statement may say its phrase, with no gap between. All three say theirs equally often, or one phrase is said 1, 2, 3 or 2, 3, 4 times, or in reverse.",
+  ),
+  ("5 (3) 5×2 (3) 5×3", "One phrase of five pulses, said once, twice and three times."),
+  (
+    "Gaps say",
+    "Any phrase of up to 12 pulses, ticked or not. Each gap begins with all of it and is then silent, so “tam” in a gap of 3 is “tam , ,”.",
+  ),
   ("Landing", "The eduppu, where the song returns. The ending's last pulse runs right up to it."),
 ]
 
