@@ -66,8 +66,8 @@ pub view EndingsPanel() {
   <Filters/>
   <Wording/>
   if @found.is_empty() {
-    <p class="empty">{why_none()}</p>
     <RepeatsHint/>
+    <p class="empty">{why_none()}</p>
   } else {
     <p class="summary">{summary()}</p>
     <RepeatsHint/>

@@ -162,7 +162,7 @@ test "repeats fill a room that one phrase can't, and the page names how many" {
 
   tab.type("Repeats", "1")
   tab.click("Growing")
-  expect tab.count(css(".formula")) == 0 and notes(tab)[1] == "3 repeats would fill the room."
+  expect tab.count(css(".formula")) == 0 and notes(tab)[0] == "3 repeats would fill the room."
   tab.type("Repeats", "Up to 3")
   expect tab.texts(css(".formula")) == ["5 (1) 5×2 (1) 5×3", "5 + 5×2 + 5×3"]
 }

@@ -115,6 +115,7 @@ h2 b {
 }
 
 .playhead {
+  z-index: 1;
   top: 0;
   height: 3.8rem;
   border-left: 2px solid var(--kumkum);
