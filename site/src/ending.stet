@@ -71,7 +71,13 @@ claim every first in 1..=4 {
   }
 }
 
-pub fn Pattern.most(self) -> Times { max(@first, max(@second, @third)) }
+pub fn Pattern.most(self) -> Times {
+  claim every limit in 1..=4 {
+    (result <= limit) == (@first <= limit and @second <= limit and @third <= limit)
+  }
+
+  max(@first, max(@second, @third))
+}
 
 pub fn Pattern.total(self) -> Int { @first + @second + @third }
 
@@ -199,6 +205,12 @@ pub fn Ending.passages(self, landing: Int) -> List<Passage> {
   claim every i in 1..result.size { result[i].start == result[i - 1].end() }
   claim every passage in result { passage.nadai == @nadai }
   claim result[result.size - 1].end() == landing
+
+  // Nothing is said over anything else, before the start, or over the song.
+  claim take_turns(result)
+  claim every passage in result {
+    landing - @length() <= passage.start and passage.end() <= landing
+  }
 
   // Every repeat is there whole.
   spec early = @repeats.first

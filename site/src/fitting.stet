@@ -173,7 +173,8 @@ pub fn offers(
   claim every i in 1..result.size { result[i - 1].start <= result[i].start }
   claim every i in 1..result.size {
     if result[i - 1].start == result[i].start {
-      result[i - 1].ending.repeats.total() <= result[i].ending.repeats.total()
+      (a, b) = (result[i - 1].ending.repeats, result[i].ending.repeats)
+      a.first + a.second + a.third <= b.first + b.second + b.third
     }
   }
 
