@@ -56,13 +56,13 @@ that whole phrase and is silent for the rest, so "tam" in a gap of 3 is "tam , ,
 shorter than the phrase is never offered. The formula keeps its numbers, and the gap's words are
 given beside it.
 
-- Changing either choice never changes the chosen ending. When an Undo, a reload or a link brings an
-  ending, the choices go to where it's listed. **Repeats** is only raised for that, as the longest
-  gap is.
+- Changing either choice never changes the chosen ending. After a reload, or when an Undo or a link
+  changes the ending or brings back its gap's phrase, the choices go to where it's listed.
+  **Repeats** is only raised for that, as the longest gap is.
 - Rewording a statement's phrase changes every repeat. Rewording the gap's changes both gaps, and
   keeps their length.
 - If the gap's phrase is removed, or reworded to be longer than the gap, the ending has lost a
-  phrase. It keeps the old words, and comes back when she has them again.
+  phrase. It keeps the old words, and comes back when they're one of the phrases again.
 - **Gaps say** follows its phrase when that's reworded, and goes back to nothing once the phrase is
   gone or has more than 12 pulses.
 - A link is refused if its ending has any other repeats, or a phrase that's longer than its gap.
@@ -71,6 +71,8 @@ given beside it.
 
 - Two spellings that look alike but are encoded differently are two phrases.
 - Rewording that makes the chosen ending uneven loses it, and the teacher chooses it again.
+- A copy of the page from before there were repeats reads a new link or save without its repeats or
+  its gap's phrase. So reload a tab that has been open since then.
 - The browser keeps one lesson. A link is the only other copy, and Undo ends with a reload.
 - A saved lesson with an odd phrase, such as "ta;ka", opens, though a link to it is refused.
 
@@ -85,12 +87,16 @@ and the speaker.
   is never rounded. (beats.stet)
 - **Every offered ending lands on the chosen point,** even between beats, and begins no earlier than
   the end of the clips. (fitting.stet, score.stet)
-- **Endings use only the teacher's ticked phrases.** An offer is one phrase three times, or three
-  whose lengths grow or shrink evenly. Every such ending that fits the chosen subdivision and gaps
-  is offered, and only once. Each is rightly classed as same, growing or shrinking, and the count of
-  those that need no rest is exact. (fitting.stet, ending.stet, lesson.stet)
-- **An ending is whole.** It's laid out as its three whole phrases with two equal, silent gaps, and
-  each of its pulses is in the score. (ending.stet, passage.stet, score.stet)
+- **Statements use only the teacher's ticked phrases.** An offer has one phrase three times, or
+  three whose lengths grow or shrink evenly, with one of the two kinds of repeats. Every such ending
+  that fits the chosen subdivision, repeats and gaps is offered, and only once. The least rest comes
+  first, and then the fewest repeats. Each is rightly classed as same, growing or shrinking. The
+  count of those that need no rest is exact, and so is the least number of repeats that would fill
+  the room. (fitting.stet, ending.stet, lesson.stet)
+- **An ending is whole.** It's laid out as three statements, with every repeat whole and rightly
+  counted, and each of its pulses is in the score. (ending.stet, passage.stet, score.stet)
+- **Its two gaps are the same,** in length and in words. They hold only silence, or one of her
+  phrases, whole, and then silence. (ending.stet, score.stet)
 - **An ending is never cut to fit.** If an edit takes away its room or one of its phrases, none of it
   is laid out until they're back. (score.stet)
 - **The clips are whole, in order and end to end,** from the first beat, each with all its repeats.
@@ -116,7 +122,8 @@ and the speaker.
 
 ## What's checked as the page runs
 
-- A lesson's limits are checked each time that it's read from storage or a link.
+- A lesson's limits are checked each time that it's read from storage or a link. So are its ending's
+  repeats, and that each gap can hold its phrase.
 - A link is also refused if it has a phrase that typing has never given, such as pauses alone or the
   syllable "ta;ka". A clip's rest is the one exception. It's proved that a link's every phrase goes
   through this check, and that one of pauses alone can't pass. The rest of the check is only tested.
@@ -132,8 +139,9 @@ and the speaker.
 
 - The rest of reading a typed phrase, and which word a refusal names.
 - Everything between the proofs and the screen: passing them the lesson, which edit a control makes,
-  the filter by shape, the pages of endings, the wording of fractions, drawing the tiles, the
-  brackets under them and the wheel.
+  the filter by shape, the rest of the endings' order, their pages, where the choices go, the
+  wording of fractions, formulas and gaps, drawing the tiles, the brackets under them, the marks
+  where repeats begin, and the wheel.
 - Playing: which stroke a syllable gets, where **Ending only** begins, silencing the drum or the
   hands, and the clock. That uses floats to find which exact position has been reached, and tests
   check when each sound is sent. The drum is synthesized, and no person has listened to it.
@@ -145,6 +153,7 @@ and the speaker.
 
 samples.tests has a plain model that counts a lesson out pulse by pulse. The score, the lines and the
 clock are compared with it on generated lessons, and the page itself on one of 256 beats and 40 clips.
+fitting.tests has another, which the list of endings and its order are compared with.
 
 ## Where the brief was silent
 
