@@ -10,6 +10,12 @@ It's written in Stet. Stet's pages are experimental, and this one has been tried
     stet prove
     stet release        # writes the site to site/dist
 
+## Open question for the owner
+
+- **What should Fill the rest do with a phrase that doesn't go into the rest a whole number of
+  times?** It refuses, and says why. Anything else would cut the phrase, leave some of the rest or
+  move the ending.
+
 ## How to use it
 
 The page opens on a finished lesson, so press **Play** first. To make your own, go through the tabs.
@@ -21,8 +27,10 @@ The page opens on a finished lesson, so press **Play** first. To make your own, 
    "takadimi" is one pulse. Any other word, such as "(", "_" or "3", is refused, since it may or may
    not mean a pause. Tick the phrases that an ending's statements may use.
 3. **Clips.** Arrange phrases and rests from the first beat, each at 2 to 9 pulses to a beat.
+   Once there's an ending, **Fill the rest** keeps time until it begins.
 4. **Ending.** Say where the song returns, on a beat or between two, and choose an ending.
-   `5 (3) 7 (3) 9` means phrases of 5, 7 and 9 pulses, with gaps of 3.
+   `5 (3) 7 (3) 9` means phrases of 5, 7 and 9 pulses, with gaps of 3. An offer that says one
+   phrase once in all three statements reads "Each statement: ta di gi na tom".
 
 The playhead shows each syllable beside its hand count. To practice, turn on **Ending only** and
 **Loop**, and silence the drum once you can say it alone. The arrow keys step by pulses.
@@ -66,6 +74,21 @@ given beside it.
 - **Gaps say** follows its phrase when that's reworded, and goes back to nothing once the phrase is
   gone or has more than 12 pulses.
 - A link is refused if its ending has any other repeats, or a phrase that's longer than its gap.
+
+## Filling the rest
+
+**Fill the rest,** in the Clips tab, is offered only while the chosen ending lands and has a rest
+before it, and names that rest's length. It says any one phrase, ticked or not, over and over from
+the end of the clips to the ending's first pulse. It goes at the chosen ending's pulses to a beat,
+whatever the list of endings is turned to.
+
+- It adds ordinary clips after the others, as few as will do: 16 repeats each, and the remaining
+  repeats in the last. They don't follow later changes to the ending or the landing.
+- It never changes or moves the ending, the landing, the phrases or the earlier clips, even one that
+  has the same phrase. It's one step for Undo, and the page says what it added.
+- It's refused if the rest isn't a whole number of the ending's pulses, if the phrase doesn't go
+  into it a whole number of times, or if the lesson would pass 40 clips. The page says which, and
+  nothing changes.
 
 ## Limits
 
