@@ -167,6 +167,24 @@ test "repeats fill a room that one phrase can't, and the page names how many" {
   expect tab.texts(css(".formula")) == ["5 (1) 5×2 (1) 5×3", "5 + 5×2 + 5×3"]
 }
 
+fn words_of_offer(tab: BrowserTab, formula: Str) -> Text {
+  at = tab.texts(css(".formula")).find(formula) else panic("{formula} isn't listed")
+  tab.texts(css(".offer .phrases"))[at]
+}
+
+test "a phrase that's said once in every statement is written once, and not as a repeat" {
+  tab = open_tab("/")
+  expect words_of_offer(tab, "9 + 9 + 9") == "Each statement: ta , di , gi , na , tom"
+  expect words_of_offer(tab, "5 (3) 7 (3) 9")
+    == "ta di gi na tom → ta , di , gi na tom → ta , di , gi , na , tom"
+
+  repeated = open_lesson(small_lesson(1260))
+  repeated.type("Repeats", "Up to 2")
+  expect words_of_offer(repeated, "5 (3) 5 (3) 5") == "Each statement: ta di gi na tom"
+  expect words_of_offer(repeated, "5×2 (2) 5×2 (2) 5×2")
+    == "ta di gi na tom ×2 → ta di gi na tom ×2 → ta di gi na tom ×2"
+}
+
 test "a phrase that sounds like two of another makes its own ending, which comes first" {
   var lesson = small_lesson(0)
   lesson.add_phrase(written("ta di gi na tom ta di gi na tom"))

@@ -12,7 +12,7 @@ fn toggle(ending: Ending) {
 
 fn words_of(ending: Ending) -> Text {
   if ending.shape() == :same and ending.repeats == :once {
-    return "{ending.trio.first.text()}  × 3"
+    return "Each statement: {ending.trio.first.text()}"
   }
 
   ending.sayings()

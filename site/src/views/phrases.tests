@@ -18,7 +18,7 @@ test "a new phrase is counted as it's typed, and is then offered in endings" {
   expect tab.value("New phrase") == ""
   expect tab.texts(css("li label b")).join(" ") == "3 4 5 6 7 8 9 8 8 9"
   tab.click("Ending")
-  expect tab.texts(css(".offer .phrases"))[1] == "ta ka , , di gi na tom , × 3"
+  expect tab.texts(css(".offer .phrases"))[1] == "Each statement: ta ka , , di gi na tom ,"
 }
 
 test "a mistake is explained, and what was typed is kept" {
