@@ -6,6 +6,7 @@ import ../beats { Nadai, length_text }
 import ../lesson { Clip, Repeats, max_repeats }
 import ../phrase { Phrase, rest }
 import ../studio
+import ./fill { FillOffer }
 import ./symbols { tone_of }
 
 fn name_of(phrase: Phrase) -> Text {
@@ -31,6 +32,7 @@ pub view ClipsPanel() {
       </button>
     }
   </div>
+  <FillOffer/>
   if @clips.is_empty() {
     <p class="empty">
       "No clips yet. Whatever you add here is played from the first beat, before the ending."
