@@ -12,6 +12,7 @@ p {
 .palette button {
   height: auto;
   min-height: 1.75rem;
+  max-width: 100%;
   border-radius: 1rem;
   white-space: normal;
 }

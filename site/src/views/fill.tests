@@ -2,7 +2,9 @@ import json
 import test_tabs { BrowserTab, css, open_tab, wait }
 import ../examples { Example }
 import ../helpers { Silent, on_stage, open_lesson, spoken, verdict }
+import ../lesson { Landing }
 import ../phrase { written }
+import ../samples { longest_ending }
 import ../speaker { Speaker }
 
 with test_tabs
@@ -256,4 +258,30 @@ test "a fill by the keys leaves the focus in the tab, and doesn't start the musi
   tab.press_in("Fill the rest", "space")
   expect clips(tab).size == 6 and tab.is_visible("Play")
   expect tab.is_focused(css("[role=tabpanel]"))
+}
+
+test "the help explains it" {
+  tab = open_tab("/")
+  tab.click("How it works")
+  expect tab.texts(css("dt")).has("Fill the rest")
+  expect tab.has_text(css("dialog"), "Keeps time until the ending begins.")
+}
+
+test "the offer and what it says fit a phone, with the longest phrase" {
+  set_time_limit(120s)
+  longest = written("tharikitaa ".repeat(32))
+  var lesson = longest_ending()
+  lesson.reword(lesson.entries[1].phrase, longest)
+  lesson.set_landing(Landing { cycle: 7, beat: 30, offset: 0 })
+  tab = open_lesson(lesson)
+  tab.resize(340, 700)
+  tab.click("Clips")
+  expect offered(tab) == "152 beats"
+  fill_with(tab, longest.text())
+  wait(1s)
+  expect told(tab, "× 16 and then × 3.")
+  toast = tab.bounding_box(css(".toast"))
+  expect toast.x >= 0.0 and toast.x + toast.width <= 340.0 and toast.y >= 0.0
+  tab.click("Undo")
+  for part in ["html", ".fill", ".toast"] { expect not tab.overflows_horizontally(css(part)) }
 }

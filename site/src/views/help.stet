@@ -25,6 +25,10 @@ const glossary: List<(Text, Text)> = [
     "Gaps say",
     "Any phrase of up to 12 pulses, ticked or not. Each gap begins with all of it and is then silent, so “tam” in a gap of 3 is “tam , ,”.",
   ),
+  (
+    "Fill the rest",
+    "Keeps time until the ending begins. In the Clips tab, pick a phrase that goes evenly into the rest before your ending. It's added as ordinary clips, at the ending's pulses to a beat.",
+  ),
   ("Landing", "The eduppu, where the song returns. The ending's last pulse runs right up to it."),
 ]
 
