@@ -192,6 +192,7 @@ pub fn Lesson.reword(edit self, before: Phrase, after: Phrase) {
 
 pub fn Lesson.add_clip(edit self, take phrase: Phrase, nadai: Nadai, repeats: Repeats = 1) {
   claim self == Lesson { ..old self, clips: @clips }
+  claim succeeds == (old @clips.size < max_clips)
   claim if fails {
     @clips == old @clips and every id in 0..max_clips {
       any clip in @clips { clip.id == id }
@@ -203,10 +204,13 @@ pub fn Lesson.add_clip(edit self, take phrase: Phrase, nadai: Nadai, repeats: Re
       and @clips == old @clips + [Clip { id: last.id, phrase: old phrase, nadai, repeats }]
   }
 
+  proof pigeonhole_in_range(@clips, clip => Int(clip.id), 0, max_clips)
   for id in 0..max_clips {
     if @clips.all(clip => clip.id != id) { return @clips.push(Clip { id, phrase, nadai, repeats }) }
   }
 
+  // Every id is taken, so there are at least as many clips as ids.
+  proof pigeonhole(range_list(0, max_clips), id => id, @clips.map(clip => Int(clip.id)))
   fail Refusal.clips_full
 }
 
