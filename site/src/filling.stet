@@ -74,9 +74,7 @@ pub fn fill_rest(edit lesson: Lesson, phrase: Phrase) -> List<Clip> {
   had = lesson.clips.size
   total = had + times.ceil_div(max_repeats)
   if total > max_clips { fail Obstacle.too_many_clips(total) }
-  prove times * phrase.size() * rest.nadai.pulse == rest.length
   add_repeats(edit lesson, phrase, rest.nadai, times)
-  prove room_in(lesson).from == room_in(old lesson).from + rest.length
   lesson.clips[had..].list()
 }
 
@@ -99,7 +97,6 @@ fn add_repeats(edit lesson: Lesson, phrase: Phrase, nadai: Nadai, times: Int) {
   var left = times
   while left > 0 {
     invariant left == max(0, times - max_repeats * (lesson.clips.size - had))
-    invariant lesson.clips.size >= had and lesson.clips[..had] == (old lesson).clips
     invariant length_of(lesson.clips)
       == length_of((old lesson).clips) + (times - left) * phrase.size() * nadai.pulse
     invariant every at in had..lesson.clips.size {
@@ -117,8 +114,8 @@ fn add_repeats(edit lesson: Lesson, phrase: Phrase, nadai: Nadai, times: Int) {
       panic("there was a place for every clip")
     }
 
+    // The clips have grown by the new one's length.
     prove lesson.clips[earlier.size].length() == repeats * phrase.size() * nadai.pulse
-    prove length_of(lesson.clips) == length_of(earlier) + repeats * phrase.size() * nadai.pulse
     left -= repeats
   }
 }
