@@ -1,10 +1,11 @@
 import json
 import test_tabs { BrowserTab, css, open_tab, wait }
+import ../ending { Ending, Trio }
 import ../examples { Example }
 import ../helpers { Silent, on_stage, open_lesson, spoken, verdict }
 import ../lesson { Landing }
 import ../phrase { written }
-import ../samples { longest_ending }
+import ../samples { longest_ending, most_phrases }
 import ../speaker { Speaker }
 
 with test_tabs
@@ -176,6 +177,25 @@ test "a fill may add the fortieth clip, and adds none if it needs more" {
   expect offered(tab) == "18 beats"
   fill_with(tab, "ta ka di mi")
   expect told(tab, "A lesson can have 40 clips, and this would make 41.") and clips(tab) == had
+}
+
+// The landing is 2,296 pulses in, at 9 to a beat. The ending takes 376, which leaves 640 threes.
+test "one fill can add all 40 clips to the longest lesson, and each pulse is on the timeline" {
+  set_time_limit(120s)
+  var lesson = most_phrases()
+  lesson.reword(lesson.entries[0].phrase, written("ta ki ta"))
+  long = lesson.entries[1].phrase
+  trio = Trio { first: long, second: long, third: long }
+  lesson.choose(Ending { trio, gap: 8, nadai: :nine, repeats: :four_times })
+  lesson.set_landing(Landing { cycle: 7, beat: 31, offset: 280 })
+  tab = open_lesson(lesson)
+  tab.click("Clips")
+  expect offered(tab) == "213 1/3 beats"
+  fill_with(tab, "ta ki ta")
+  expect told(tab, "Added 40 clips of “ta ki ta” at 9 to a beat, each × 16.")
+  expect spoken(tab, "clip") == "ta ki ta ".repeat(640).trim() and offered(tab) is none
+  tab.click("Undo")
+  expect clips(tab).is_empty()
 }
 
 test "it's offered only while the ending lands and has a rest before it" {
