@@ -140,6 +140,11 @@ and the speaker.
 - **No syllable is lost from the drum.** Each has one stroke, as it begins, and a pause has none.
   Each beat has its hand's sound unless the hand is still, and the bell rings once, on the landing.
   (cues.stet)
+- **A fill runs right up to the ending, and changes nothing else.** It only adds clips after the
+  others, of the whole phrase at the ending's pulses to a beat, and all but the last have 16
+  repeats. The ending starts and lands where it did. A fill is refused only if there's no rest
+  before an ending that lands, the phrase isn't hers, or whole repeats of it can't fill the rest
+  within 40 clips, and then nothing changes. Which reason is given is only tested. (filling.stet)
 - **An edit does what it says to a lesson, and nothing else.** One that's refused changes nothing,
   and moving a clip loses none. (lesson.stet)
 
@@ -172,11 +177,13 @@ and the speaker.
   link unchanged. A tab reads the newest saved lesson before it changes it, but two that save within
   a few milliseconds can still lose a change. The lesson is saved where it outlasts a crash, though
   no test crashes a browser.
+- When **Fill the rest** is shown, what it says, and that a fill is one step for Undo.
 - Copying a link, and showing it when the browser won't.
 
 samples.tests has a plain model that counts a lesson out pulse by pulse. The score, the lines and the
 clock are compared with it on generated lessons, and the page itself on one of 256 beats and 40 clips.
 fitting.tests has another, which the list of endings and its order are compared with.
+filling.tests has one that says a phrase until the ending begins, which fills are compared with.
 
 ## Where the brief was silent
 
@@ -193,8 +200,8 @@ fitting.tests has another, which the list of endings and its order are compared 
 ## The code
 
 It's all in site/src. The rules have no vars or views: beats, phrase, tala, passage, ending, fitting,
-lesson and score. Nor do sheet and spiral, which do the layout, cues and transport, which do the
-timing, and link. The state is in studio, player and typing, the sound is in speaker, the
+lesson, score and filling. Nor do sheet and spiral, which do the layout, cues and transport, which do
+the timing, and link. The state is in studio, player and typing, the sound is in speaker, the
 clipboard is in copier, and views/ draws it.
 
 The page uses Stet's look, icons, tabs, menus, dialog, toasts, tooltips, shortcuts, sortable, undo
