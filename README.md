@@ -101,52 +101,58 @@ whatever the list of endings is turned to.
 
 ## The rules, and what's proved
 
-These hold for every input, for calls that return. The proofs go from a lesson to its list of
-offers, its score, the timeline's lines and the list of sounds. They stop there, short of the screen
-and the speaker.
+An ending has three *statements*, with a gap after the first and the second. The *score* is the
+clips and the chosen ending, laid out pulse by pulse.
 
-- **Positions are exact.** Time is a whole number of ticks, 2520 to a beat. The pulses of each
-  subdivision fill a beat with nothing left over, and the fraction that's worked out for a position
-  is never rounded. (beats.stet)
+These rules are proved of what the page works out, for every lesson. Showing it on the screen and
+playing it on time are only tested, as "What's only tested" lists below. Nor is it proved that the
+page never stops with an error.
+
+- **Positions are exact.** The pulses of each subdivision fill a beat with nothing left over, and a
+  position's fraction of a beat is never rounded. (beats.stet)
 - **Every offered ending lands on the chosen point,** even between beats, and begins no earlier than
   the end of the clips. (fitting.stet, score.stet)
 - **Statements use only the teacher's ticked phrases.** An offer has one phrase three times, or
-  three whose lengths grow or shrink evenly, with one of the two kinds of repeats. Every such ending
-  that fits the chosen subdivision, repeats and gaps is offered, and only once. The least rest comes
-  first, and then the fewest repeats. Each is rightly classed as same, growing or shrinking. The
-  count of those that need no rest is exact, and so is the least number of repeats that would fill
-  the room. (fitting.stet, ending.stet, lesson.stet)
-- **An ending is whole.** It's laid out as three statements, with every repeat whole and rightly
-  counted, and each of its pulses is in the score. (ending.stet, passage.stet, score.stet)
-- **Its two gaps are the same,** in length and in words. They hold only silence, or one of her
-  phrases, whole, and then silence. (ending.stet, score.stet)
+  three whose lengths grow or shrink evenly. Its repeats are one of the two kinds above.
+  (fitting.stet, ending.stet, lesson.stet)
+- **Every such ending that fits is offered, once,** for the chosen subdivision, repeats and gaps. The
+  least rest comes first, and then the fewest repeats. Each is rightly called Same, Growing or
+  Shrinking. (fitting.stet, ending.stet)
+- **The count of endings with no rest is exact,** and so is the least number of repeats that would
+  leave no rest. Picking which endings to count, by shape and by **Repeats**, is only tested.
+  (fitting.stet)
+- **An ending is whole.** All three statements are in the score, pulse for pulse, with every repeat
+  whole and rightly numbered. (ending.stet, passage.stet, score.stet)
+- **Its two gaps are the same,** in length and in words. Each is silent, or says one of her phrases
+  whole and is then silent. (ending.stet, score.stet)
 - **An ending is never cut to fit.** If an edit takes away its room or one of its phrases, none of it
-  is laid out until they're back. (score.stet)
+  is in the score until they're back. (score.stet)
 - **The clips are whole, in order and end to end,** from the first beat, each with all its repeats.
-  The score leaves out only those of their pulses that begin after the landing's cycle. (score.stet)
-- **A score has nothing else.** No pulse is added or repeated, and each is over before the next
+  Clips that run on past the landing's cycle are cut off where that cycle ends. (score.stet)
+- **The score has nothing else.** No pulse is added or doubled, and each is over before the next
   begins. (score.stet)
-- **A moment has the right syllable and hand count.** Those are the pulse that's sounding then, if
-  one is, and the hand that the teacher entered for that beat. (score.stet)
-- **No syllable is lost from the timeline.** Wherever the lines break, each pulse of the score is
-  written once, where it begins, on a tile of its whole length. If a line breaks in the middle of
-  one, that tile hangs over the line's end, and the sheet is wide enough for it. That the letters
-  fit in the tile is only tested. (sheet.stet)
-- **A typed phrase counts only what's said.** It has a syllable, and each of its syllables has a
-  letter in it. Each word and pause that's found in the text is one pulse, in order, and there are
-  no others. If every word has a letter, it's refused only if a word or the phrase is too long.
-  Finding the words is only tested: which marks part them, which are pauses, and which can't be
-  seen. (phrase.stet)
+- **Each moment has the right syllable and hand count:** the pulse that's sounding then, if any, and
+  the hand that the teacher entered for that beat. (score.stet)
+- **No syllable is lost from the timeline.** Each pulse of the score is written once, where it
+  begins, on a tile of its whole length. A tile that's at a line break hangs over the line's end,
+  and there's room for it. That the letters fit in the tile is only tested. (sheet.stet)
 - **No syllable is lost from the drum.** Each has one stroke, as it begins, and a pause has none.
   Each beat has its hand's sound unless the hand is still, and the bell rings once, on the landing.
   (cues.stet)
+- **Each typed word or pause is one pulse,** in order, and there are no others. A phrase has at
+  least one word, and every word has a letter in it. Any such phrase can be read, unless it or one
+  of its words is too long. Splitting the text into words and pauses is only tested. Nothing checks
+  that a word is a drum syllable, so "x3" is a pulse too. (phrase.stet)
 - **A fill runs right up to the ending, and changes nothing else.** It only adds clips after the
   others, of the whole phrase at the ending's pulses to a beat, and all but the last have 16
-  repeats. The ending starts and lands where it did. A fill is refused only if there's no rest
-  before an ending that lands, the phrase isn't hers, or whole repeats of it can't fill the rest
-  within 40 clips, and then nothing changes. Which reason is given is only tested. (filling.stet)
-- **An edit does what it says to a lesson, and nothing else.** One that's refused changes nothing,
-  and moving a clip loses none. (lesson.stet)
+  repeats. The ending starts and lands where it did. (filling.stet)
+- **A fill is refused only when it can't be done,** and then nothing changes. That's when there's no
+  rest before an ending that lands, the phrase isn't hers, or whole repeats of it can't fill the
+  rest within 40 clips. (filling.stet)
+- **An edit changes only what it's meant to.** That covers setting the tala, the landing or the
+  ending, and each change to a phrase or a clip. A rewording also reaches the clips and the ending,
+  and a shorter tala can move the landing. A refused edit changes nothing, and moving a clip loses
+  none. (lesson.stet)
 
 ## What's checked as the page runs
 
@@ -165,11 +171,13 @@ and the speaker.
 
 ## What's only tested
 
-- The rest of reading a typed phrase, and which word a refusal names.
-- Everything between the proofs and the screen: passing them the lesson, which edit a control makes,
-  the filter by shape, the rest of the endings' order, their pages, where the choices go, the
-  wording of fractions, formulas and gaps, drawing the tiles, the brackets under them, the marks
-  where repeats begin, and the wheel.
+- Which marks in a typed phrase part two words, which are pauses and which can't be seen, and which
+  word a refusal names.
+- The controls: which edit each one makes, the new tala when a beat is added, removed or changed,
+  and where the choices in the Ending tab go.
+- Everything between the proofs and the screen: passing them the lesson, the filter by shape, the
+  rest of the endings' order, their pages, the wording of fractions, formulas and gaps, drawing the
+  tiles, the brackets under them, the marks where repeats begin, and the wheel.
 - Playing: which stroke a syllable gets, where **Ending only** begins, silencing the drum or the
   hands, and the clock. That uses floats to find which exact position has been reached, and tests
   check when each sound is sent. The drum is synthesized, and no person has listened to it.
@@ -177,7 +185,8 @@ and the speaker.
   link unchanged. A tab reads the newest saved lesson before it changes it, but two that save within
   a few milliseconds can still lose a change. The lesson is saved where it outlasts a crash, though
   no test crashes a browser.
-- When **Fill the rest** is shown, what it says, and that a fill is one step for Undo.
+- When **Fill the rest** is shown, what it says, which reason it gives for a refusal, and that a fill
+  is one step for Undo.
 - Copying a link, and showing it when the browser won't.
 
 samples.tests has a plain model that counts a lesson out pulse by pulse. The score, the lines and the
