@@ -56,3 +56,72 @@ I saw each of these. They're gaps that README.md names or its rules allow, but c
 - **Fill the rest is offered where it can't succeed,** as for the 3/20 beat before the example's first
   offer at 5 to a beat. With 40 clips already, its refusal advises "Pick a longer phrase", which
   can't help.
+
+## 2027-01-09, again, at 627b204
+
+I found four small bugs, all in how things are shown. None loses work or gives a wrong position.
+The code hasn't changed since the review above, so its three bugs stand. I didn't try them again.
+
+I drove the built page in Chromium, where that review hadn't looked:
+
+- **Links:** one over another's question or over the help, Back, a reload during the question, marks
+  stuck to the end, impossible lessons, a subfolder, and copying over plain HTTP.
+- **Typing and clips:** an input method, phrases such as `__proto__` and `<b>ta</b>`, control
+  characters, Undo in the middle of a drag, and dragging by touch.
+- **Playing:** the first strokes after Play and Pause, changing the landing or the tab while it
+  plays, a slowed processor, and five minutes of looping, in which memory leveled off.
+- **Showing:** following the playhead at seven window sizes, long syllables, large text, high
+  contrast, and printing in dark mode and over three pages.
+
+In long loops, the audio clock here fell behind by 0.1 to 0.6 seconds a minute, and the page caught
+up in skips of about 30 ms. The sound took about 5% of the audio thread, so I put that down to this
+machine, but it's worth a listen. No other browser or real phone was tried, and nobody listened.
+
+### Bugs, worst first
+
+Each starts in a new browser profile, on the Adi example.
+
+1. **On a phone, the playhead cuts off a long syllable.**
+   - Input: on a screen 360 pixels wide, reword "ta , din , din , na ," to "dhalaangu tom", and look
+     at the playhead on the first beat.
+   - Right: it shows "dhalaangu". SPEC.md has the playhead show the syllables, and the page accepts
+     up to 10 letters in one.
+   - Seen: the large syllable runs off the screen in the middle of its "g", and the page becomes 391
+     pixels wide. The small line under it is whole. "takadimi", the help's own example, runs over
+     the edge of the dark panel too.
+2. **After the scroll bar is dragged, Play doesn't bring the playhead back.**
+   - Input: in a window of 1400 by 700, set **Cycle** to 8, press **Play**, and at once **Pause**.
+     Drag the timeline's scroll bar well down. Press **Back to the start**, the right arrow key,
+     and then **Play**.
+   - Right: the first line comes back into view. README.md says that "Play, or moving the playhead,
+     brings it back".
+   - Seen: none of the three scrolls it. The first four beats play out of sight, and the timeline
+     comes back only when the playhead reaches the next line.
+3. **The practice sheet breaks "tom" in two.**
+   - Input: in a window 1400 pixels wide, pick 7 pulses to a beat, choose the first offer,
+     9 (6) 9 (6) 9, and print on A4.
+   - Right: each "tom" is written whole, as it is on the screen, since it's one syllable.
+   - Seen: all three in the ending are printed as "to" with "m" under it. The same happens to a clip
+     of "ta di gi na tom" at 9 to a beat, on Letter paper.
+4. **In high contrast, the chosen ending's formula can hardly be seen.**
+   - Input: open the page with forced colors on, as Windows' contrast themes set them. I used
+     Chromium's emulation.
+   - Right: the chosen offer can be read as well as the others.
+   - Seen: its "5 (3) 7 (3) 9" is white on cream in the light theme, and black on dark brown in the
+     dark one. In the light theme, **Ending only** and the drum and hand buttons are also pale
+     yellow on cream while they're on.
+
+### For the owner to decide
+
+I saw each of these too.
+
+- **A reload while "Replace your lesson?" is asked drops the link,** with no notice. Her own lesson
+  is shown, and she has to open the link again.
+- **A full stop or a bracket stuck to a link's end** gets "damaged or cut short. Ask for it again",
+  though the whole lesson is there.
+- **A half-typed rewording is hidden when its phrase goes,** as when an empty lesson is opened. If
+  that phrase is added again, its row opens as a form with the old typing in it.
+- **"Back one pulse" seems to do nothing the first time after Pause.** It goes to the start of the
+  pulse that's already shown.
+- **A long phrase makes the playhead's panel grow on a phone,** by 73 pixels for one of 32 pulses on
+  a screen 360 wide. On one 320 wide, it can then cover the line that the playhead has stepped back to.
