@@ -38,7 +38,7 @@ test "so does one with a syllable that can't be seen, which typing used to give"
 }
 
 test "so does one with any character that typing has ever left in a syllable" (drawn: Char) {
-  for character in "—।॥(_3{drawn}".chars {
+  for character in "—।॥(_3\u{2010}\u{2011}\u{2212}\u{ff0d}，．；｜{drawn}".chars {
     if character.is_space() or ",.;…-–|\u{feff}".contains("{character}") { continue }
     for syllable in ["{character}", "ta{character}ka"] {
       for place in Place.all {

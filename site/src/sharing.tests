@@ -119,10 +119,10 @@ const marked_save = [
   `"third":{"pulses":["ta","di","gi","na","tom","॥"]}},"gap":6,"nadai":"four"}}`,
 ].join("")
 
-fn open_marked(source: Str) -> BrowserTab {
-  tab = open_tab(if source == "link" { "/#{marked_link}" } else { "/" })
+fn open_earlier(source: Str, fragment: Str, save: Str) -> BrowserTab {
+  tab = open_tab(if source == "link" { "/#{fragment}" } else { "/" })
   if source == "save" {
-    tab.store(:unsent, "lesson", marked_save, is_heard: false)
+    tab.store(:unsent, "lesson", save, is_heard: false)
     tab.reload()
   }
 
@@ -131,7 +131,7 @@ fn open_marked(source: Str) -> BrowserTab {
 }
 
 test "a link or a save with marks for syllables opens as it did, and gives the same link" {
-  tab = open_marked(each("link", "save"))
+  tab = open_earlier(each("link", "save"), marked_link, marked_save)
   expect tab.texts(css("li label b")) == ["6", "5"]
   expect tab.texts(css("li label span")) == ["ta di gi na tom ॥", "ta ki ta—ta ( ka"]
   expect verdict(tab)[0] == "6 (6) 6 (6) 6 = 30 pulses"
@@ -140,10 +140,36 @@ test "a link or a save with marks for syllables opens as it did, and gives the s
 }
 
 test "rewording such a phrase takes its bar line out of the ending" {
-  tab = open_marked(each("link", "save"))
+  tab = open_earlier(each("link", "save"), marked_link, marked_save)
   tab.click("Reword ta di gi na tom ॥")
   tab.click("Save")
   expect verdict(tab)[0] == "5 (6) 5 (6) 5 = 27 pulses"
+}
+
+// The page made these when it still left the hyphen U+2011 in a syllable.
+const hyphened_link = [
+  "lesson=eyJ0YWxhIjpbImNsYXAiLCJsaXR0bGUiLCJyaW5nIiwibWlkZGxlIiwiY2xhcCIsIndhdmUiLCJjbGFwIiwid",
+  "2F2ZSJdLCJsYW5kaW5nIjp7ImN5Y2xlIjoxLCJiZWF0IjowLCJvZmZzZXQiOjB9LCJlbnRyaWVzIjpbeyJwaHJhc2UiO",
+  "nsicHVsc2VzIjpbInRh4oCRa2EiLCJkaSIsIm1pIl19LCJpc19jbG9zaW5nIjp0cnVlfV0sImNsaXBzIjpbXSwiZW5ka",
+  "W5nIjp7InRyaW8iOnsiZmlyc3QiOnsicHVsc2VzIjpbInRh4oCRa2EiLCJkaSIsIm1pIl19LCJzZWNvbmQiOnsicHVsc",
+  "2VzIjpbInRh4oCRa2EiLCJkaSIsIm1pIl19LCJ0aGlyZCI6eyJwdWxzZXMiOlsidGHigJFrYSIsImRpIiwibWkiXX19L",
+  "CJnYXAiOjYsIm5hZGFpIjoiZm91ciJ9fQ",
+].join("")
+
+const hyphened_save = [
+  `{"tala":["clap","little","ring","middle","clap","wave","clap","wave"],`,
+  `"landing":{"cycle":1,"beat":0,"offset":0},`,
+  `"entries":[{"phrase":{"pulses":["ta‑ka","di","mi"]},"is_closing":true}],"clips":[],`,
+  `"ending":{"trio":{"first":{"pulses":["ta‑ka","di","mi"]},`,
+  `"second":{"pulses":["ta‑ka","di","mi"]},`,
+  `"third":{"pulses":["ta‑ka","di","mi"]}},"gap":6,"nadai":"four"}}`,
+].join("")
+
+test "a link or a save with a hyphen in a syllable opens as it did, and gives the same link" {
+  tab = open_earlier(each("link", "save"), hyphened_link, hyphened_save)
+  expect verdict(tab)[0] == "3 (6) 3 (6) 3 = 21 pulses"
+  tab.click("Copy link")
+  expect tab.copied()?.cut('#').1 == hyphened_link
 }
 
 data NoClipboard {}
