@@ -3,6 +3,17 @@ expect parse("ta,di;tom").pulses == ["ta", none, "di", none, none, "tom"]
 expect parse("  ta-ka | di.mi ").text() == "ta ka di , mi"
 expect parse("ta\u{a0}ka\tdin…").text() == "ta ka din , , ,"
 expect parse("த தி கி ண தோம்").size() == 5
+expect parse("ta，ka").text() == "ta , ka" and parse("ta．ka").text() == "ta , ka"
+expect parse("ta；ka").text() == "ta , , ka"
+expect parse("ta-di-gi-na-tom".replace("-", "\u{2011}")).size() == 5
+expect parse("ta di gi na tom x3").size() == 6
+expect parse("ta di gi na tom ×3") fails :no_letter("×3")
+
+test "a pasted dash or a wide bar parts two syllables, with or without spaces" {
+  for mark in "\u{2010}\u{2012}\u{2015}\u{2212}\u{ff0d}｜".chars {
+    expect parse("ta{mark}ka").text() == "ta ka" and parse("ta {mark} ka").text() == "ta ka"
+  }
+}
 
 expect parse("") fails :no_syllables
 expect parse(" , ; ") fails :no_syllables

@@ -172,6 +172,13 @@ test "a link or a save with a hyphen in a syllable opens as it did, and gives th
   expect tab.copied()?.cut('#').1 == hyphened_link
 }
 
+test "rewording that phrase counts the syllables on both sides of its hyphen" {
+  tab = open_earlier(each("link", "save"), hyphened_link, hyphened_save)
+  tab.click("Reword ta\u{2011}ka di mi")
+  tab.click("Save")
+  expect verdict(tab)[0] == "4 (6) 4 (6) 4 = 24 pulses"
+}
+
 data NoClipboard {}
 
 NoClipboard is Copier {

@@ -47,6 +47,22 @@ test "a bar line that's pasted with a phrase takes no time in its endings" {
   expect tab.has_text(role(:alert), "You already have that phrase.")
 }
 
+test "a pasted hyphen that looks like a plain one gives the same ending" {
+  tab = open_tab("/")
+  for target in ["Lessons", "An empty lesson", "Phrases"] { tab.click(target) }
+  tab.type("New phrase", "ta\u{2011}ka di mi")
+  expect tab.texts(css(".preview")) == ["ta ka di mi = 4 pulses"]
+  tab.click("Add phrase")
+  tab.click("Ending")
+  expect tab.texts(css(".formula"))[0] == "4 (6) 4 (6) 4"
+  tab.click(css("#offers li:first-child .formula"))
+  expect verdict(tab)[1].contains("Start at cycle 1, beat 3 to land")
+  tab.click("Phrases")
+  tab.type("New phrase", "ta-ka di mi")
+  tab.click("Add phrase")
+  expect tab.has_text(role(:alert), "You already have that phrase.")
+}
+
 test "a dash or a bar line parts two syllables, and isn't a pause" {
   tab = open_phrases()
   for (typed, preview) in [
