@@ -26,6 +26,29 @@ test "whatever is typed reads back the same once it has been tidied" (text: Text
   expect parse(phrase.text()) == phrase
 }
 
+// Unicode 17's dash punctuation, and then the minus sign.
+const dashes = [
+  "-\u{58a}\u{5be}\u{1400}\u{1806}\u{2010}\u{2011}\u{2012}\u{2013}\u{2014}\u{2015}\u{2e17}",
+  "\u{2e1a}\u{2e3a}\u{2e3b}\u{2e40}\u{2e5d}\u{301c}\u{3030}\u{30a0}\u{fe31}\u{fe32}\u{fe58}",
+  "\u{fe63}\u{ff0d}\u{10d6e}\u{10ead}\u{2212}",
+].join("")
+
+test "every character there is parts two syllables, is a pause, or stays in its word" {
+  set_time_limit(120s)
+  for code in 0..=0x10ffff {
+    mark = Char.of(code) else continue
+    meant = match mark {
+      ',' | '，' | '.' | '．' => "ta , ka"
+      ';' | '；' => "ta , , ka"
+      '…' => "ta , , , ka"
+      '|' | '｜' | '।' | '॥' | '\u{feff}' => "ta ka"
+      else => if mark.is_space() or dashes.contains("{mark}") { "ta ka" } else { "ta{mark}ka" }
+    }
+
+    expect parse("ta{mark}ka").text() == meant
+  }
+}
+
 // Each way to write a pulse, and each way to keep two syllables apart.
 table Mark         | text: Str                         | pulses: Str {
   ta               | " ta"                             | "ta"
