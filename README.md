@@ -22,10 +22,11 @@ The page opens on a finished lesson, so press **Play** first. To make your own, 
 
 1. **Tala.** Pick a common one, or enter your own hand count for each beat.
 2. **Phrases.** Write syllables with spaces between them. A comma or a dot is a pause of one pulse,
-   and a semicolon is two. A dash is never a pause: "-", "–" and "—", like the bar lines "|", "।"
-   and "॥", part two syllables and take no time. A word with a letter in it is one syllable, so
-   "takadimi" is one pulse. Any other word, such as "(", "_" or "3", is refused, since it may or may
-   not mean a pause. Tick the phrases that an ending's statements may use.
+   and a semicolon is two. A dash is never a pause. Whatever Unicode classes as dash punctuation,
+   the minus sign, and the bar lines "|", "।" and "॥" part two syllables and take no time. The
+   full-width "，", "．", "；" and "｜" do what their plain forms do. A word with a letter in it is
+   one syllable, so "takadimi" is one pulse. Any other word, such as "(", "_" or "3", is refused,
+   since it may or may not mean a pause. Tick the phrases that an ending's statements may use.
 3. **Clips.** Arrange phrases and rests from the first beat, each at 2 to 9 pulses to a beat.
    Once there's an ending, **Fill the rest** keeps time until it begins.
 4. **Ending.** Say where the song returns, on a beat or between two, and choose an ending.
@@ -165,14 +166,14 @@ page never stops with an error.
   that was saved from such a link, before they were refused, still opens with its odd phrase, and
   can offer it. **Copy link** names that phrase, and gives no link until it's reworded or removed
   wherever it's used.
-- Earlier versions of the page took "॥", "(", "ta—ta" or an invisible mark for a syllable. A link or
-  a save that has one opens with the same pulses and the same ending, and still gives a link. The
-  phrase changes only when it's reworded. This is only tested.
+- Earlier versions of the page took "॥", "(", "ta—ta", "ta，ka", "ta‑ka" with U+2011 or an invisible
+  mark for a syllable. A link or a save that has one opens with the same pulses and the same ending,
+  and still gives a link. The phrase changes only when it's reworded. This is only tested.
 
 ## What's only tested
 
 - Which marks in a typed phrase part two words, which are pauses and which can't be seen, and which
-  word a refusal names.
+  word a refusal names. Every Unicode character is tried between two syllables.
 - The controls: which edit each one makes, the new tala when a beat is added, removed or changed,
   and where the choices in the Ending tab go.
 - Everything between the proofs and the screen: passing them the lesson, the filter by shape, the

@@ -90,16 +90,21 @@ fn has_letter(word: Str) -> Bool {
   word.chars.any(character => unicode.is_letter(character) and shows(character))
 }
 
+// Unicode classes the minus sign as a symbol, but it looks just like the rest.
+fn is_dash(character: Char) -> Bool {
+  unicode.category(character) == :dash_punctuation or character == '\u{2212}'
+}
+
 // Leaves only words and commas, with plain spaces between them.
 fn spaced_out(text: Str) -> Text {
   var spaced = ""
   for letter in text.chars {
     match letter {
-      ',' | '.' => spaced.add(" , ")
-      ';' => spaced.add(" , , ")
+      ',' | '，' | '.' | '．' => spaced.add(" , ")
+      ';' | '；' => spaced.add(" , , ")
       '…' => spaced.add(" , , , ")
-      '-' | '–' | '—' | '|' | '।' | '॥' => spaced.add(" ")
-      else => if unicode.trim("{letter}").is_empty() {
+      '|' | '｜' | '।' | '॥' => spaced.add(" ")
+      else => if is_dash(letter) or unicode.trim("{letter}").is_empty() {
         spaced.add(" ")
       } else {
         spaced.push_char(letter)

@@ -96,7 +96,7 @@ const letterless: List<Text> = [
   "௩",
   "\u{bbe}",
   "×3",
-  "−",
+  "+",
   "🥁",
   "\u{f0b7}",
   "*\u{3164}",
