@@ -33,6 +33,26 @@ async function finishWrites() {
   }
 }
 
+// The database that the page opens first, which holds what the crash took, is slow to answer.
+function slowDisk(delay) {
+  const open = indexedDB.open
+  indexedDB.open = (...args) => {
+    indexedDB.open = open
+    const request = indexedDB.open(...args)
+    const holdBack = event => {
+      event.stopImmediatePropagation()
+      setTimeout(() => request.dispatchEvent(new Event("success")), delay)
+    }
+    request.addEventListener("success", holdBack, { once: true })
+    return request
+  }
+}
+
+async function slowDown(browser, delay) {
+  await browser.send("Page.enable")
+  await browser.send("Page.addScriptToEvaluateOnNewDocument", { source: `(${slowDisk})(${delay})` })
+}
+
 async function addWorkAndCrash(browser, seconds) {
   await browser.click("Phrases")
   await browser.type("New phrase", "my own work")
@@ -78,6 +98,48 @@ const tests = {
     await browser.click("Cancel")
     await expectOwnWork(browser, adi)
   },
+
+  async "it asks when the save that outlasted the crash is the link's own lesson"(browser) {
+    await browser.visit(rupakaLink)
+    await browser.waitFor(rupaka)
+    await browser.quit()
+    await browser.start()
+    await browser.visit(page)
+    await addWorkAndCrash(browser, 1)
+    await expectQuestion(browser, rupaka)
+  },
+
+  async "it asks however long the work takes to come back"(browser) {
+    await browser.visit(page)
+    await addWorkAndCrash(browser, 1)
+    await slowDown(browser, 2000)
+    await expectQuestion(browser, adi)
+  },
+
+  async "it asks even if the work never comes back"(browser) {
+    await slowDown(browser, 600_000)
+    await browser.visit(rupakaLink)
+    await browser.waitFor(question)
+    await browser.click("Replace")
+    await browser.waitFor(rupaka)
+  },
+
+  async "the link stays in the address until then, so that a reload doesn't drop it"(browser) {
+    await slowDown(browser, 600_000)
+    await browser.visit(rupakaLink)
+    await sleep(500)
+    assert(await browser.run(link => location.href === link, rupakaLink), "The link has gone.")
+  },
+
+  async "an example that's picked before the work is back asks too"(browser) {
+    await browser.visit(page)
+    await addWorkAndCrash(browser, 1)
+    await slowDown(browser, 2000)
+    await browser.visit(page)
+    await browser.click("Lessons")
+    await browser.click(rupakaExample)
+    await browser.waitFor(question)
+  },
 }
 
 for (const seconds of [2, 3]) {
@@ -88,9 +150,16 @@ for (const seconds of [2, 3]) {
   }
 }
 
-for (const [title, test] of Object.entries(tests)) {
-  await withBrowser(test).catch(error => {
-    console.error(`failed: ${title}: ${error.message}`)
-    process.exitCode = 1
-  })
+// They mostly wait, so two run at a time.
+const remaining = Object.entries(tests).values()
+
+async function runRemaining() {
+  for (const [title, test] of remaining) {
+    await withBrowser(test).catch(error => {
+      console.error(`failed: ${title}: ${error.message}`)
+      process.exitCode = 1
+    })
+  }
 }
+
+await Promise.all([runRemaining(), runRemaining()])

@@ -79,6 +79,11 @@ class Browser {
     await once(this.#process, "exit")
   }
 
+  // It saves everything first.
+  async quit() {
+    await Promise.all([this.send("Browser.close").catch(() => {}), once(this.#process, "exit")])
+  }
+
   async send(method, params = {}) {
     const id = ++this.#sent
     const reply = new Promise(resolve => this.#waiting.set(id, resolve))
