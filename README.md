@@ -41,6 +41,10 @@ students or to keep. If the browser won't copy it, the page shows it, selected, 
 **Print** makes a practice sheet. A phrase that's half typed is kept until the browser's tab is
 closed.
 
+A link or an example asks before it replaces your own work. What a crash of the browser took comes
+back a moment after the page opens, so they wait for that. If the browser hasn't answered after five
+seconds, they ask in any case.
+
 If the saved lesson can't be read, the page opens on what an earlier version saved, or else on an
 example, and says so in a notice that stays until it's dismissed. The notice is shown at each visit
 until there's a new save, and also in an open tab that finds such a save. The unread text is kept:
@@ -184,8 +188,8 @@ page never stops with an error.
   check when each sound is sent. The drum is synthesized, and no person has listened to it.
 - Saving, Undo, the notice of a save that can't be read, and that a sound lesson comes through a
   link unchanged. A tab reads the newest saved lesson before it changes it, but two that save within
-  a few milliseconds can still lose a change. The lesson is saved where it outlasts a crash, though
-  no test crashes a browser.
+  a few milliseconds can still lose a change. test/crash.mjs kills Chromium just after an edit,
+  and checks that the edit is kept and that a link asks before it replaces it.
 - When **Fill the rest** is shown, what it says, which reason it gives for a refusal, and that a fill
   is one step for Undo.
 - Copying a link, and showing it when the browser won't.

@@ -37,10 +37,11 @@ pub action copy_link() {
 pub action open(lesson: Lesson) {
   restart if running
 
+  await until studio.recovery != :awaited
   studio.catch_up()
   is_own_work =
     studio.lesson != lesson and Example.all.all(example => example.lesson() != studio.lesson)
-  if is_own_work {
+  if is_own_work or studio.recovery == :overdue {
     detail = "To keep the one that you have, cancel and copy its link first."
     if not await dialog.confirm("Replace your lesson?", detail: detail, accept: "Replace") {
       return
@@ -51,7 +52,9 @@ pub action open(lesson: Lesson) {
   player.stop()
 }
 
+// The link stays in the address until it can be opened, so a reload before then doesn't drop it.
 task open_link {
+  run while studio.recovery != :awaited
   restart on router.fragment()
 
   fragment = router.fragment()

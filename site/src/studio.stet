@@ -15,6 +15,26 @@ live saved_before = storage.slot("lesson", Example.adi.lesson())
 live saved =
   storage.slot("lesson", @saved_before.value, area: :unsent, on.outside_change: @history.clear())
 
+// What a crash took is put back a moment after the page opens. Until that's done, the lesson may
+// not be the newest.
+pub type Recovery = awaited | overdue | done
+
+pub var recovery = Recovery.awaited
+
+// Storage doesn't say when it has nothing to put back, but a read of any file waits its turn behind
+// that. test/crash.mjs checks that it still does.
+task await_recovery {
+  _ = await Storage.get_file("lesson")
+  @recovery = :done
+}
+
+task stop_awaiting_recovery {
+  run while @recovery == :awaited
+
+  await sleep(5s)
+  @recovery = :overdue
+}
+
 pub live lesson = @saved.value
 pub live score = score_of(@lesson)
 pub live room = room_in(@lesson)
