@@ -1,6 +1,6 @@
-import test_tabs { css, open_tab, wait }
+import test_tabs { BrowserTab, becomes_true, css, open_tab, wait }
 import ./beats { Nadai }
-import ./helpers { Silent, open_lesson }
+import ./helpers { Silent, on_stage, open_lesson }
 import ./lesson { Lesson }
 import ./phrase { written }
 import ./samples { counted_out, hands_of, largest, struck_lesson }
@@ -151,4 +151,43 @@ test "the drum strikes every repeat, and what the gaps say" with test_tabs, Spea
   drum = times_of(sound => sound is :drum(_))
   expect drum.size == 32 and drum.last() == "8250"
   expect drum[5..7] == ["1250", "1750"] and drum[16..18] == ["4250", "4750"]
+}
+
+fn position_in(tab: BrowserTab) -> Text { on_stage(tab)[2] }
+
+// At this tempo a beat takes two seconds, so the playhead is still in its first pulse.
+fn plays_from(tab: BrowserTab) -> Text {
+  tab.type("Tempo", "30")
+  tab.click("Play")
+  wait(0.2s)
+  expect tab.is_visible("Pause")
+  position_in(tab)
+}
+
+fn play_to_the_end(tab: BrowserTab) {
+  tab.type("Tempo", "200")
+  tab.set_frame_rate(5)
+  expect becomes_true(20s, () => tab.is_visible("Play"))
+  tab.set_frame_rate(20)
+}
+
+test "Ending only starts before an ending that's chosen after it was turned on"
+    with test_tabs, Speaker = Silent {} {
+  set_time_limit(120s)
+  tab = open_tab("/")
+  tab.type("Cycle", "4")
+  tab.click("Ending only")
+  expect position_in(tab) == "cycle 3, beat 1"
+  tab.click("2 to a beat (slow chatusra)")
+  tab.click(css(".formula", text: "9 (1) 9 (1) 9"))
+  expect position_in(tab) == "cycle 2, beat 1" and plays_from(tab) == "cycle 2, beat 1"
+  for target in ["Pause", "Back to the start", "Undo"] { tab.click(target) }
+  expect position_in(tab) == "cycle 3, beat 1"
+  tab.click("Play")
+  play_to_the_end(tab)
+  tab.type("Cycle", "3")
+  expect plays_from(tab) == "cycle 2, beat 1"
+  for target in ["Pause", "Back to the start"] { tab.click(target) }
+  for _ in 0..9 { tab.press_in("Play", "right") }
+  expect plays_from(tab) == "cycle 2, beat 3 + 1/4"
 }
