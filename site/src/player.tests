@@ -1,7 +1,9 @@
+import json
 import test_tabs { BrowserTab, becomes_true, css, open_tab, wait }
 import ./beats { Nadai }
+import ./examples { Example }
 import ./helpers { Silent, on_stage, open_lesson }
-import ./lesson { Lesson }
+import ./lesson { Landing, Lesson }
 import ./phrase { written }
 import ./samples { counted_out, hands_of, largest, struck_lesson }
 import ./tala { Preset }
@@ -190,4 +192,99 @@ test "Ending only starts before an ending that's chosen after it was turned on"
   for target in ["Pause", "Back to the start"] { tab.click(target) }
   for _ in 0..9 { tab.press_in("Play", "right") }
   expect plays_from(tab) == "cycle 2, beat 3 + 1/4"
+}
+
+// Each kind of change that can move the ending, in turn, with the cycle that then leads into it.
+// They begin on the Adi example with its landing in cycle 4, and never cut the lesson any shorter.
+table Move      | run_up: Int {
+  land_later    | 5
+  undo          | 3
+  redo          | 5
+  choose_longer | 4
+  remove_phrase | 5
+  other_tab     | 4
+  shorter_tala  | 3
+}
+
+fn make(tab: BrowserTab, move: Move) {
+  match move {
+    :land_later => tab.type("Cycle", "6")
+    :undo => tab.click("Undo")
+    :redo => tab.click("Redo")
+    :choose_longer => {
+      tab.click("2 to a beat (slow chatusra)")
+      tab.click(css(".formula", text: "9 (6) 9 (6) 9"))
+    }
+    :remove_phrase => for target in ["Phrases", "Remove ta , di , gi , na , tom"] {
+      tab.click(target)
+    }
+    :other_tab => {
+      var lesson = Example.adi.lesson()
+      lesson.set_landing(Landing { ..lesson.landing, cycle: 4 })
+      tab.store(:unsent, "lesson", json.encode(lesson))
+      wait(0.1s)
+    }
+    :shorter_tala => for target in ["Tala", "Khanda chapu"] { tab.click(target) }
+  }
+}
+
+fn open_at_run_up() -> BrowserTab {
+  tab = open_tab("/")
+  tab.set_frame_rate(20)
+  tab.type("Cycle", "4")
+  tab.click("Ending only")
+  tab
+}
+
+test "however the playhead came to Ending only's start, it follows that through every change"
+    with test_tabs, Speaker = Silent {} {
+  set_time_limit(120s)
+  tab = open_at_run_up()
+  way = each("turned on", "button", "key", "arrow", "played")
+  if way != "turned on" { tab.press_in("Play", "right") }
+  match way {
+    "button" => tab.click("Back to the start")
+    "key" => tab.press("0")
+    "arrow" => tab.press("left")
+    "played" => {
+      tab.click("Play")
+      play_to_the_end(tab)
+    }
+    else => {}
+  }
+
+  for move in Move.all {
+    make(tab, move)
+    expect position_in(tab) == "cycle {move.run_up}, beat 1"
+  }
+
+  expect plays_from(tab) == "cycle 3, beat 1"
+}
+
+test "left anywhere else, or once Ending only is off, it stays where it is"
+    with test_tabs, Speaker = Silent {} {
+  set_time_limit(120s)
+  tab = open_at_run_up()
+  match each("paused", "stepped", "clicked", "turned off", "off elsewhere", "back while off") {
+    "paused" => {
+      tab.click("Play")
+      wait(1s)
+      tab.click("Pause")
+    }
+    "stepped" => tab.press_in("Play", "left")
+    "clicked" => tab.click(css(".tile[data-tone=statement-1]", text: "tom"))
+    "turned off" => tab.click("Ending only")
+    "off elsewhere" => {
+      tab.store(:local, "settings", json.encode(Settings {}))
+      wait(0.1s)
+    }
+    else => for target in ["Ending only", "Back to the start"] { tab.click(target) }
+  }
+
+  // The playhead names the pulse that it's in, so this asks only for the beat.
+  beat = position_in(tab).cut_text(" +").0
+  for move in Move.all.filter(move => move != :shorter_tala) {
+    make(tab, move)
+    expect position_in(tab).cut_text(" +").0 == beat
+  }
 }
