@@ -36,6 +36,10 @@ The page opens on a finished lesson, so press **Play** first. To make your own, 
 The playhead shows each syllable beside its hand count. To practice, turn on **Ending only** and
 **Loop**, and silence the drum once you can say it alone. The arrow keys step by pulses.
 
+The playhead waits at **Ending only**'s start after you turn that on, go back to the start in any
+way, or play to the end. It then follows that start through any edit, Undo or Redo. Anywhere else
+that it's paused or put, an edit leaves it there.
+
 The browser keeps the lesson, with Undo. **Copy link** puts the whole lesson in a link, to send to
 students or to keep. If the browser won't copy it, the page shows it, selected, to copy by hand.
 **Print** makes a practice sheet. A phrase that's half typed is kept until the browser's tab is
@@ -183,9 +187,10 @@ page never stops with an error.
 - Everything between the proofs and the screen: passing them the lesson, the filter by shape, the
   rest of the endings' order, their pages, the wording of fractions, formulas and gaps, drawing the
   tiles, the brackets under them, the marks where repeats begin, and the wheel.
-- Playing: which stroke a syllable gets, where **Ending only** begins, silencing the drum or the
-  hands, and the clock. That uses floats to find which exact position has been reached, and tests
-  check when each sound is sent. The drum is synthesized, and no person has listened to it.
+- Playing: which stroke a syllable gets, where **Ending only** begins and that the playhead follows
+  that, silencing the drum or the hands, and the clock. That uses floats to find which exact
+  position has been reached, and tests check when each sound is sent. The drum is synthesized, and
+  no person has listened to it.
 - Saving, Undo, the notice of a save that can't be read, and that a sound lesson comes through a
   link unchanged. A tab reads the newest saved lesson before it changes it, but two that save within
   a few milliseconds can still lose a change. test/crash.mjs kills Chromium just after an edit,

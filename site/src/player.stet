@@ -35,11 +35,19 @@ pub var is_playing = false
 
 // Whether the timeline scrolls to keep the playhead in view.
 pub var is_followed = false
-var reached = 0
+
+// A playhead that waits at Ending only's start has no position of its own, since edits move that.
+type Place = at(Int) | waiting
+
+var place = Place.at(0)
 var jumps = 0
 
-// An edit may have shortened the score since the playhead last moved.
-pub live playhead = min(@reached, studio.score.end - 1)
+pub live playhead = match @place {
+  // An edit may have shortened the score since the playhead last moved.
+  :at(position) => min(position, studio.score.end - 1)
+  :waiting => @run_up
+}
+
 pub live note = studio.score.note_at(@playhead)
 pub live beat_start = @playhead - @playhead % ticks_per_beat
 pub live has_landed = @playhead >= studio.score.landing
@@ -60,6 +68,17 @@ pub fn set_ending_only(is_ending_only: Bool) {
   if is_ending_only { rewind() }
 }
 
+// Turning Ending only off, here or in another tab, leaves the playhead where it is.
+task stop_waiting {
+  run while @place == :waiting and not @settings.is_ending_only
+
+  @place = :at(@run_up)
+}
+
+fn put_at(position: Int) {
+  @place = if @settings.is_ending_only and position == @run_up { :waiting } else { :at(position) }
+}
+
 pub fn toggle() {
   if @is_playing { pause() } else { start() }
 }
@@ -78,7 +97,7 @@ fn pause() {
 }
 
 pub fn jump_to(position: Int) {
-  @reached = position
+  put_at(position)
   @jumps += 1
   @is_followed = true
 }
@@ -117,11 +136,12 @@ task play {
     }
 
     now = await Window.next_frame()
-    @reached = transport.advance(min(now - last_frame, lookahead_ms) * speed, @section) else break
+    reached = transport.advance(min(now - last_frame, lookahead_ms) * speed, @section) else break
+    @place = :at(reached)
     last_frame = now
   }
 
-  @reached = @section.from
+  put_at(@section.from)
   @is_playing = false
 }
 

@@ -200,7 +200,7 @@ table Move      | run_up: Int {
   land_later    | 5
   undo          | 3
   redo          | 5
-  choose_longer | 4
+  choose_longer | 3
   remove_phrase | 5
   other_tab     | 4
   shorter_tala  | 3
