@@ -1,6 +1,7 @@
 import json
 import test_tabs { BrowserTab, TabStorageArea, css, open_blank_tab, open_tab, wait }
 import ./helpers { open_lesson, verdict }
+import ./link
 import ./phrase { Phrase, written }
 
 with test_tabs
@@ -116,6 +117,46 @@ test "a link brings the lesson back, and doesn't hide that a save was lost" {
   expect verdict(opened)[0] == rupaka and notices(opened) == 1
   opened.reload()
   expect verdict(opened)[0] == rupaka and notices(opened) == 0
+}
+
+const lost_notice = "Your saved lesson couldn't be read, so this is another lesson. A link to yours would bring it back."
+const link_notice = "Your saved lesson couldn't be read. The link's lesson was opened in its place."
+
+fn toast_texts(tab: BrowserTab) -> List<Text> {
+  wait(1m)
+  tab.texts(css(".toast")).map(text => text.replace("×", "").trim())
+}
+
+fn link_to(example: Example) -> Text { "/#{link.fragment_for(example.lesson())}" }
+
+// A tab that has no page yet.
+fn with_damaged_save(area: TabStorageArea = :unsent) -> BrowserTab {
+  earlier = open_tab("/")
+  earlier.store(area, "lesson", text_of(:cut_short, :chapu), is_heard: false)
+  earlier.close()
+  open_blank_tab()
+}
+
+test "once a link has opened in place of a damaged save, the one notice says so" {
+  tab = with_damaged_save()
+  if each(false, true) {
+    tab.visit("/")
+    expect toast_texts(tab) == [lost_notice]
+  }
+
+  tab.visit(link_to(:rupaka))
+  expect toast_texts(tab) == [link_notice] and verdict(tab)[0] == rupaka
+  expect tab.stored(:unsent, "lesson.unread") == text_of(:cut_short, :chapu)
+  tab.click("Dismiss")
+  expect toast_texts(tab).is_empty()
+}
+
+test "a link that's cut short leaves the first notice, beside its own" {
+  tab = with_damaged_save()
+  tab.visit(link_to(:rupaka).first_bytes(200))
+  expect toast_texts(tab).sorted()
+    == ["That link is damaged or cut short. Ask for it again.", lost_notice]
+  expect tab.stored(:unsent, "lesson") == text_of(:cut_short, :chapu)
 }
 
 test "a lesson that was saved with a phrase from an unchecked link still opens, to be mended" {
