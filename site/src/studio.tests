@@ -151,6 +151,61 @@ test "once a link has opened in place of a damaged save, the one notice says so"
   expect toast_texts(tab).is_empty()
 }
 
+// What may happen while the first notice shows, and what the page should then say.
+table Sequel    | notice: Text? {
+  link          | link_notice
+  link_to_shown | link_notice
+  link_in_tab   | link_notice
+  replaced      | link_notice
+  canceled      | lost_notice
+  example       | lost_notice
+  damaged_again | lost_notice
+  dismissed     | none
+}
+
+test "the notice speaks of a link just when one has opened since the save was found damaged" {
+  set_time_limit(120s)
+  tab = with_damaged_save()
+  tab.visit("/")
+  sequel = Sequel.all[each(0..Sequel.all.size)]
+  match sequel {
+    :link => tab.visit(link_to(:rupaka))
+    :link_to_shown => tab.visit(link_to(:adi))
+    :link_in_tab => expect toast_texts(open_tab(link_to(:rupaka))) == [link_notice]
+    :replaced | :canceled => {
+      tab.type("Cycle", "4")
+      tab.visit(link_to(:rupaka))
+      expect toast_texts(tab) == [lost_notice]
+      tab.click(if sequel == :replaced { "Replace" } else { "Cancel" })
+    }
+    :example => for target in ["Lessons", Example.rupaka.label] { tab.click(target) }
+    :damaged_again => {
+      tab.visit(link_to(:rupaka))
+      tab.store(:unsent, "lesson", text_of(:emptied, :rupaka))
+    }
+    :dismissed => {
+      tab.click("Dismiss")
+      tab.visit(link_to(:rupaka))
+    }
+  }
+
+  expect toast_texts(tab) == [sequel.notice].filter_map(notice => notice)
+  expect tab.stored(:unsent, "lesson.unread") == text_of(:cut_short, :chapu)
+}
+
+test "someone who comes by a link is never told to open one, then or after a reload" {
+  area = each(TabStorageArea.local, :unsent)
+  example = each(Example.adi, :rupaka)
+  tab = with_damaged_save(area)
+  tab.visit(link_to(example))
+  expect toast_texts(tab) == [link_notice]
+  tab.reload()
+  expect toast_texts(tab).is_empty()
+  expect tab.stored(:unsent, "lesson") == text_of(:sound, example)
+  expect tab.stored(area, if area == :local { "lesson" } else { "lesson.unread" })
+    == text_of(:cut_short, :chapu)
+}
+
 test "a link that's cut short leaves the first notice, beside its own" {
   tab = with_damaged_save()
   tab.visit(link_to(:rupaka).first_bytes(200))
