@@ -52,7 +52,9 @@ seconds, they ask in any case.
 If the saved lesson can't be read, the page opens on what an earlier version saved, or else on an
 example, and says so in a notice that stays until it's dismissed. The notice is shown at each visit
 until there's a new save, and also in an open tab that finds such a save. The unread text is kept:
-a new save first copies it to "lesson.unread", and never touches an earlier version's.
+a new save first copies it to "lesson.unread", and never touches an earlier version's. Once a link's
+lesson has opened, it's saved, and the notice says instead that it was opened in the lost one's
+place. So does the notice in any other tab. One that has been dismissed doesn't come back for that.
 
 ## Repeats and struck gaps
 
@@ -220,8 +222,8 @@ filling.tests has one that says a phrase until the ending begins, which fills ar
 
 It's all in site/src. The rules have no vars or views: beats, phrase, tala, passage, ending, fitting,
 lesson, score and filling. Nor do sheet and spiral, which do the layout, cues and transport, which do
-the timing, and link. The state is in studio, player and typing, the sound is in speaker, the
-clipboard is in copier, and views/ draws it.
+the timing, and link. The state is in studio, player, typing and notice, the sound is in speaker,
+the clipboard is in copier, and views/ draws it.
 
 The page uses Stet's look, icons, tabs, menus, dialog, toasts, tooltips, shortcuts, sortable, undo
 and pagination. It leaves these parts:

@@ -7,6 +7,7 @@ import ./copier { Copier }
 import ./examples { Example }
 import ./lesson { Lesson }
 import ./link
+import ./notice
 import ./player
 import ./studio
 
@@ -34,7 +35,7 @@ pub action copy_link() {
 }
 
 // Only one lesson is saved, so this asks before it replaces someone's own work.
-pub action open(lesson: Lesson) {
+pub action open(lesson: Lesson, is_from_link: Bool = false) {
   restart if running
 
   await until studio.recovery != :awaited
@@ -50,6 +51,10 @@ pub action open(lesson: Lesson) {
 
   studio.change(current => current = copy lesson)
   player.stop()
+  if is_from_link {
+    studio.save_over_unreadable()
+    notice.report_link_opened()
+  }
 }
 
 // The link stays in the address until it can be opened, so a reload before then doesn't drop it.
@@ -66,7 +71,7 @@ task open_link {
   // Otherwise a reload would bring the link's lesson back over later changes.
   router.replace("#")
   if link.lesson_in(fragment) is some(lesson) {
-    open(lesson)
+    open(lesson, is_from_link: true)
   } else {
     toasts.show("That link is damaged or cut short. Ask for it again.", kind: :error, duration: 0s)
   }

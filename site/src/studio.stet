@@ -1,9 +1,10 @@
 // The lesson that's open, and what follows from it. It's saved in the browser at every change.
+import json
 import storage
 import extra/undo
-import widgets/toasts
 import ./examples { Example }
 import ./lesson { Lesson }
+import ./notice
 import ./score { room_in, score_of, standing_in }
 
 var history = undo.History<Lesson>.new(max_steps: 200)
@@ -46,22 +47,31 @@ pub live can_redo = @history.can_redo()
 // What an earlier version saved stops mattering once there's a newer save.
 live is_unreadable = @saved.is_unreadable or (@saved.found is none and @saved_before.is_unreadable)
 
-// An edit can find such a save and write over it in one step, which the task below wouldn't see.
-var is_warning_due = false
+task watch_for_unreadable {
+  run while @is_unreadable
 
-task warn_of_unreadable {
-  run while @is_unreadable or @is_warning_due
-
-  problem = "Your saved lesson couldn't be read, so this is another lesson."
-  toasts.show("{problem} A link to yours would bring it back.", kind: :error, duration: 0s)
-  @is_warning_due = false
+  notice.report_lost_save()
 }
 
 // A tab that was frozen may not have heard of another's save, and mustn't write over it.
 pub fn catch_up() {
   was_unreadable = @is_unreadable
   @saved.read_again()
-  if @is_unreadable and not was_unreadable { @is_warning_due = true }
+
+  // An edit can find such a save and write over it in one step, which the task above wouldn't see.
+  if @is_unreadable and not was_unreadable { notice.report_lost_save() }
+}
+
+// A link may hold the very lesson that stood in for a lost save. The slot sees no change in that,
+// and would leave the save unread, so this does what it does for any other lesson.
+pub fn save_over_unreadable() {
+  if not @is_unreadable { return }
+  if Storage.get(:unsent, "lesson") is some(unread) {
+    if not Storage.set(:unsent, "lesson.unread", unread) { return }
+  }
+
+  _ = Storage.set(:unsent, "lesson", json.encode(@lesson))
+  @saved.read_again()
 }
 
 // Every edit comes through here, and is one step for Undo.

@@ -147,6 +147,7 @@ test "once a link has opened in place of a damaged save, the one notice says so"
   tab.visit(link_to(:rupaka))
   expect toast_texts(tab) == [link_notice] and verdict(tab)[0] == rupaka
   expect tab.stored(:unsent, "lesson.unread") == text_of(:cut_short, :chapu)
+  expect tab.texts(css(".toast button")) == ["×"]
   tab.click("Dismiss")
   expect toast_texts(tab).is_empty()
 }
@@ -204,6 +205,15 @@ test "someone who comes by a link is never told to open one, then or after a rel
   expect tab.stored(:unsent, "lesson") == text_of(:sound, example)
   expect tab.stored(area, if area == :local { "lesson" } else { "lesson.unread" })
     == text_of(:cut_short, :chapu)
+}
+
+test "a link opens in place of a damaged save while storage is full, and the unread text is kept" {
+  tab = with_damaged_save()
+  tab.visit("/")
+  tab.set_storage_full(true)
+  tab.visit(link_to(each(Example.adi, :rupaka)))
+  expect toast_texts(tab).has(link_notice) and notices(tab) == 1
+  expect tab.stored(:unsent, "lesson") == text_of(:cut_short, :chapu)
 }
 
 test "a link that's cut short leaves the first notice, beside its own" {
