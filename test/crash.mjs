@@ -2,7 +2,7 @@
 // Kills the browser soon after an edit, and opens a link as the first visit after that.
 import assert from "node:assert/strict"
 import { setTimeout as sleep } from "node:timers/promises"
-import { serve, withBrowser } from "./support/chromium.mjs"
+import { runTests, serve, withBrowser } from "./support/chromium.mjs"
 
 const page = await serve()
 const question = "Replace your lesson?"
@@ -150,16 +150,4 @@ for (const seconds of [2, 3]) {
   }
 }
 
-// They mostly wait, so two run at a time.
-const remaining = Object.entries(tests).values()
-
-async function runRemaining() {
-  for (const [title, test] of remaining) {
-    await withBrowser(test).catch(error => {
-      console.error(`failed: ${title}: ${error.message}`)
-      process.exitCode = 1
-    })
-  }
-}
-
-await Promise.all([runRemaining(), runRemaining()])
+await runTests(tests)

@@ -42,6 +42,21 @@ export async function withBrowser(use) {
   }
 }
 
+// Gives each test its own browser. They mostly wait, so two run at a time.
+export async function runTests(tests) {
+  const remaining = Object.entries(tests).values()
+  async function runRemaining() {
+    for (const [title, test] of remaining) {
+      await withBrowser(test).catch(error => {
+        console.error(`failed: ${title}: ${error.message}`)
+        process.exitCode = 1
+      })
+    }
+  }
+
+  await Promise.all([runRemaining(), runRemaining()])
+}
+
 class Browser {
   #profile
   #waiting = new Map()

@@ -1,0 +1,121 @@
+#!/usr/bin/env node
+// Looks at where each syllable's letters are drawn, which a page test can't see.
+import assert from "node:assert/strict"
+import { runTests, serve } from "./support/chromium.mjs"
+
+const page = await serve()
+
+// The width in pixels between Chromium's usual margins.
+const papers = { A4: 717, Letter: 739 }
+
+// This is 0.55rem, the least that the timeline has on a screen.
+const readable = 8.8
+
+// Each word in the matches, with its size, and whether it's on one line inside the nearest `frame`.
+function findWords(selector, frame) {
+  return Array.from(document.querySelectorAll(selector)).flatMap(element => {
+    const text = element.textContent.trim()
+    if (text === "") return []
+    const range = document.createRange()
+    range.selectNodeContents(element)
+    const parts = Array.from(range.getClientRects()).filter(part => part.width > 0)
+    const box = element.closest(frame).getBoundingClientRect()
+    const isInside = part =>
+      part.left > box.left - 0.5 && part.right < box.right + 0.5 && part.bottom < box.bottom + 0.5
+    const isWhole = parts.every(part => isInside(part) && Math.abs(part.top - parts[0].top) < 1)
+    return [{ text, isWhole, size: parseFloat(getComputedStyle(element).fontSize) }]
+  })
+}
+
+async function expectWhole(browser, selector, frame, leastSize, where) {
+  const words = await browser.run(findWords, selector, frame)
+  assert(words.length > 0, `There are no words ${where}.`)
+  for (const { text, isWhole, size } of words) {
+    assert(isWhole, `"${text}" is broken or cut off ${where}.`)
+    assert(size >= leastSize, `"${text}" is only ${size} pixels high ${where}.`)
+  }
+  return words
+}
+
+async function resize(browser, width) {
+  const screen = { width, height: 800, deviceScaleFactor: 1, mobile: false }
+  await browser.send("Emulation.setDeviceMetricsOverride", screen)
+  await browser.run(() => new Promise(drawn => requestAnimationFrame(() => setTimeout(drawn))))
+}
+
+// As in real printing, the page is laid out on the paper while its window stays as it was.
+async function expectPrinted(browser, leastSize = readable) {
+  await browser.send("Emulation.setEmulatedMedia", { media: "print" })
+  for (const [paper, width] of Object.entries(papers)) {
+    await browser.run(width => { document.documentElement.style.width = `${width}px` }, width)
+    await expectWhole(browser, ".tile", ".tile", leastSize, `on ${paper}`)
+  }
+  await browser.run(() => { document.documentElement.style.width = "" })
+  await browser.send("Emulation.setEmulatedMedia", { media: "" })
+}
+
+// A syllable is drawn larger as it's struck, so this looks both then and afterward.
+async function expectOnStage(browser, width) {
+  const where = `at ${width} pixels`
+  for (const time of [0, 1000]) {
+    await browser.run(time => {
+      const syllable = document.querySelector(".syllable")
+      syllable.replaceWith(syllable)
+      for (const animation of syllable.getAnimations()) animation.pause(), animation.currentTime = time
+    }, time)
+    await expectWhole(browser, ".syllable, .words span", ".stage", readable, where)
+    const scrolls = await browser.run(() => document.documentElement.scrollWidth > innerWidth)
+    assert(!scrolls, `The page scrolls sideways ${where}.`)
+  }
+  return (await browser.run(findWords, ".syllable", ".stage"))[0]
+}
+
+async function press(browser, key) {
+  await browser.run(() => document.querySelector(".play").focus())
+  await browser.send("Input.dispatchKeyEvent", { type: "keyDown", key, code: key })
+}
+
+const tests = {
+  async "each tom is printed whole at 7 to a beat"(browser) {
+    await browser.visit(page)
+    await browser.click("7 to a beat (misra)")
+    await browser.run(() => document.querySelector(".formula").click())
+    await browser.waitFor("9 (6) 9 (6) 9 = 39 pulses")
+    await expectPrinted(browser)
+    assert.equal(await browser.run(() => document.querySelectorAll(".line").length), 6)
+  },
+
+  async "so is a clip's at 9 to a beat"(browser) {
+    await browser.visit(page)
+    await browser.click("Clips")
+    await browser.run(() => {
+      const select = document.querySelectorAll("#clips li")[2].querySelector("select")
+      select.value = "nine"
+      select.dispatchEvent(new Event("change", { bubbles: true }))
+    })
+    await browser.waitFor("sankirna")
+    await expectPrinted(browser)
+  },
+
+  async "the playhead shows all of a long syllable on a phone, and ta as large as ever"(browser) {
+    await browser.visit(page)
+    for (const width of [320, 360, 390]) {
+      await resize(browser, width)
+      assert.deepEqual(await expectOnStage(browser, width), { text: "ta", isWhole: true, size: 48 })
+    }
+
+    await browser.click("Phrases")
+    await browser.click("Reword ta , din , din , na ,")
+    await browser.type("Reword the phrase", "dhalaangu takadimi")
+    await browser.click("Save")
+    for (const width of [320, 360, 390]) {
+      await resize(browser, width)
+      await browser.click("Back to the start")
+      assert.equal((await expectOnStage(browser, width)).text, "dhalaangu")
+      await press(browser, "ArrowRight")
+      assert.equal((await expectOnStage(browser, width)).text, "takadimi")
+    }
+  },
+}
+
+await runTests(tests)
