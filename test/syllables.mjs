@@ -60,10 +60,15 @@ async function expectOnStage(browser, width) {
   for (const time of [0, 1000]) {
     await browser.run(time => {
       const syllable = document.querySelector(".syllable")
+
+      // Putting it back in its place starts its animation again.
       syllable.replaceWith(syllable)
-      for (const animation of syllable.getAnimations()) animation.pause(), animation.currentTime = time
+      for (const animation of syllable.getAnimations()) {
+        animation.pause()
+        animation.currentTime = time
+      }
     }, time)
-    await expectWhole(browser, ".syllable, .words span", ".stage", readable, where)
+    await expectWhole(browser, ".syllable, .words span", ".stage", 8, where)
     const scrolls = await browser.run(() => document.documentElement.scrollWidth > innerWidth)
     assert(!scrolls, `The page scrolls sideways ${where}.`)
   }
@@ -74,6 +79,35 @@ async function press(browser, key) {
   await browser.run(() => document.querySelector(".play").focus())
   await browser.send("Input.dispatchKeyEvent", { type: "keyDown", key, code: key })
 }
+
+// Each clip is [pulses, nadai, repeats].
+async function openClips(browser, clips) {
+  const lesson = {
+    tala: ["clap", "little", "ring", "middle", "clap", "wave", "clap", "wave"],
+    landing: { cycle: 2, beat: 0, offset: 0 },
+    entries: [],
+    clips: clips.map(([pulses, nadai, repeats], id) => ({ id, phrase: { pulses }, nadai, repeats })),
+  }
+  await browser.run(fragment => { location.hash = fragment }, "lesson=" +
+    Buffer.from(JSON.stringify(lesson)).toString("base64url"))
+  await browser.waitFor("Replace your lesson?")
+  await browser.click("Replace")
+}
+
+// With work of her own there, every link asks, so `openClips` knows when each has opened.
+async function startLesson(browser) {
+  await browser.visit(page)
+  await browser.click("Tala")
+  await browser.click("Add a beat")
+}
+
+const spoken = ["ta", "nam", "tom", "mum", "thom", "THOM", "dheem", "tāṃ", "dhalaangu", "tharikitaa"]
+const otherScripts = ["தோம்", "धिं", "ధిమ్", "том", "咚咚"]
+
+// Every letter at its longest, some other scripts, and old syllables that a line could break in.
+const letters = "abcdefghijklmnopqrstuvwxyzABCDEFGHIJKLMNOPQRSTUVWXYZ0@%ṃÆщЩண咚🥁"
+const longest = [...Array.from(letters, letter => letter.repeat(10)), "mmmm\u2010mmmmm", "WWWW—WWWWW"]
+const longestClips = [0, 32].map(from => [longest.slice(from, from + 32), "nine", 1])
 
 const tests = {
   async "each tom is printed whole at 7 to a beat"(browser) {
@@ -114,6 +148,47 @@ const tests = {
       assert.equal((await expectOnStage(browser, width)).text, "dhalaangu")
       await press(browser, "ArrowRight")
       assert.equal((await expectOnStage(browser, width)).text, "takadimi")
+    }
+  },
+
+  async "a spoken syllable is printed whole and readable, however dense and off the beat"(browser) {
+    await startLesson(browser)
+    for (const syllable of [...spoken, ...otherScripts]) {
+      for (const nadai of ["four", "five", "seven", "nine"]) {
+        // The pause sets the slow clip off the beat, so that its tiles hang over the lines' ends.
+        await openClips(browser, [[[syllable], nadai, 16], [[null], "eight", 1], [["ta"], "four", 16]])
+        await expectPrinted(browser)
+      }
+    }
+  },
+
+  async "on the screen, a syllable that has room at a readable size isn't broken"(browser) {
+    await startLesson(browser)
+    for (const nadai of ["four", "seven", "nine"]) {
+      await openClips(browser, [[["nam", "tom", "num"], nadai, 16]])
+      for (let width = 320; width <= 1300; width += 35) {
+        await resize(browser, width)
+        await expectWhole(browser, ".tile", ".tile", readable, `at ${width} pixels`)
+      }
+    }
+  },
+
+  async "even the widest syllables are printed whole"(browser) {
+    await startLesson(browser)
+    await openClips(browser, longestClips)
+    await expectPrinted(browser, 4)
+  },
+
+  async "the widest syllables stay in the playhead's panel, at the narrowest of each layout"(browser) {
+    await startLesson(browser)
+    await openClips(browser, longestClips)
+    for (const width of [320, 600, 1000, 1180]) {
+      await resize(browser, width)
+      await browser.click("Back to the start")
+      for (const syllable of longest) {
+        assert.equal((await expectOnStage(browser, width)).text, syllable)
+        await press(browser, "ArrowRight")
+      }
     }
   },
 }
