@@ -6,7 +6,7 @@ tala so that it lands exactly where the song returns. It runs in the browser, wi
 It's written in Stet. Stet's pages are experimental, and this one has been tried only in Chromium.
 
     stet run --watch    # serves it at http://127.0.0.1:8080, with Node 22.15 or later
-    stet test           # some tests need Chromium
+    stet test           # some tests need Chromium, and --scripts adds those in test/
     stet prove
     stet release        # writes the site to site/dist
 
@@ -108,6 +108,16 @@ whatever the list of endings is turned to.
 - A copy of the page from before there were repeats reads a new link or save without its repeats or
   its gap's phrase. So reload a tab that has been open since then.
 - The browser keeps one lesson. A link is the only other copy, and Undo ends with a reload.
+- On A4 or Letter paper, each syllable is whole and on one line in its tile. A line has fewer beats,
+  on the screen too, where that keeps its letters at 6.6 points or more. They're smaller only when
+  even one beat fills the line. At 9 to a beat, that can begin at about eight letters, five if
+  they're all "m", or four of a script such as Tamil. The widest ten can be under 3 points.
+- The playhead's panel holds each syllable whole, on screens from 320 pixels wide, by making a long
+  one smaller. There "dhalaangu" is about 20 pixels high, and the widest ten letters are about 8.
+- Letters aren't measured. Each is allowed a width that's enough in the usual fonts, and at most 1.4
+  times the font's size. A syllable of wider ones, such as "ஔ" alone, can stick out. No font for an
+  Indian script has been tried.
+- On a screen's timeline, a syllable still wraps if its tile can't hold it at 6.6 points.
 - A saved lesson with an odd phrase, such as "ta;ka", opens, though a link to it is refused.
 
 ## The rules, and what's proved
@@ -200,6 +210,8 @@ page never stops with an error.
 - When **Fill the rest** is shown, what it says, which reason it gives for a refusal, and that a fill
   is one step for Undo.
 - Copying a link, and showing it when the browser won't.
+- That each syllable's letters are on one line, and inside their tile or the playhead's panel.
+  test/syllables.mjs looks at them in Chromium, at the widths of the paper and of each layout.
 
 samples.tests has a plain model that counts a lesson out pulse by pulse. The score, the lines and the
 clock are compared with it on generated lessons, and the page itself on one of 256 beats and 40 clips.
@@ -221,9 +233,9 @@ filling.tests has one that says a phrase until the ending begins, which fills ar
 ## The code
 
 It's all in site/src. The rules have no vars or views: beats, phrase, tala, passage, ending, fitting,
-lesson, score and filling. Nor do sheet and spiral, which do the layout, cues and transport, which do
-the timing, and link. The state is in studio, player, typing and notice, the sound is in speaker,
-the clipboard is in copier, and views/ draws it.
+lesson, score and filling. Nor do sheet, lettering and spiral, which do the layout, cues and
+transport, which do the timing, and link. The state is in studio, player, typing and notice, the
+sound is in speaker, the clipboard is in copier, and views/ draws it.
 
 The page uses Stet's look, icons, tabs, menus, dialog, toasts, tooltips, shortcuts, sortable, undo
 and pagination. It leaves these parts:

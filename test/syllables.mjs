@@ -55,7 +55,7 @@ async function expectPrinted(browser, leastSize = readable) {
 }
 
 // A syllable is drawn larger as it's struck, so this looks both then and afterward.
-async function expectOnStage(browser, width) {
+async function expectOnStage(browser, width, leastSize = 16) {
   const where = `at ${width} pixels`
   for (const time of [0, 1000]) {
     await browser.run(time => {
@@ -68,8 +68,11 @@ async function expectOnStage(browser, width) {
         animation.currentTime = time
       }
     }, time)
-    await expectWhole(browser, ".syllable, .words span", ".stage", 8, where)
-    const scrolls = await browser.run(() => document.documentElement.scrollWidth > innerWidth)
+    await expectWhole(browser, ".syllable, .words span", ".stage", leastSize, where)
+    const scrolls = await browser.run(() => {
+      const { scrollWidth, clientWidth } = document.documentElement
+      return scrollWidth > clientWidth
+    })
     assert(!scrolls, `The page scrolls sideways ${where}.`)
   }
   return (await browser.run(findWords, ".syllable", ".stage"))[0]
@@ -186,7 +189,7 @@ const tests = {
       await resize(browser, width)
       await browser.click("Back to the start")
       for (const syllable of longest) {
-        assert.equal((await expectOnStage(browser, width)).text, syllable)
+        assert.equal((await expectOnStage(browser, width, 7)).text, syllable)
         await press(browser, "ArrowRight")
       }
     }

@@ -7,7 +7,7 @@ import ./link
 type Notice = lost_save | link_opened
 
 table text_of(notice: Notice) -> Str {
-  :lost_save => "Your saved lesson couldn't be read, so this is another lesson. A link to yours would bring it back."
+  :lost_save   => "Your saved lesson couldn't be read, so this is another lesson. A link to yours would bring it back."
   :link_opened => "Your saved lesson couldn't be read. The link's lesson was opened in its place."
 }
 

@@ -51,17 +51,22 @@ p {
   align-items: center;
   gap: 1.25rem;
   min-width: 0;
+  container-type: inline-size;
 }
 
+/* A long syllable is made smaller to fit its room, and keeps its height so that nothing jumps. */
 .syllable {
+  --full-size: 4.5rem;
+  --room: max(55cqi, 100cqi - 11rem);
   display: flex;
   flex: none;
   align-items: center;
   justify-content: center;
-  min-width: 2.1em;
-  height: 1.3em;
+  min-width: calc(2.1 * var(--full-size));
+  height: calc(1.3 * var(--full-size));
   color: var(--tone-glow);
-  font: 700 4.5rem/1 var(--font-heading);
+  font: 700 min(var(--full-size), var(--room) / var(--ems)) / 1 var(--font-heading);
+  white-space: nowrap;
   animation: strike 0.12s ease-out;
 }
 
@@ -72,7 +77,9 @@ p {
 }
 
 .context {
+  flex: 1;
   min-width: 0;
+  container-type: inline-size;
 }
 
 .doing {
@@ -88,6 +95,11 @@ p {
 
 .words:has(:nth-child(13)) {
   font-size: 1rem;
+}
+
+.word {
+  font-size: min(1em, 100cqi / var(--ems));
+  white-space: nowrap;
 }
 
 .words .now {
@@ -174,7 +186,7 @@ button.play {
   }
 
   .syllable {
-    font-size: 3rem;
+    --full-size: 3rem;
   }
 
   .words {
@@ -217,8 +229,15 @@ button.play {
     font-size: 0.75rem;
   }
 
+  /* It grows a little as it's struck. */
   .syllable {
+    --room: 94cqi;
     justify-content: start;
+  }
+
+  .context {
+    flex: none;
+    align-self: stretch;
   }
 
   .words {

@@ -1,6 +1,7 @@
 // What's being counted and spoken at the playhead, and the controls that move it.
 import icons { Icon }
 import ../beats { position_text, ticks_per_beat }
+import ../lettering
 import ../passage { Passage }
 import ../player { Settings }
 import ../studio
@@ -30,7 +31,7 @@ view Speech() {
   live passage = studio.score.passage_at(@moment)
 
   <div class="speech" data-tone={@passage.map(passage => tone_of(passage.role)) else "song"}>
-    <p class="syllable" key={@moment}>
+    <p class="syllable" key={@moment} style.--ems="{lettering.width_of(player.note?.syllable)}">
       if player.has_landed and player.note is none {
         <Lamp/>
       } else {
@@ -42,7 +43,14 @@ view Speech() {
         <p class="doing">{describe(passage)}</p>
         <p class="words">
           for i, note in passage.notes() key i {
-            <span class.now={note.start == @moment}>"{note.syllable else ","} "</span>
+            <span
+              class="word"
+              class.now={note.start == @moment}
+              style.--ems="{lettering.width_of(note.syllable)}"
+            >
+              {note.syllable else ","}
+            </span>
+            " "
           }
         </p>
       } else {

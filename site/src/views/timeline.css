@@ -69,8 +69,9 @@ h2 b {
   height: 1.35rem;
 }
 
-/* A crowded syllable is made smaller, taking a letter as 0.7em. If that isn't enough, it wraps. */
+/* A crowded syllable is made smaller. If that isn't enough on a screen, it wraps. */
 .tile {
+  --fitting-size: calc((var(--share) * var(--lines-width) - 1px) / var(--ems));
   top: 1.6rem;
   display: flex;
   align-items: center;
@@ -80,10 +81,23 @@ h2 b {
   border-radius: 4px;
   background: var(--tone-fill);
   color: var(--tone-text);
-  font-size: clamp(0.55rem, var(--letter-room) / 0.7, 0.85rem);
+  font-size: clamp(0.55rem, var(--fitting-size), 0.85rem);
   font-weight: 600;
   line-height: 1;
   overflow-wrap: anywhere;
+}
+
+/* The page isn't told how wide the paper is, so this asks the line. */
+@media print {
+  .staff {
+    --lines-width: 100cqi;
+    container-type: inline-size;
+  }
+
+  .tile {
+    font-size: min(var(--fitting-size), 0.85rem);
+    white-space: nowrap;
+  }
 }
 
 .tile.pause,

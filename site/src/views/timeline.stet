@@ -1,5 +1,6 @@
 // The score as lines of syllables under the hand counts.
 import ../beats { position_text, ticks_per_beat }
+import ../lettering
 import ../player
 import ../sheet { Band, Line, Tile }
 import ../studio
@@ -32,7 +33,8 @@ live ticks_across = sheet.ticks_across(@lines)
 fn across(ticks: Int) -> F64 { 100.0 * F64(ticks) / F64(@ticks_across) }
 
 pub view Timeline() {
-  <section class="timeline" aria-label="Timeline">
+  // This is in pixels, since container units make a long lesson slow to play.
+  <section class="timeline" aria-label="Timeline" style.--lines-width="{@lines_width}px">
     for line in @lines { <LineView line={line}/> }
   </section>
 }
@@ -97,10 +99,6 @@ view Count(start: Int, line_start: Int) {
 view TileView(tile: Tile) {
   live width = across(tile.span.to - tile.span.from)
 
-  // This is in pixels, since container units make a long lesson slow to play.
-  live letter_room =
-    @width / 100.0 * F64(@lines_width) / F64(tile.note.syllable?.char_count() else 1)
-
   <div
     class="tile"
     role="presentation"
@@ -112,7 +110,8 @@ view TileView(tile: Tile) {
     data-tone={tone_of(tile.note.role)}
     style.left="{across(tile.span.from)}%"
     style.width="{@width}%"
-    style.--letter-room="{@letter_room}px"
+    style.--share="{@width / 100.0}"
+    style.--ems="{lettering.width_of(tile.note.syllable)}"
   >
     if not tile.is_continued { {tile.note.syllable else ","} }
   </div>

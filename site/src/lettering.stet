@@ -1,0 +1,29 @@
+// How much room a syllable's letters need. Nothing is measured, so these widths are enough for the
+// bold of any of the page's usual fonts, and most often leave some to spare.
+import unicode
+import ./phrase { Pulse }
+
+// In ems, so multiply by a font's size. A pause is written as a comma.
+pub fn width_of(pulse: read Pulse) -> F64 {
+  var hundredths = 0
+  for letter in (pulse else ",").chars { hundredths += hundredths_for(letter) }
+  F64(hundredths) / 100.0
+}
+
+fn hundredths_for(letter: Char) -> Int {
+  match letter {
+    'i' | 'j' | 'l' | ',' => 32
+    'f' | 'r' | 't' => 45
+    'm' | 'w' => 100
+    'a'..='z' | '0'..='9' => 66
+    'M' | 'W' | '@' | '%' => 115
+    '!'..='~' => 85
+    else => match unicode.category(letter) {
+      :nonspacing_mark | :format => 30
+      :lowercase_letter => 110
+
+      // Some letters and vowel signs of Tamil and Malayalam are this wide.
+      else => 140
+    }
+  }
+}
