@@ -10,12 +10,6 @@ It's written in Stet. Stet's pages are experimental, and this one has been tried
     stet prove
     stet release        # writes the site to site/dist
 
-## Open question for the owner
-
-- **What should Fill the rest do with a phrase that doesn't go into the rest a whole number of
-  times?** It refuses, and says why. Anything else would cut the phrase, leave some of the rest or
-  move the ending.
-
 ## How to use it
 
 The page opens on a finished lesson, so press **Play** first. To make your own, go through the tabs.
@@ -97,9 +91,10 @@ whatever the list of endings is turned to.
   repeats in the last. They don't follow later changes to the ending or the landing.
 - It never changes or moves the ending, the landing, the phrases or the earlier clips, even one that
   has the same phrase. It's one step for Undo, and the page says what it added.
-- It's refused if the rest isn't a whole number of the ending's pulses, if the phrase doesn't go
-  into it a whole number of times, or if the lesson would pass 40 clips. The page says which, and
-  nothing changes.
+- It's refused if the phrase doesn't go into the rest a whole number of times, since anything else
+  would cut the phrase, leave some of the rest or move the ending. It's also refused if the rest
+  isn't a whole number of the ending's pulses, or if the lesson would pass 40 clips. The page says
+  which, and nothing changes.
 
 ## Limits
 
