@@ -109,9 +109,9 @@ whatever the list of endings is turned to.
   they're all "m", or four of a script such as Tamil. The widest ten can be under 3 points.
 - The playhead's panel holds each syllable whole, on screens from 320 pixels wide, by making a long
   one smaller. There "dhalaangu" is about 20 pixels high, and the widest ten letters are about 8.
-- Letters aren't measured. Each is allowed a width that's enough in the usual fonts, and at most 1.4
-  times the font's size. A syllable of wider ones, such as "ஔ" alone, can stick out. No font for an
-  Indian script has been tried.
+- Letters aren't measured. Each is allowed a generous width, of at most 1.4 times the font's size. A
+  syllable of wider ones, such as "ஔ" alone, can stick out. Only the Liberation fonts, which are as
+  wide as Arial and Times, have been tried, and none for an Indian script.
 - On a screen's timeline, a syllable still wraps if its tile can't hold it at 6.6 points.
 - A saved lesson with an odd phrase, such as "ta;ka", opens, though a link to it is refused.
 

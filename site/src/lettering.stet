@@ -1,5 +1,5 @@
-// How much room a syllable's letters need. Nothing is measured, so these widths are enough for the
-// bold of any of the page's usual fonts, and most often leave some to spare.
+// How much room a syllable's letters need. Nothing is measured, and devices have different fonts,
+// so these widths are generous ones for bold letters.
 import unicode
 import ./phrase { Pulse }
 
