@@ -1,5 +1,5 @@
 import test_tabs { css, open_tab, wait }
-import ./helpers { spoken, verdict }
+import ./helpers { chapu, spoken, verdict }
 
 with test_tabs
 

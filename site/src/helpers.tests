@@ -1,5 +1,6 @@
-import test_tabs { BrowserTab, css, open_tab, wait }
+import test_tabs { BrowserTab, TabStorageArea, css, open_tab, wait }
 import ./cues { Sound }
+import ./examples { Example }
 import ./lesson { Lesson }
 import ./link
 import ./speaker { Speaker }
@@ -12,11 +13,59 @@ pub Silent is Speaker {
   fn hush(self) {}
 }
 
+// The verdict's heading for each example.
+pub const adi = "5 (3) 7 (3) 9 = 27 pulses"
+pub const rupaka = "5 (2) 5 (2) 5 = 19 pulses"
+pub const chapu = "7 + 6 + 5 = 18 pulses"
+pub const struck = "5 (2) 5×2 (2) 5×3 = 34 pulses"
+
+pub fn link_to(example: Example) -> Text { "/#{link.fragment_for(example.lesson())}" }
+
+// What comes after a link's "#".
+pub fn fragment_of(whole_link: Str) -> Text { whole_link.cut('#').1 else panic("it has no #") }
+
+pub fn copy_link(tab: BrowserTab) -> Text {
+  tab.click("Copy link")
+  tab.copied() else panic("nothing was copied")
+}
+
+// Opens this tab's lesson in another browser, by Copy link.
+pub fn send_to_student(tab: BrowserTab) -> BrowserTab {
+  open_tab("/#{fragment_of(copy_link(tab))}", browser: "phone")
+}
+
 // Opens the page as a student would, from the teacher's link.
 pub fn open_lesson(lesson: Lesson) -> BrowserTab {
   tab = open_tab("/#{link.fragment_for(lesson)}")
   wait(100ms)
   tab
+}
+
+// Saves this text as the lesson, as another tab would. Earlier versions of the page used `:local`.
+pub fn store_save(
+  tab: BrowserTab,
+  text: Str?,
+  area: TabStorageArea = :unsent,
+  is_heard: Bool = false,
+) {
+  tab.store(area, "lesson", text, is_heard: is_heard)
+}
+
+pub fn stored_save(tab: BrowserTab, area: TabStorageArea = :unsent) -> Text? {
+  tab.stored(area, "lesson")
+}
+
+// The Phrases tab has to be open.
+pub fn reword(tab: BrowserTab, before: Str, after: Str) {
+  tab.click("Reword {before}")
+  tab.type("Reword the phrase", after)
+  tab.click("Save")
+}
+
+// What each toast says, without the × that dismisses it.
+pub fn toast_texts(tab: BrowserTab, after: Duration = 0s) -> List<Text> {
+  wait(after)
+  tab.texts(css(".toast")).map(text => Text((text.strip_suffix("×") else text).trim()))
 }
 
 // The syllables and pauses on the timeline that have this tone, such as "statement-1" or "clip".

@@ -1,5 +1,5 @@
 import test_tabs { css, open_tab }
-import ./helpers { Silent, on_stage, verdict }
+import ./helpers { Silent, adi, on_stage, verdict }
 import ./speaker { Speaker }
 
 with test_tabs, Speaker = Silent {}
@@ -40,5 +40,5 @@ test "the help lists the keys, and Undo has one" {
   tab.click("Close")
   tab.click(css(".formula", text: "9 + 9 + 9"))
   tab.press("ctrl+z")
-  expect verdict(tab)[0] == "5 (3) 7 (3) 9 = 27 pulses"
+  expect verdict(tab)[0] == adi
 }

@@ -2,7 +2,7 @@ import json
 import test_tabs { BrowserTab, becomes_true, css, open_tab, wait }
 import ./beats { Nadai }
 import ./examples { Example }
-import ./helpers { Silent, on_stage, open_lesson }
+import ./helpers { Silent, chapu, on_stage, open_lesson, store_save }
 import ./lesson { Landing, Lesson }
 import ./phrase { written }
 import ./samples { counted_out, hands_of, largest, struck_lesson }
@@ -221,7 +221,7 @@ fn make(tab: BrowserTab, move: Move) {
     :other_tab => {
       var lesson = Example.adi.lesson()
       lesson.set_landing(Landing { ..lesson.landing, cycle: 4 })
-      tab.store(:unsent, "lesson", json.encode(lesson))
+      store_save(tab, json.encode(lesson), is_heard: true)
       wait(0.1s)
     }
     :shorter_tala => for target in ["Tala", "Khanda chapu"] { tab.click(target) }

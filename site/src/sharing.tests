@@ -1,23 +1,20 @@
 import codec
 import json
 import test_tabs { BrowserTab, css, open_blank_tab, open_tab, wait }
-import ./helpers { open_lesson, spoken, verdict }
+import ./helpers {
+  adi, copy_link, fragment_of, link_to, open_lesson, rupaka, send_to_student, spoken, store_save,
+  struck, verdict,
+}
 import ./phrase { Phrase, Pulse, written }
 import ./samples { Place, largest, lesson_with, struck_lesson }
 
 with test_tabs
 
-const rupaka = "5 (2) 5 (2) 5 = 19 pulses"
-
-fn link_to(example: Example) -> Text { "/#{link.fragment_for(example.lesson())}" }
-
 test "a student opens the teacher's link, and her own changes outlast a reload" {
   teacher = open_tab("/")
   teacher.type("Past the beat", "+ 4/5")
-  teacher.click("Copy link")
-  copied = teacher.copied() else ""
-  expect copied.starts_with("http")
-  student = open_tab("/#{copied.cut('#').1 else ""}", browser: "phone")
+  student = send_to_student(teacher)
+  expect (teacher.copied() else "").starts_with("http")
   expect verdict(student)[1].ends_with("to land on cycle 3, beat 1 + 4/5.")
   student.type("Cycle", "4")
   student.reload()
@@ -71,7 +68,7 @@ test "no link is copied for a saved lesson that no link can open, until its phra
   var earlier = Example.rupaka.lesson()
   earlier.add_phrase(Phrase { pulses: ["ta;ka"] })
   tab = open_blank_tab()
-  tab.store(:local, "lesson", json.encode(earlier))
+  store_save(tab, json.encode(earlier), area: :local, is_heard: true)
   tab.visit("/")
   tab.click("Copy link")
   expect tab.copied() is none and tab.has_text(css(".toast"), "“ta;ka”")
@@ -86,11 +83,11 @@ test "whatever has been saved, Copy link gives a link that opens as that lesson,
   phrase = Phrase { pulses: wordings[each(0..wordings.size)] }
   lesson = lesson_with(phrase, each(Place.entry, :clip, :ending, :gap))
   tab = open_blank_tab()
-  tab.store(:local, "lesson", json.encode(lesson))
+  store_save(tab, json.encode(lesson), area: :local, is_heard: true)
   tab.visit("/")
   tab.click("Copy link")
   if tab.copied() is some(copied) {
-    expect link.lesson_in(copied.cut('#').1 else "") == lesson
+    expect link.lesson_in(fragment_of(copied)) == lesson
   } else {
     expect link.lesson_in(link.fragment_for(lesson)) is none
     expect tab.has_text(css(".toast"), "“{phrase.text()}”")
@@ -122,7 +119,7 @@ const marked_save = [
 fn open_earlier(source: Str, fragment: Str, save: Str) -> BrowserTab {
   tab = open_tab(if source == "link" { "/#{fragment}" } else { "/" })
   if source == "save" {
-    tab.store(:unsent, "lesson", save, is_heard: false)
+    store_save(tab, save)
     tab.reload()
   }
 
@@ -135,8 +132,7 @@ test "a link or a save with marks for syllables opens as it did, and gives the s
   expect tab.texts(css("li label b")) == ["6", "5"]
   expect tab.texts(css("li label span")) == ["ta di gi na tom ॥", "ta ki ta—ta ( ka"]
   expect verdict(tab)[0] == "6 (6) 6 (6) 6 = 30 pulses"
-  tab.click("Copy link")
-  expect tab.copied()?.cut('#').1 == marked_link
+  expect fragment_of(copy_link(tab)) == marked_link
 }
 
 test "rewording such a phrase takes its bar line out of the ending" {
@@ -168,8 +164,7 @@ const hyphened_save = [
 test "a link or a save with a hyphen in a syllable opens as it did, and gives the same link" {
   tab = open_earlier(each("link", "save"), hyphened_link, hyphened_save)
   expect verdict(tab)[0] == "3 (6) 3 (6) 3 = 21 pulses"
-  tab.click("Copy link")
-  expect tab.copied()?.cut('#').1 == hyphened_link
+  expect fragment_of(copy_link(tab)) == hyphened_link
 }
 
 test "rewording that phrase counts the syllables on both sides of its hyphen" {
@@ -197,8 +192,8 @@ test "a browser that won't copy shows the link, which opens in another"
 
   // An empty lesson comes first, since a new browser would show this example anyway.
   student = open_tab(link_to(:blank), browser: "phone")
-  student.visit("/#{shown.cut('#').1 else ""}")
-  expect verdict(student)[0] == "5 (3) 7 (3) 9 = 27 pulses"
+  student.visit("/#{fragment_of(shown)}")
+  expect verdict(student)[0] == adi
 }
 
 test "any lesson's link is shown whole and selected, and fits a phone"
@@ -216,7 +211,7 @@ test "any lesson's link is shown whole and selected, and fits a phone"
   close = tab.bounding_box("Close")
   expect box.y >= 0.0 and close.y + close.height <= min(box.y + box.height, 600.0)
   shown = tab.value(link_field)
-  expect link.lesson_in(shown.cut('#').1 else "") == lesson
+  expect link.lesson_in(fragment_of(shown)) == lesson
 
   // `tab.copied()` doesn't see what the keyboard copies, so this pastes it.
   tab.press("ctrl+c")
@@ -251,7 +246,7 @@ fn link_with(text: Str) -> Text { "/#lesson={codec.base64_url(text)}" }
 test "a link whose repeats or gaps break the rules is refused, and changes nothing" {
   set_time_limit(120s)
   sound = json.encode(struck_lesson())
-  expect verdict(open_tab(link_with(sound), browser: "phone"))[0] == "5 (2) 5×2 (2) 5×3 = 34 pulses"
+  expect verdict(open_tab(link_with(sound), browser: "phone"))[0] == struck
 
   // A link holds the name of a pattern, so other repeats are tried both by name and as numbers.
   (repeats, gap) = (`"one_two_three"`, `"gap_phrase":{"pulses":["tam"`)
@@ -267,7 +262,7 @@ test "a link whose repeats or gaps break the rules is refused, and changes nothi
   tab = open_tab(link_with(sound.replace(before, after)))
   wait(1s)
   expect tab.has_text(css(".toast"), "That link is damaged") and tab.is_disabled("Undo")
-  expect verdict(tab)[0] == "5 (3) 7 (3) 9 = 27 pulses"
+  expect verdict(tab)[0] == adi
 }
 
 // The page saved this for the Adi example before it had repeats. Its link held the same text.
@@ -297,10 +292,10 @@ test "a link or a save from before there were repeats has the same ending, with 
   if each("link", "save") == "link" {
     tab.visit(link_with(plain_save))
   } else {
-    tab.store(:unsent, "lesson", plain_save, is_heard: false)
+    store_save(tab, plain_save)
     tab.reload()
   }
 
-  expect verdict(tab)[0] == "5 (3) 7 (3) 9 = 27 pulses" and verdict(tab).size == 2
+  expect verdict(tab)[0] == adi and verdict(tab).size == 2
   expect spoken(tab, "gap") == ", , , , , ,"
 }

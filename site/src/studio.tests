@@ -1,7 +1,8 @@
 import json
 import test_tabs { BrowserTab, TabStorageArea, css, open_blank_tab, open_tab, wait }
-import ./helpers { open_lesson, verdict }
-import ./link
+import ./helpers {
+  adi, chapu, link_to, open_lesson, rupaka, store_save, stored_save, toast_texts, verdict,
+}
 import ./phrase { Phrase, written }
 
 with test_tabs
@@ -31,35 +32,31 @@ test "two tabs build on each other's changes, and neither can undo the other's" 
 
 test "a damaged save gives the first lesson" {
   tab = open_tab("/")
-  tab.store(each(TabStorageArea.local, :unsent), "lesson", `{"tala":[]}`)
+  store_save(tab, `{"tala":[]}`, area: each(TabStorageArea.local, :unsent), is_heard: true)
   tab.reload()
-  expect tab.is_visible("5 (3) 7 (3) 9 = 27 pulses")
+  expect tab.is_visible(adi)
 }
 
-const adi = "5 (3) 7 (3) 9 = 27 pulses"
-const chapu = "7 + 6 + 5 = 18 pulses"
-const rupaka = "5 (2) 5 (2) 5 = 19 pulses"
-
-fn notices(tab: BrowserTab) -> Int { tab.count(css(".toast"), showing: "couldn't be read") }
+const lost_notice = "Your saved lesson couldn't be read, so this is another lesson. A link to yours would bring it back."
+const link_notice = "Your saved lesson couldn't be read. The link's lesson was opened in its place."
 
 test "a save that was cut short is reported until that's dismissed, and its text is kept" {
   tab = open_tab("/")
   tab.type("Cycle", "4")
-  cut = (tab.stored(:unsent, "lesson") else "").first_bytes(200)
-  tab.store(:unsent, "lesson", cut, is_heard: false)
+  cut = (stored_save(tab) else "").first_bytes(200)
+  store_save(tab, cut)
   tab.reload()
   wait(1m)
-  expect verdict(tab)[0] == adi and notices(tab) == 1
-  expect tab.has_text(css(".toast"), "this is another lesson")
-  expect tab.has_text(css(".toast"), "A link to yours would bring it back.")
+  expect verdict(tab)[0] == adi and toast_texts(tab) == [lost_notice]
   tab.type("Cycle", "5")
   wait(1m)
-  expect notices(tab) == 1
+  expect toast_texts(tab) == [lost_notice]
   tab.click("Dismiss")
   wait(1s)
-  expect notices(tab) == 0
+  expect toast_texts(tab).is_empty()
   tab.reload()
-  expect verdict(tab)[1].ends_with("to land on cycle 5, beat 1 + 1/2.") and notices(tab) == 0
+  expect verdict(tab)[1].ends_with("to land on cycle 5, beat 1 + 1/2.")
+    and toast_texts(tab).is_empty()
   expect tab.stored(:unsent, "lesson.unread") == cut
 }
 
@@ -82,18 +79,18 @@ test "the page opens on the newest save, or else says that it couldn't, until th
   newer = Save.all[each(0..Save.all.size)]
   older = each(Save.absent, :sound, :cut_short)
   tab = open_tab("/")
-  tab.store(:unsent, "lesson", text_of(newer, :chapu), is_heard: false)
-  tab.store(:local, "lesson", text_of(older, :rupaka), is_heard: false)
+  store_save(tab, text_of(newer, :chapu))
+  store_save(tab, text_of(older, :rupaka), area: :local)
   tab.reload()
   expect verdict(tab)[0]
     == if newer == :sound { chapu } else if older == :sound { rupaka } else { adi }
   newest = if newer == :absent { older } else { newer }
-  expect notices(tab) == if newest is :absent | :sound { 0 } else { 1 }
+  expect toast_texts(tab) == if newest is :absent | :sound { [] } else { [lost_notice] }
 
   tab.type("Cycle", "7")
   tab.reload()
-  expect tab.value("Cycle") == "6" and notices(tab) == 0
-  expect tab.stored(:local, "lesson") == text_of(older, :rupaka)
+  expect tab.value("Cycle") == "6" and toast_texts(tab).is_empty()
+  expect stored_save(tab, area: :local) == text_of(older, :rupaka)
   expect tab.stored(:unsent, "lesson.unread")
     == if newer == :sound { none } else { text_of(newer, :chapu) }
 }
@@ -102,37 +99,31 @@ test "another tab's save that can't be read is reported too, and this tab keeps 
   tab = open_tab("/")
   area = each(TabStorageArea.local, :unsent)
   had_save = each(true, false)
-  if had_save { tab.store(area, "lesson", text_of(:sound, :rupaka)) }
+  if had_save {
+    store_save(tab, text_of(:sound, :rupaka), area: area, is_heard: true)
+  }
+
   wait(1s)
-  expect notices(tab) == 0
-  tab.store(area, "lesson", text_of(:cut_short, :chapu))
+  expect toast_texts(tab).is_empty()
+  store_save(tab, text_of(:cut_short, :chapu), area: area, is_heard: true)
   wait(1s)
-  expect notices(tab) == 1 and verdict(tab)[0] == if had_save { rupaka } else { adi }
+  expect toast_texts(tab) == [lost_notice]
+    and verdict(tab)[0] == if had_save { rupaka } else { adi }
 }
 
 test "a link brings the lesson back, and doesn't hide that a save was lost" {
   tab = open_tab("/")
-  tab.store(:unsent, "lesson", text_of(:cut_short, :rupaka), is_heard: false)
+  store_save(tab, text_of(:cut_short, :rupaka))
   opened = open_lesson(Example.rupaka.lesson())
-  expect verdict(opened)[0] == rupaka and notices(opened) == 1
+  expect verdict(opened)[0] == rupaka and toast_texts(opened) == [link_notice]
   opened.reload()
-  expect verdict(opened)[0] == rupaka and notices(opened) == 0
+  expect verdict(opened)[0] == rupaka and toast_texts(opened).is_empty()
 }
-
-const lost_notice = "Your saved lesson couldn't be read, so this is another lesson. A link to yours would bring it back."
-const link_notice = "Your saved lesson couldn't be read. The link's lesson was opened in its place."
-
-fn toast_texts(tab: BrowserTab) -> List<Text> {
-  wait(1m)
-  tab.texts(css(".toast")).map(text => text.replace("×", "").trim())
-}
-
-fn link_to(example: Example) -> Text { "/#{link.fragment_for(example.lesson())}" }
 
 // A tab that has no page yet.
 fn with_damaged_save(area: TabStorageArea = :unsent) -> BrowserTab {
   earlier = open_tab("/")
-  earlier.store(area, "lesson", text_of(:cut_short, :chapu), is_heard: false)
+  store_save(earlier, text_of(:cut_short, :chapu), area: area)
   earlier.close()
   open_blank_tab()
 }
@@ -141,15 +132,15 @@ test "once a link has opened in place of a damaged save, the one notice says so"
   tab = with_damaged_save()
   if each(false, true) {
     tab.visit("/")
-    expect toast_texts(tab) == [lost_notice]
+    expect toast_texts(tab, after: 1m) == [lost_notice]
   }
 
   tab.visit(link_to(:rupaka))
-  expect toast_texts(tab) == [link_notice] and verdict(tab)[0] == rupaka
+  expect toast_texts(tab, after: 1m) == [link_notice] and verdict(tab)[0] == rupaka
   expect tab.stored(:unsent, "lesson.unread") == text_of(:cut_short, :chapu)
   expect tab.texts(css(".toast button")) == ["×"]
   tab.click("Dismiss")
-  expect toast_texts(tab).is_empty()
+  expect toast_texts(tab, after: 1m).is_empty()
 }
 
 // What may happen while the first notice shows, and what the page should then say.
@@ -172,17 +163,17 @@ test "the notice speaks of a link just when one has opened since the save was fo
   match sequel {
     :link => tab.visit(link_to(:rupaka))
     :link_to_shown => tab.visit(link_to(:adi))
-    :link_in_tab => expect toast_texts(open_tab(link_to(:rupaka))) == [link_notice]
+    :link_in_tab => expect toast_texts(open_tab(link_to(:rupaka)), after: 1m) == [link_notice]
     :replaced | :canceled => {
       tab.type("Cycle", "4")
       tab.visit(link_to(:rupaka))
-      expect toast_texts(tab) == [lost_notice]
+      expect toast_texts(tab, after: 1m) == [lost_notice]
       tab.click(if sequel == :replaced { "Replace" } else { "Cancel" })
     }
     :example => for target in ["Lessons", Example.rupaka.label] { tab.click(target) }
     :damaged_again => {
       tab.visit(link_to(:rupaka))
-      tab.store(:unsent, "lesson", text_of(:emptied, :rupaka))
+      store_save(tab, text_of(:emptied, :rupaka), is_heard: true)
     }
     :dismissed => {
       tab.click("Dismiss")
@@ -190,7 +181,7 @@ test "the notice speaks of a link just when one has opened since the save was fo
     }
   }
 
-  expect toast_texts(tab) == [sequel.notice].filter_map(notice => notice)
+  expect toast_texts(tab, after: 1m) == [sequel.notice].filter_map(notice => notice)
   expect tab.stored(:unsent, "lesson.unread") == text_of(:cut_short, :chapu)
 }
 
@@ -199,10 +190,10 @@ test "someone who comes by a link is never told to open one, then or after a rel
   example = each(Example.adi, :rupaka)
   tab = with_damaged_save(area)
   tab.visit(link_to(example))
-  expect toast_texts(tab) == [link_notice]
+  expect toast_texts(tab, after: 1m) == [link_notice]
   tab.reload()
-  expect toast_texts(tab).is_empty()
-  expect tab.stored(:unsent, "lesson") == text_of(:sound, example)
+  expect toast_texts(tab, after: 1m).is_empty()
+  expect stored_save(tab) == text_of(:sound, example)
   expect tab.stored(area, if area == :local { "lesson" } else { "lesson.unread" })
     == text_of(:cut_short, :chapu)
 }
@@ -212,25 +203,26 @@ test "a link opens in place of a damaged save while storage is full, and the unr
   tab.visit("/")
   tab.set_storage_full(true)
   tab.visit(link_to(each(Example.adi, :rupaka)))
-  expect toast_texts(tab).has(link_notice) and notices(tab) == 1
-  expect tab.stored(:unsent, "lesson") == text_of(:cut_short, :chapu)
+  expect toast_texts(tab, after: 1m).filter(text => text.contains("couldn't be read"))
+    == [link_notice]
+  expect stored_save(tab) == text_of(:cut_short, :chapu)
 }
 
 test "a link that's cut short leaves the first notice, beside its own" {
   tab = with_damaged_save()
   tab.visit(link_to(:rupaka).first_bytes(200))
-  expect toast_texts(tab).sorted()
+  expect toast_texts(tab, after: 1m).sorted()
     == ["That link is damaged or cut short. Ask for it again.", lost_notice]
-  expect tab.stored(:unsent, "lesson") == text_of(:cut_short, :chapu)
+  expect stored_save(tab) == text_of(:cut_short, :chapu)
 }
 
 test "a lesson that was saved with a phrase from an unchecked link still opens, to be mended" {
   var earlier = Example.rupaka.lesson()
   earlier.add_phrase(Phrase { pulses: ["ta;ka"] })
   tab = open_tab("/")
-  tab.store(:local, "lesson", json.encode(earlier))
+  store_save(tab, json.encode(earlier), area: :local, is_heard: true)
   tab.reload()
-  expect tab.is_visible("5 (2) 5 (2) 5 = 19 pulses")
+  expect tab.is_visible(rupaka)
   tab.click("Phrases")
   tab.click("Reword ta;ka")
   tab.click("Save")
@@ -239,10 +231,10 @@ test "a lesson that was saved with a phrase from an unchecked link still opens, 
 
 test "a tab that missed another's save doesn't write over it" {
   tab = open_tab("/")
-  tab.store(:unsent, "lesson", json.encode(Example.rupaka.lesson()), is_heard: false)
+  store_save(tab, json.encode(Example.rupaka.lesson()))
   tab.type("Past the beat", "+ 3/4")
   tab.reload()
-  expect verdict(tab)[0] == "5 (2) 5 (2) 5 = 19 pulses"
+  expect verdict(tab)[0] == rupaka
   expect verdict(tab)[1].ends_with("to land on cycle 4, beat 1 + 3/4.")
 }
 
@@ -278,7 +270,7 @@ test "whatever a tab does next, a phrase that it hadn't heard of is kept" {
   tab = open_for_any_step()
   var newer = Example.adi.lesson()
   newer.add_phrase(written("dhim ta"))
-  tab.store(:unsent, "lesson", json.encode(newer), is_heard: false)
+  store_save(tab, json.encode(newer))
   take_step(tab, Step.all[each(0..Step.all.size)])
   tab.reload()
   tab.click("Phrases")
@@ -288,28 +280,28 @@ test "whatever a tab does next, a phrase that it hadn't heard of is kept" {
 test "whatever a tab does next, a damaged save that it hadn't heard of is reported once" {
   set_time_limit(120s)
   tab = open_for_any_step()
-  tab.store(:unsent, "lesson", text_of(:cut_short, :rupaka), is_heard: false)
+  store_save(tab, text_of(:cut_short, :rupaka))
   take_step(tab, Step.all[each(0..Step.all.size)])
   wait(1s)
-  expect notices(tab) == 1
+  expect toast_texts(tab) == [lost_notice]
 }
 
 test "so is one that it finds and doesn't save over" {
   tab = open_tab("/")
   tab.type("Cycle", "4")
-  tab.store(:unsent, "lesson", text_of(:cut_short, :rupaka), is_heard: false)
+  store_save(tab, text_of(:cut_short, :rupaka))
   for target in ["Lessons", "An empty lesson", "Cancel"] { tab.click(target) }
   wait(1s)
-  expect notices(tab) == 1
+  expect toast_texts(tab) == [lost_notice]
 }
 
 test "a tab that missed a shorter tala changes that one, and Undo goes back to it" {
   tab = open_tab("/")
   tab.click("Tala")
-  tab.store(:unsent, "lesson", json.encode(Example.rupaka.lesson()), is_heard: false)
+  store_save(tab, json.encode(Example.rupaka.lesson()))
   tab.type("Hand for beat 8", "Thumb")
   expect tab.is_visible("Rupaka tala, 3 beats") and tab.is_disabled("Undo")
-  tab.store(:unsent, "lesson", json.encode(Example.chapu.lesson()), is_heard: false)
+  store_save(tab, json.encode(Example.chapu.lesson()))
   tab.click("Add a beat")
   expect tab.is_visible("Your own tala, 8 beats")
   tab.click("Undo")
@@ -332,15 +324,15 @@ test "edits build on each other while storage is full, and are all saved once th
 test "the lesson is saved where a crash of the browser can't undo it" {
   tab = open_tab("/")
   tab.type("Cycle", "4")
-  expect json.try_decode<Lesson>(tab.stored(:unsent, "lesson") else "")?.landing.cycle == 3
+  expect json.try_decode<Lesson>(stored_save(tab) else "")?.landing.cycle == 3
 }
 
 test "a lesson that an earlier version saved is opened, and doesn't come back over later changes" {
   tab = open_blank_tab()
-  tab.store(:local, "lesson", json.encode(Example.rupaka.lesson()))
+  store_save(tab, json.encode(Example.rupaka.lesson()), area: :local, is_heard: true)
   tab.visit("/")
   tab.type("Cycle", "6")
   tab.reload()
-  expect verdict(tab)[0] == "5 (2) 5 (2) 5 = 19 pulses"
+  expect verdict(tab)[0] == rupaka
   expect verdict(tab)[1].ends_with("to land on cycle 6, beat 1.")
 }

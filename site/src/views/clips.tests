@@ -1,5 +1,5 @@
 import test_tabs { BrowserTab, css, open_tab }
-import ../helpers { on_stage, spoken, verdict }
+import ../helpers { adi, on_stage, spoken, verdict }
 
 with test_tabs
 
@@ -24,7 +24,7 @@ test "a clip that's added crowds the ending out, until one is removed" {
   tab.click("Add Rest")
   expect verdict(tab)[1].starts_with("It needs 1/4 beat more room.")
   tab.click("Remove clip 5")
-  expect verdict(tab)[0] == "5 (3) 7 (3) 9 = 27 pulses"
+  expect verdict(tab)[0] == adi
   expect spoken(tab, "clip").ends_with("ta ka ju nu ,")
 }
 

@@ -1,6 +1,6 @@
 import test_tabs { BrowserTab, css, open_tab, wait }
 import ../examples { Example }
-import ../helpers { on_stage, open_lesson, spoken, verdict }
+import ../helpers { adi, on_stage, open_lesson, reword, send_to_student, spoken, struck, verdict }
 import ../phrase { written }
 import ../samples { counted_out, longest_ending, most_phrases, small_lesson, struck_lesson }
 
@@ -205,7 +205,7 @@ test "the first lesson's phrases fill two cycles with repeats" {
   formulas = tab.texts(css(".formula"))
   expect formulas[..3] == ["9×2 (5) 9×2 (5) 9×2", "9 (5) 9×2 (5) 9×3", "9×3 (5) 9×2 (5) 9"]
   expect formulas[6] == "5×3 (5) 6×3 (5) 7×3"
-  expect verdict(tab)[0] == "5 (3) 7 (3) 9 = 27 pulses"
+  expect verdict(tab)[0] == adi
 
   tab.click("Next page")
   tab.type("Repeats", "Up to 2")
@@ -223,8 +223,6 @@ test "the most phrases can have the most repeats and the longest gaps" {
   expect verdict(tab)[0] == "32×4 (12) 32×4 (12) 32×4 = 408 pulses"
   expect verdict(tab)[1].contains("Start at cycle 5, beat 26 to land")
 }
-
-const struck = "5 (2) 5×2 (2) 5×3 = 34 pulses"
 
 fn chosen_in_list(tab: BrowserTab) -> List<Text> {
   tab.texts(css(".offer[aria-pressed=true] :is(.formula, .gaps)"))
@@ -257,8 +255,7 @@ test "an ending with struck gaps is chosen, shown, saved and sent" {
   }
 
   expect tab.texts(css(".doing")) == ["Ending, 3 of 3, repeat 2 of 3 · 4 to a beat (chatusra)"]
-  tab.click("Copy link")
-  expect_struck(open_tab("/#{tab.copied()?.cut('#').1 else ""}", browser: "phone"))
+  expect_struck(send_to_student(tab))
   tab.reload()
   expect_struck(tab)
   tab.set_printing(true)
@@ -288,20 +285,6 @@ test "the gaps may say any phrase of up to 12 pulses, ticked or not" {
     == ["Nothing", "ta di gi na tom", "tam", "na ".repeat(12).trim()]
 }
 
-// An empty wording removes the phrase.
-fn change_tam(tab: BrowserTab, wording: Str) {
-  tab.click("Phrases")
-  if wording.is_empty() {
-    tab.click("Remove tam")
-  } else {
-    tab.click("Reword tam")
-    tab.type("Reword the phrase", wording)
-    tab.click("Save")
-  }
-
-  tab.click("Ending")
-}
-
 test "the choice follows its phrase or goes back to silence, and Undo takes it to the ending" {
   set_time_limit(120s)
   (wording, choice) =
@@ -309,7 +292,9 @@ test "the choice follows its phrase or goes back to silence, and Undo takes it t
   is_chosen = each(true, false)
   tab = open_lesson(struck_lesson())
   if not is_chosen { tab.click(css(".offer[aria-pressed=true]")) }
-  change_tam(tab, wording)
+  tab.click("Phrases")
+  if wording.is_empty() { tab.click("Remove tam") } else { reword(tab, "tam", wording) }
+  tab.click("Ending")
   expect tab.value("Gaps say") == choice
   expect (tab.count(css(".gaps")) == 0) == choice.is_empty() and tab.count(css(".offer")) > 0
   tab.click("Undo")

@@ -2,7 +2,10 @@ import json
 import test_tabs { BrowserTab, css, open_tab, wait }
 import ../ending { Ending, Trio }
 import ../examples { Example }
-import ../helpers { Silent, on_stage, open_lesson, spoken, verdict }
+import ../helpers {
+  Silent, adi, on_stage, open_lesson, send_to_student, spoken, store_save, stored_save, struck,
+  toast_texts, verdict,
+}
 import ../lesson { Landing }
 import ../phrase { written }
 import ../samples { longest_ending, most_phrases }
@@ -54,8 +57,6 @@ fn clips(tab: BrowserTab) -> List<Text> {
   })
 }
 
-fn told(tab: BrowserTab, words: Str) -> Bool { tab.has_text(css(".toast"), words) }
-
 fn strokes_played(tab: BrowserTab) -> Int {
   tab.set_frame_rate(5)
   tab.click("Play")
@@ -70,7 +71,7 @@ test "a fill is a clip of its own, leaves the ending where it was, and can be un
   expect offered(tab) == "1 1/2 beats"
   fill_with(tab, "ta ki ta")
   expect clips(tab) == had + ["ta ki ta: four × 2"] and had[4] == "ta ki ta: four × 1"
-  expect told(tab, "Added 1 clip of “ta ki ta” at 4 to a beat, × 2.")
+  expect toast_texts(tab) == ["Added 1 clip of “ta ki ta” at 4 to a beat, × 2."]
   expect verdict(tab) == ending and ending[1].contains("Start at cycle 2, beat 4 + 1/4 to")
   tab.click("Ending")
   expect tab.is_visible("61 endings fit in 5 1/4 beats, 11 with no rest.")
@@ -123,13 +124,12 @@ test "two clips are one step for Undo and Redo, and are saved and sent" {
   fill_with(tab, walk)
   both: List<Text> = ["{walk}: four × 16", "{walk}: four × 9"]
   expect clips(tab) == both
-  expect told(tab, "Added 2 clips of “{walk}” at 4 to a beat, × 16 and then × 9.")
+  expect toast_texts(tab) == ["Added 2 clips of “{walk}” at 4 to a beat, × 16 and then × 9."]
   tab.click("Undo")
   expect clips(tab).is_empty() and offered(tab) == "50 beats"
   tab.click("Redo")
   expect clips(tab) == both
-  tab.click("Copy link")
-  student = open_tab("/#{tab.copied()?.cut('#').1 else ""}", browser: "phone")
+  student = send_to_student(tab)
   tab.reload()
   for opened in [tab, student] {
     opened.click("Clips")
@@ -140,10 +140,8 @@ test "two clips are one step for Undo and Redo, and are saved and sent" {
 test "a fill's clips can be edited like any others" {
   tab = open_long_rest()
   fill_with(tab, "ta ka di mi")
-  expect told(
-    tab,
-    "Added 4 clips of “ta ka di mi” at 4 to a beat, 3 of them × 16 and the last × 2.",
-  )
+  expect toast_texts(tab)
+    == ["Added 4 clips of “ta ka di mi” at 4 to a beat, 3 of them × 16 and the last × 2."]
   tab.type("Repeats of clip 2", "× 15")
   tab.click("Remove clip 3")
   expect clips(tab) == [16, 15, 2].map(repeats => "ta ka di mi: four × {repeats}")
@@ -158,8 +156,8 @@ test "an ending with repeats and struck gaps is left whole" with Speaker = Silen
   expect offered(tab) == "8 beats"
   fill_with(tab, "tam")
   expect clips(tab) == ["tam: four × 16", "tam: four × 16"]
-  expect told(tab, "Added 2 clips of “tam” at 4 to a beat, each × 16.")
-  expect verdict(tab)[0] == "5 (2) 5×2 (2) 5×3 = 34 pulses"
+  expect toast_texts(tab) == ["Added 2 clips of “tam” at 4 to a beat, each × 16."]
+  expect verdict(tab)[0] == struck
   expect verdict(tab)[1].contains("Start at cycle 2, beat 1 to")
   expect strokes_played(tab) == 64
 }
@@ -176,7 +174,10 @@ test "a fill may add the fortieth clip, and adds none if it needs more" {
   tab.click("Clips")
   expect offered(tab) == "18 beats"
   fill_with(tab, "ta ka di mi")
-  expect told(tab, "A lesson can have 40 clips, and this would make 41.") and clips(tab) == had
+  expect toast_texts(tab).has(
+    "A lesson can have 40 clips, and this would make 41. Pick a longer phrase, or land earlier."
+  )
+  expect clips(tab) == had
 }
 
 // The landing is 2,296 pulses in, at 9 to a beat. The ending takes 376, which leaves 640 threes.
@@ -192,7 +193,7 @@ test "one fill can add all 40 clips to the longest lesson, and each pulse is on 
   tab.click("Clips")
   expect offered(tab) == "213 1/3 beats"
   fill_with(tab, "ta ki ta")
-  expect told(tab, "Added 40 clips of “ta ki ta” at 9 to a beat, each × 16.")
+  expect toast_texts(tab) == ["Added 40 clips of “ta ki ta” at 9 to a beat, each × 16."]
   expect spoken(tab, "clip") == "ta ki ta ".repeat(640).trim() and offered(tab) is none
   tab.click("Undo")
   expect clips(tab).is_empty()
@@ -221,12 +222,14 @@ test "the choice is of her phrases, and one that would be cut changes nothing, n
   expect tab.texts(css(".fill option"))
     == Example.adi.lesson().entries.map(entry => entry.phrase.text())
   for target in ["Remove clip 1", "Undo"] { tab.click(target) }
-  saved = tab.stored(:unsent, "lesson")
+  saved = stored_save(tab)
   fill_with(tab, "ta ka di mi")
-  expect told(tab, "The rest is 6 pulses, and “ta ka di mi” has 4, so it would be cut short.")
-  expect tab.stored(:unsent, "lesson") == saved and tab.is_enabled("Redo")
+  expect toast_texts(tab) == [
+    "The rest is 6 pulses, and “ta ka di mi” has 4, so it would be cut short. Pick a phrase that goes evenly into 6.",
+  ]
+  expect stored_save(tab) == saved and tab.is_enabled("Redo")
   tab.click("Undo")
-  expect verdict(tab)[0] == "5 (3) 7 (3) 9 = 27 pulses"
+  expect verdict(tab)[0] == adi
 }
 
 test "the page says when no phrase could fill the rest" {
@@ -235,7 +238,8 @@ test "the page says when no phrase could fill the rest" {
   choose(tab, "9 (3) 9 (3) 9")
   expect offered(tab) == "3/20 beat"
   fill_with(tab, "ta ki ta")
-  expect told(tab, "The rest of 3/20 beat isn't a whole number of pulses at 5 to a beat")
+  expect toast_texts(tab)[0]
+    .starts_with("The rest of 3/20 beat isn't a whole number of pulses at 5 to a beat")
   expect clips(tab).size == 5
 }
 
@@ -250,7 +254,7 @@ test "a tab that missed another's save fills the rest that's there now, or says 
   if missed == :phrase_removed { newer.remove_phrase(written("ta ki ta")) }
   if missed == :clip_removed { newer.adjust_clip(1, :four, 1) }
   if missed == :clip_removed { newer.remove_clip(2) }
-  tab.store(:unsent, "lesson", json.encode(newer), is_heard: false)
+  store_save(tab, json.encode(newer))
   fill_with(tab, "ta ki ta")
   (words, added) = match missed {
     :filled => ("The lesson has changed, and has no rest to fill now.", 0)
@@ -258,7 +262,7 @@ test "a tab that missed another's save fills the rest that's there now, or says 
     :clip_removed => ("Added 1 clip of “ta ki ta” at 4 to a beat, × 4.", 1)
   }
 
-  expect told(tab, words) and clips(tab).size == newer.clips.size + added
+  expect toast_texts(tab) == [words] and clips(tab).size == newer.clips.size + added
 }
 
 test "a double click fills once, and its second click removes nothing" {
@@ -299,7 +303,7 @@ test "the offer and what it says fit a phone, with the longest phrase" {
   expect offered(tab) == "152 beats"
   fill_with(tab, longest.text())
   wait(1s)
-  expect told(tab, "× 16 and then × 3.")
+  expect toast_texts(tab)[0].ends_with("× 16 and then × 3.")
   toast = tab.bounding_box(css(".toast"))
   expect toast.x >= 0.0 and toast.x + toast.width <= 340.0 and toast.y >= 0.0
   tab.click("Undo")

@@ -1,5 +1,5 @@
 import test_tabs { BrowserTab, css, open_tab, role }
-import ../helpers { open_lesson, spoken, verdict }
+import ../helpers { open_lesson, reword, spoken, struck, verdict }
 import ../samples { struck_lesson }
 
 with test_tabs
@@ -103,9 +103,7 @@ test "a word with no letter is refused by name, and is neither counted nor lost"
 
 test "rewording reaches the clips and the ending" {
   tab = open_phrases()
-  tab.click("Reword ta di gi na tom")
-  tab.type("Reword the phrase", "tha dhi ki Na thom")
-  tab.click("Save")
+  reword(tab, "ta di gi na tom", "tha dhi ki Na thom")
   expect spoken(tab, "clip-2") == "tha dhi ki Na thom"
   expect spoken(tab, "statement-1") == "tha dhi ki Na thom"
 }
@@ -192,23 +190,15 @@ test "the advice about a long row of marks fits a phone" {
   expect not tab.overflows_horizontally(css("html"))
 }
 
-const struck = "5 (2) 5×2 (2) 5×3 = 34 pulses"
-
 fn open_struck() -> BrowserTab {
   tab = open_lesson(struck_lesson())
   tab.click("Phrases")
   tab
 }
 
-fn reword_to(tab: BrowserTab, before: Str, after: Str) {
-  tab.click("Reword {before}")
-  tab.type("Reword the phrase", after)
-  tab.click("Save")
-}
-
 test "rewording the gap's phrase changes both gaps, and keeps their length" {
   tab = open_struck()
-  reword_to(tab, "tam", "ta tam")
+  reword(tab, "tam", "ta tam")
   expect spoken(tab, "gap") == "ta tam ta tam"
   expect verdict(tab)[0] == struck and verdict(tab)[1].contains("Start at cycle 1, beat 1 to")
   expect verdict(tab)[2] == "Each gap is “ta tam”."
@@ -217,7 +207,7 @@ test "rewording the gap's phrase changes both gaps, and keeps their length" {
 test "the ending is lost while its gap's phrase is too long or gone" {
   tab = open_struck()
   (loss, remedy) = each(("reword", "undo"), ("remove", "undo"), ("remove", "add"))
-  if loss == "reword" { reword_to(tab, "tam", "ta ki tam") } else { tab.click("Remove tam") }
+  if loss == "reword" { reword(tab, "tam", "ta ki tam") } else { tab.click("Remove tam") }
   expect verdict(tab)[0] == "Your ending has lost a phrase" and tab.count(css(".tile")) == 0
   if remedy == "undo" {
     tab.click("Undo")
@@ -231,12 +221,12 @@ test "the ending is lost while its gap's phrase is too long or gone" {
 
 test "rewording a statement's phrase changes every repeat" {
   tab = open_struck()
-  reword_to(tab, "ta di gi na tom", "ta ka di mi")
+  reword(tab, "ta di gi na tom", "ta ka di mi")
   expect verdict(tab)[0] == "4 (2) 4×2 (2) 4×3 = 28 pulses"
   expect verdict(tab)[1].contains("Start at cycle 1, beat 2 + 1/2 to")
   expect spoken(tab, "statement") == "ta ka di mi ".repeat(6).trim()
   tab.click("Undo")
-  reword_to(tab, "ta di gi na tom", "ta di , gi na tom")
+  reword(tab, "ta di gi na tom", "ta di , gi na tom")
   expect verdict(tab)[1].starts_with("It needs 1 1/2 beats more room.")
     and tab.count(css(".tile")) == 0
 }
