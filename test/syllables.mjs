@@ -122,7 +122,7 @@ const tests = {
     assert.equal(await browser.run(() => document.querySelectorAll(".line").length), 6)
   },
 
-  async "so is a clip's at 9 to a beat"(browser) {
+  async "a clip's tom is printed whole at 9 to a beat"(browser) {
     await browser.visit(page)
     await browser.click("Clips")
     await browser.run(() => {

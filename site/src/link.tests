@@ -32,12 +32,12 @@ test "a link that has already been sent still opens" {
   expect lesson.ending?.formula() == "2 (1) 2 (1) 2" and lesson.ending?.nadai == :nine
 }
 
-test "so does one with a syllable that can't be seen, which typing used to give" {
+test "a link still opens with a syllable that can't be seen, which typing used to give" {
   sent = lesson_with(Phrase { pulses: ["ta", "\u{200b}"] }, each(Place.entry, :clip, :ending, :gap))
   expect lesson_in(fragment_for(sent)) == sent
 }
 
-test "so does one with any character that typing has ever left in a syllable" (drawn: Char) {
+test "a link still opens with any character that typing has ever left in a syllable" (drawn: Char) {
   for character in "—।॥(_3\u{2010}\u{2011}\u{2212}\u{ff0d}，．；｜{drawn}".chars {
     if character.is_space() or ",.;…-–|\u{feff}".contains("{character}") { continue }
     for syllable in ["{character}", "ta{character}ka"] {

@@ -93,7 +93,7 @@ test "a score is its lesson, counted out pulse by pulse" (sketch: Sketch) {
   expect_as_counted_out(sketch.lesson())
 }
 
-test "so is the largest lesson's, with an ending in any subdivision" {
+test "the largest lesson's score is as counted out, with an ending in any subdivision" {
   for nadai in Nadai.all {
     expect standing_in(largest(nadai)) is :lands(_)
     expect_as_counted_out(largest(nadai))

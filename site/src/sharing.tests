@@ -116,32 +116,6 @@ const marked_save = [
   `"third":{"pulses":["ta","di","gi","na","tom","॥"]}},"gap":6,"nadai":"four"}}`,
 ].join("")
 
-fn open_earlier(source: Str, fragment: Str, save: Str) -> BrowserTab {
-  tab = open_tab(if source == "link" { "/#{fragment}" } else { "/" })
-  if source == "save" {
-    store_save(tab, save)
-    tab.reload()
-  }
-
-  tab.click("Phrases")
-  tab
-}
-
-test "a link or a save with marks for syllables opens as it did, and gives the same link" {
-  tab = open_earlier(each("link", "save"), marked_link, marked_save)
-  expect tab.texts(css("li label b")) == ["6", "5"]
-  expect tab.texts(css("li label span")) == ["ta di gi na tom ॥", "ta ki ta—ta ( ka"]
-  expect verdict(tab)[0] == "6 (6) 6 (6) 6 = 30 pulses"
-  expect fragment_of(copy_link(tab)) == marked_link
-}
-
-test "rewording such a phrase takes its bar line out of the ending" {
-  tab = open_earlier(each("link", "save"), marked_link, marked_save)
-  tab.click("Reword ta di gi na tom ॥")
-  tab.click("Save")
-  expect verdict(tab)[0] == "5 (6) 5 (6) 5 = 27 pulses"
-}
-
 // The page made these when it still left the hyphen U+2011 in a syllable.
 const hyphened_link = [
   "lesson=eyJ0YWxhIjpbImNsYXAiLCJsaXR0bGUiLCJyaW5nIiwibWlkZGxlIiwiY2xhcCIsIndhdmUiLCJjbGFwIiwid",
@@ -161,17 +135,52 @@ const hyphened_save = [
   `"third":{"pulses":["ta‑ka","di","mi"]}},"gap":6,"nadai":"four"}}`,
 ].join("")
 
-test "a link or a save with a hyphen in a syllable opens as it did, and gives the same link" {
-  tab = open_earlier(each("link", "save"), hyphened_link, hyphened_save)
-  expect verdict(tab)[0] == "3 (6) 3 (6) 3 = 21 pulses"
-  expect fragment_of(copy_link(tab)) == hyphened_link
+// A lesson whose phrases would be counted differently if they were typed today.
+data Earlier {
+  fragment: Text,
+  save: Text,
+  phrases: List<Text>,
+  sizes: List<Text>,
+  heading: Text,
+  heading_once_reworded: Text,
 }
 
-test "rewording that phrase counts the syllables on both sides of its hyphen" {
-  tab = open_earlier(each("link", "save"), hyphened_link, hyphened_save)
-  tab.click("Reword ta\u{2011}ka di mi")
-  tab.click("Save")
-  expect verdict(tab)[0] == "4 (6) 4 (6) 4 = 24 pulses"
+const marked = Earlier {
+  fragment: marked_link,
+  save: marked_save,
+  phrases: ["ta di gi na tom ॥", "ta ki ta—ta ( ka"],
+  sizes: ["6", "5"],
+  heading: "6 (6) 6 (6) 6 = 30 pulses",
+  heading_once_reworded: "5 (6) 5 (6) 5 = 27 pulses",
+}
+
+const hyphened = Earlier {
+  fragment: hyphened_link,
+  save: hyphened_save,
+  phrases: ["ta\u{2011}ka di mi"],
+  sizes: ["3"],
+  heading: "3 (6) 3 (6) 3 = 21 pulses",
+  heading_once_reworded: "4 (6) 4 (6) 4 = 24 pulses",
+}
+
+test "a link or a save with marks in its syllables opens and is sent as it was, until reworded" {
+  earlier = each(marked, hyphened)
+  source = each("link", "save")
+  tab = open_tab(if source == "link" { "/#{earlier.fragment}" } else { "/" })
+  if source == "save" {
+    store_save(tab, earlier.save)
+    tab.reload()
+  }
+
+  tab.click("Phrases")
+  expect tab.texts(css("li label b")) == earlier.sizes
+  expect tab.texts(css("li label span")) == earlier.phrases
+  expect verdict(tab)[0] == earlier.heading
+  expect fragment_of(copy_link(tab)) == earlier.fragment
+
+  // Saving the same words reads them by today's rules.
+  for target in ["Reword {earlier.phrases[0]}", "Save"] { tab.click(target) }
+  expect verdict(tab)[0] == earlier.heading_once_reworded
 }
 
 data NoClipboard {}

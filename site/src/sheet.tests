@@ -91,4 +91,6 @@ test "any lesson is written out whole, with a bracket under each part" (
   expect_written_out(sketch.lesson(), width)
 }
 
-test "so is the largest" { expect_written_out(largest(:nine), each(290, 760)) }
+test "the largest lesson is written out whole, with a bracket under each part" {
+  expect_written_out(largest(:nine), each(290, 760))
+}

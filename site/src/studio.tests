@@ -286,7 +286,7 @@ test "whatever a tab does next, a damaged save that it hadn't heard of is report
   expect toast_texts(tab) == [lost_notice]
 }
 
-test "so is one that it finds and doesn't save over" {
+test "a damaged save that a tab finds, and doesn't save over, is reported once" {
   tab = open_tab("/")
   tab.type("Cycle", "4")
   store_save(tab, text_of(:cut_short, :rupaka))
