@@ -1,19 +1,14 @@
 import test_tabs { css, open_tab, wait }
-import ./helpers { chapu, spoken, verdict }
+import ./helpers { add_phrase, chapu, open_example, spoken, toast_texts, verdict }
 
 with test_tabs
 
 test "a teacher builds a lesson from nothing" {
-  tab = open_tab("/")
-  tab.click("Lessons")
-  tab.click("An empty lesson")
+  tab = open_example(:blank)
   tab.click("Tala")
   tab.click("Khanda chapu")
   tab.click("Phrases")
-  for words in ["ta ka", "ta ki ta", "ta ka di mi"] {
-    tab.type("New phrase", words)
-    tab.click("Add phrase")
-  }
+  for words in ["ta ka", "ta ki ta", "ta ka di mi"] { add_phrase(tab, words) }
 
   tab.click("Clips")
   tab.click("Add ta ka di mi")
@@ -25,6 +20,24 @@ test "a teacher builds a lesson from nothing" {
   expect spoken(tab, "statement") == "ta ka di mi ta ki ta ta ka"
   expect verdict(tab)[1]
     .ends_with("4 1/3 beats. Start at cycle 1, beat 2 to land on cycle 2, beat 1 + 1/3.")
+}
+
+test "the worked example in README.md runs as shown" {
+  tab = open_example(:blank)
+  for target in ["Tala", "Misra chapu", "Phrases"] { tab.click(target) }
+  for words in ["ta di gi na tom", "ta ka"] { add_phrase(tab, words) }
+  for target in ["Use ta ka in endings", "Ending"] { tab.click(target) }
+  tab.type("Cycle", "3")
+  tab.type("Past the beat", "+ 1/2")
+  tab.click("2 to a beat (slow chatusra)")
+  expect tab.is_visible("7 endings fit in 14 1/2 beats, after a rest.")
+  tab.click(css(".formula", text: "5 (3) 5 (3) 5"))
+  expect verdict(tab)[1]
+    == "At 2 to a beat, that is 10 1/2 beats. Start at cycle 1, beat 5 to land on cycle 3, beat 1 + 1/2."
+  tab.click("Clips")
+  tab.type("Phrase to fill with", "ta ka")
+  tab.click("Fill the rest")
+  expect toast_texts(tab) == ["Added 1 clip of “ta ka” at 2 to a beat, × 4."]
 }
 
 test "shortening the lesson under the playhead ends the music and nothing else" {

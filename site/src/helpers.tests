@@ -41,6 +41,13 @@ pub fn open_lesson(lesson: Lesson) -> BrowserTab {
   tab
 }
 
+// Opens the page in a new browser, and picks this from the Lessons menu.
+pub fn open_example(example: Example) -> BrowserTab {
+  tab = open_tab("/")
+  for target in ["Lessons", example.label] { tab.click(target) }
+  tab
+}
+
 // Saves this text as the lesson, as another tab would. Earlier versions of the page used `:local`.
 pub fn store_save(
   tab: BrowserTab,
@@ -55,7 +62,12 @@ pub fn stored_save(tab: BrowserTab, area: TabStorageArea = :unsent) -> Text? {
   tab.stored(area, "lesson")
 }
 
-// The Phrases tab has to be open.
+// This and `reword` need the Phrases tab to be open.
+pub fn add_phrase(tab: BrowserTab, words: Str) {
+  tab.type("New phrase", words)
+  tab.click("Add phrase")
+}
+
 pub fn reword(tab: BrowserTab, before: Str, after: Str) {
   tab.click("Reword {before}")
   tab.type("Reword the phrase", after)

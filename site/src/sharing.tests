@@ -2,8 +2,8 @@ import codec
 import json
 import test_tabs { BrowserTab, css, open_blank_tab, open_tab, wait }
 import ./helpers {
-  adi, copy_link, fragment_of, link_to, open_lesson, rupaka, send_to_student, spoken, store_save,
-  struck, verdict,
+  adi, copy_link, fragment_of, link_to, open_example, open_lesson, rupaka, send_to_student, spoken,
+  store_save, struck, verdict,
 }
 import ./phrase { Phrase, Pulse, written }
 import ./samples { Place, largest, lesson_with, struck_lesson }
@@ -272,6 +272,24 @@ test "a link whose repeats or gaps break the rules is refused, and changes nothi
   wait(1s)
   expect tab.has_text(css(".toast"), "That link is damaged") and tab.is_disabled("Undo")
   expect verdict(tab)[0] == adi
+}
+
+// Students have this link, so the names in it can't follow a name that's changed in the code.
+const struck_link = [
+  "lesson=eyJ0YWxhIjpbImNsYXAiLCJsaXR0bGUiLCJyaW5nIiwibWlkZGxlIiwiY2xhcCIsIndhdmUiLCJjbGFwIiwid",
+  "2F2ZSJdLCJsYW5kaW5nIjp7ImN5Y2xlIjoxLCJiZWF0IjowLCJvZmZzZXQiOjEyNjB9LCJlbnRyaWVzIjpbeyJwaHJhc",
+  "2UiOnsicHVsc2VzIjpbInRhIiwiZGkiLCJnaSIsIm5hIiwidG9tIl19LCJpc19jbG9zaW5nIjp0cnVlfSx7InBocmFzZ",
+  "SI6eyJwdWxzZXMiOlsidGFtIl19LCJpc19jbG9zaW5nIjpmYWxzZX1dLCJjbGlwcyI6W10sImVuZGluZyI6eyJ0cmlvI",
+  "jp7ImZpcnN0Ijp7InB1bHNlcyI6WyJ0YSIsImRpIiwiZ2kiLCJuYSIsInRvbSJdfSwic2Vjb25kIjp7InB1bHNlcyI6W",
+  "yJ0YSIsImRpIiwiZ2kiLCJuYSIsInRvbSJdfSwidGhpcmQiOnsicHVsc2VzIjpbInRhIiwiZGkiLCJnaSIsIm5hIiwid",
+  "G9tIl19fSwiZ2FwIjoyLCJuYWRhaSI6ImZvdXIiLCJyZXBlYXRzIjoib25lX3R3b190aHJlZSIsImdhcF9waHJhc2UiO",
+  "nsicHVsc2VzIjpbInRhbSJdfX19",
+].join("")
+
+test "the example with repeats and struck gaps gives the link that it always has, which opens" {
+  expect fragment_of(copy_link(open_example(:struck))) == struck_link and struck_link.size == 671
+  student = open_tab("/#{struck_link}", browser: "phone")
+  expect verdict(student)[0] == struck and spoken(student, "gap") == "tam , tam ,"
 }
 
 // The page saved this for the Adi example before it had repeats. Its link held the same text.

@@ -1,7 +1,8 @@
 import json
 import test_tabs { BrowserTab, TabStorageArea, css, open_blank_tab, open_tab, wait }
 import ./helpers {
-  adi, chapu, link_to, open_lesson, rupaka, store_save, stored_save, toast_texts, verdict,
+  add_phrase, adi, chapu, link_to, open_example, open_lesson, rupaka, store_save, stored_save,
+  toast_texts, verdict,
 }
 import ./phrase { Phrase, written }
 
@@ -143,6 +144,21 @@ test "once a link has opened in place of a damaged save, the one notice says so"
   expect toast_texts(tab, after: 1m).is_empty()
 }
 
+test "undoing a link that opened in place of a damaged save leaves the notice and the unread text" {
+  tab = open_tab("/")
+  tab.type("Cycle", "4")
+  cut = (stored_save(tab) else "").first_bytes(200)
+  store_save(tab, cut)
+  tab.reload()
+  tab.visit(link_to(:rupaka))
+  expect toast_texts(tab, after: 1m) == [link_notice] and verdict(tab)[0] == rupaka
+  tab.click("Undo")
+  expect toast_texts(tab, after: 1m) == [link_notice] and verdict(tab)[0] == adi
+  tab.reload()
+  expect toast_texts(tab, after: 1m).is_empty() and verdict(tab)[0] == adi
+  expect tab.stored(:unsent, "lesson.unread") == cut
+}
+
 // What may happen while the first notice shows, and what the page should then say.
 table Sequel    | notice: Text? {
   link          | link_notice
@@ -248,8 +264,7 @@ fn take_step(tab: BrowserTab, step: Step) {
     :change_tala => for target in ["Tala", "Add a beat"] { tab.click(target) }
     :add_phrase => {
       tab.click("Phrases")
-      tab.type("New phrase", "na na")
-      tab.click("Add phrase")
+      add_phrase(tab, "na na")
     }
     :remove_clip => for target in ["Clips", "Remove clip 1"] { tab.click(target) }
     :undo => tab.click("Undo")

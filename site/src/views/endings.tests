@@ -1,6 +1,9 @@
 import test_tabs { BrowserTab, css, open_tab, wait }
 import ../examples { Example }
-import ../helpers { adi, on_stage, open_lesson, reword, send_to_student, spoken, struck, verdict }
+import ../helpers {
+  add_phrase, adi, on_stage, open_example, open_lesson, reword, send_to_student, spoken, struck,
+  verdict,
+}
 import ../phrase { written }
 import ../samples { counted_out, longest_ending, most_phrases, small_lesson, struck_lesson }
 
@@ -51,6 +54,23 @@ test "the list goes back to its first page when the choices change" {
   expect tab.texts(css(".formula"))[..2] == ["6 (3) 6 (3) 6", "4 (6) 4 (6) 4"]
   tab.type("Longest gap", "No gaps")
   expect tab.texts(css(".formula")) == [9, 8, 7, 6, 5, 4, 3].map(size => "{size} + {size} + {size}")
+}
+
+test "each choice, and a change of the room, takes the list back to its first page" {
+  set_time_limit(120s)
+  tab = open_tab("/")
+  tab.click("Next page")
+  expect tab.is_enabled("Previous page")
+  match each("speed", "shape", "gap", "repeats", "words", "room") {
+    "speed" => tab.click("5 to a beat (khanda)")
+    "shape" => tab.click("Growing")
+    "gap" => tab.type("Longest gap", "Gaps to 7")
+    "repeats" => tab.type("Repeats", "Up to 2")
+    "words" => tab.type("Gaps say", "ta ki ta")
+    else => tab.type("Cycle", "4")
+  }
+
+  expect tab.is_disabled("Previous page")
 }
 
 test "when nothing fits, the page says why" {
@@ -316,6 +336,61 @@ test "Undo and Redo keep repeats and gaps, and take the choices to them" {
   expect chosen_in_list(tab) == ["5 (2) 5 (2) 5"] and spoken(tab, "gap") == ", , , ,"
 }
 
+// Pulses to a beat, the shape, the longest gap, Repeats and Gaps say.
+fn picked(tab: BrowserTab) -> List<Text> {
+  fields: List<Text> = ["Longest gap", "Repeats", "Gaps say"]
+  tab.texts(css(":is(.nadais, .filters) [aria-pressed=true]"))
+    + fields.map(field => tab.value(field))
+}
+
+test "a shape that lists nothing stays picked, and is listed once a phrase allows it" {
+  tab = open_example(:blank)
+  tab.click("Phrases")
+  for words in ["ta ki ta", "ta ka di mi"] { add_phrase(tab, words) }
+  for target in ["Ending", "Growing"] { tab.click(target) }
+  expect tab.count(css(".formula")) == 0
+  expect notes(tab) == [
+    "3 repeats would fill the room.",
+    "No three of your closing phrases step evenly in length, as 5, 7 and 9 do.",
+  ]
+  tab.click("Phrases")
+  add_phrase(tab, "ta di gi na tom")
+  tab.click("Ending")
+  expect picked(tab)[1] == "Growing" and tab.texts(css(".formula"))[0] == "3 (6) 4 (6) 5"
+  expect notes(tab) == ["7 endings fit in 8 beats, after a rest.", "2 repeats would fill the room."]
+}
+
+test "the shape goes back to All if it would hide the ending, and the longest gap is only raised" {
+  tab = open_tab("/")
+  tab.click("Same")
+  tab.type("Longest gap", "Gaps to 12")
+  tab.click(css(".formula", text: "3 (9) 3 (9) 3"))
+  expect picked(tab) == ["4", "Same", "12", "1", ""]
+  tab.click("Undo")
+  expect picked(tab) == ["4", "All", "12", "1", ""]
+  tab.click("Redo")
+  tab.reload()
+  expect picked(tab) == ["4", "All", "9", "1", ""]
+  expect notes(tab) == ["131 endings fit in 6 3/4 beats, 12 with no rest."]
+}
+
+test "a look at the other tabs keeps the five choices but not the list's page, and a reload keeps neither" {
+  tab = open_tab("/")
+  for target in ["6 to a beat (fast tisra)", "Shrinking"] { tab.click(target) }
+  tab.type("Longest gap", "Gaps to 4")
+  tab.type("Repeats", "Up to 2")
+  tab.type("Gaps say", "ta ki ta")
+  first_page = tab.texts(css(".formula"))
+  expect notes(tab)[0].starts_with("24 endings") and first_page[0] == "6×2 (4) 5×2 (4) 4×2"
+  tab.click("Next page")
+  expect tab.texts(css(".formula"))[0] == "8 (4) 7 (4) 6"
+  for target in ["Tala", "Phrases", "Clips", "Ending"] { tab.click(target) }
+  expect picked(tab) == ["6", "Shrinking", "4", "2", "ta ki ta"]
+  expect tab.texts(css(".formula")) == first_page
+  tab.reload()
+  expect picked(tab) == ["4", "All", "6", "1", ""]
+}
+
 test "an ending that has lost its gap's phrase is still lost after a reload or a link" {
   var lesson = struck_lesson()
   lesson.remove_phrase(written("tam"))
@@ -327,8 +402,7 @@ test "an ending that has lost its gap's phrase is still lost after a reload or a
 
 test "the menu has a lesson with repeats and struck gaps, and the help explains both" {
   expect Example.struck.lesson() == struck_lesson()
-  tab = open_tab("/")
-  for target in ["Lessons", Example.struck.label] { tab.click(target) }
+  tab = open_example(:struck)
   expect_struck(tab)
   tab.click("How it works")
   expect tab.has_text(css("dialog"), "said once, twice and three times")

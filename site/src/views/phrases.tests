@@ -1,5 +1,5 @@
 import test_tabs { BrowserTab, css, open_tab, role }
-import ../helpers { open_lesson, reword, spoken, struck, verdict }
+import ../helpers { add_phrase, open_example, open_lesson, reword, spoken, struck, verdict }
 import ../samples { struck_lesson }
 
 with test_tabs
@@ -32,9 +32,26 @@ test "a mistake is explained, and what was typed is kept" {
   expect tab.value("New phrase") == "ta  ki ta" and tab.is_disabled("Undo")
 }
 
+fn expect_refused(tab: BrowserTab, typed: Str, advice: Str) {
+  add_phrase(tab, typed)
+  expect tab.texts(css("form [role=alert]")) == [Text(advice)] and tab.value("New phrase") == typed
+}
+
+test "a phrase that's past a limit is refused with that limit, and stays in the field" {
+  tab = open_phrases()
+  expect_refused(
+    tab,
+    "ta tadiginatom",
+    "“tadiginatom” is too long for one syllable. Put spaces between syllables.",
+  )
+  expect_refused(tab, "ta ".repeat(31) + ";", "That is 33 pulses, and a phrase can have 32.")
+  for count in 1..=11 { add_phrase(tab, "na ".repeat(count)) }
+  expect_refused(tab, "dhim", "A lesson can have 20 phrases. Remove one first.")
+}
+
 test "a bar line that's pasted with a phrase takes no time in its endings" {
-  tab = open_tab("/")
-  for target in ["Lessons", "An empty lesson", "Phrases"] { tab.click(target) }
+  tab = open_example(:blank)
+  tab.click("Phrases")
   tab.type("New phrase", "ta di gi na tom ॥")
   expect tab.texts(css(".preview")) == ["ta di gi na tom = 5 pulses"]
   tab.click("Add phrase")
@@ -42,14 +59,13 @@ test "a bar line that's pasted with a phrase takes no time in its endings" {
   expect tab.has_text(css("#offers li:first-child"), "from cycle 1, beat 2 + 1/4")
   expect tab.texts(css(".formula"))[0] == "5 (6) 5 (6) 5"
   tab.click("Phrases")
-  tab.type("New phrase", "ta di gi na tom ||")
-  tab.click("Add phrase")
+  add_phrase(tab, "ta di gi na tom ||")
   expect tab.has_text(role(:alert), "You already have that phrase.")
 }
 
 test "a pasted hyphen that looks like a plain one gives the same ending" {
-  tab = open_tab("/")
-  for target in ["Lessons", "An empty lesson", "Phrases"] { tab.click(target) }
+  tab = open_example(:blank)
+  tab.click("Phrases")
   tab.type("New phrase", "ta\u{2011}ka di mi")
   expect tab.texts(css(".preview")) == ["ta ka di mi = 4 pulses"]
   tab.click("Add phrase")
@@ -58,8 +74,7 @@ test "a pasted hyphen that looks like a plain one gives the same ending" {
   tab.click(css("#offers li:first-child .formula"))
   expect verdict(tab)[1].contains("Start at cycle 1, beat 3 to land")
   tab.click("Phrases")
-  tab.type("New phrase", "ta-ka di mi")
-  tab.click("Add phrase")
+  add_phrase(tab, "ta-ka di mi")
   expect tab.has_text(role(:alert), "You already have that phrase.")
 }
 
@@ -79,8 +94,7 @@ test "a dash or a bar line parts two syllables, and isn't a pause" {
     expect tab.texts(css(".preview")) == [preview]
   }
 
-  tab.type("New phrase", "॥")
-  tab.click("Add phrase")
+  add_phrase(tab, "॥")
   expect tab.has_text(role(:alert), "Write at least one syllable")
 }
 
@@ -183,8 +197,7 @@ test "the help says how dashes and run-together syllables are counted" {
 test "the advice about a long row of marks fits a phone" {
   tab = open_phrases()
   tab.resize(340, 700)
-  tab.type("New phrase", "tam {"_".repeat(120)}")
-  tab.click("Add phrase")
+  add_phrase(tab, "tam {"_".repeat(120)}")
   expect tab.has_text(css("form [role=alert]"), "has no letter")
   expect not tab.overflows_horizontally(css("form [role=alert]"))
   expect not tab.overflows_horizontally(css("html"))
@@ -209,12 +222,7 @@ test "the ending is lost while its gap's phrase is too long or gone" {
   (loss, remedy) = each(("reword", "undo"), ("remove", "undo"), ("remove", "add"))
   if loss == "reword" { reword(tab, "tam", "ta ki tam") } else { tab.click("Remove tam") }
   expect verdict(tab)[0] == "Your ending has lost a phrase" and tab.count(css(".tile")) == 0
-  if remedy == "undo" {
-    tab.click("Undo")
-  } else {
-    tab.type("New phrase", "tam")
-    tab.click("Add phrase")
-  }
+  if remedy == "undo" { tab.click("Undo") } else { add_phrase(tab, "tam") }
 
   expect verdict(tab)[0] == struck and spoken(tab, "gap") == "tam , tam ,"
 }

@@ -1,6 +1,7 @@
 import test_tabs { BrowserTab, css, open_tab, role, wait }
 import ../beats { Nadai }
-import ../helpers { open_lesson, spoken, verdict }
+import ../examples { Example }
+import ../helpers { open_example, open_lesson, spoken, verdict }
 import ../lesson { Lesson }
 import ../phrase { rest, written }
 import ../samples { counted_out, hands_of, largest, small_lesson }
@@ -38,6 +39,20 @@ test "the lines get shorter on a phone" {
   wait(100ms)
   expect tab.count(css(".line")) == 12
   expect not tab.overflows_horizontally(css("html"))
+}
+
+test "the first line has these beats, on each side of each change of layout" {
+  (example, beats) = each(
+    (Example.adi, [2, 2, 4, 3, 4, 3, 4]),
+    (Example.chapu, [3, 4, 7, 4, 7, 4, 7]),
+    (Example.blank, [3, 4, 4, 4, 8, 4, 8]),
+  )
+  tab = open_example(example)
+  for at, width in [320, 430, 599, 600, 999, 1000, 1400] {
+    tab.resize(width, 800)
+    wait(100ms)
+    expect tab.count(css("#line-0 .count")) == beats[at]
+  }
 }
 
 test "the brackets give the lengths of the phrases and the gaps" {
