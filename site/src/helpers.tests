@@ -1,3 +1,4 @@
+import json
 import test_tabs { BrowserTab, TabStorageArea, css, open_tab, wait }
 import ./cues { Sound }
 import ./examples { Example }
@@ -48,6 +49,20 @@ pub fn open_example(example: Example) -> BrowserTab {
   tab
 }
 
+// What may be found where a lesson is saved.
+pub type Save = absent | sound | cut_short | emptied | breaks_a_rule
+
+pub fn save_text(save: Save, example: Example) -> Text? {
+  whole = json.encode(example.lesson())
+  match save {
+    :absent => none
+    :sound => whole
+    :cut_short => whole.first_bytes(whole.size - 1)
+    :emptied => ""
+    :breaks_a_rule => whole.replace(`"beat":`, `"beat":9`)
+  }
+}
+
 // Saves this text as the lesson, as another tab would. Earlier versions of the page used `:local`.
 pub fn store_save(
   tab: BrowserTab,
@@ -73,6 +88,11 @@ pub fn reword(tab: BrowserTab, before: Str, after: Str) {
   tab.type("Reword the phrase", after)
   tab.click("Save")
 }
+
+pub const lost_notice = "Your saved lesson couldn't be read, so this is another lesson. A link to yours would bring it back."
+
+pub const link_notice =
+  "Your saved lesson couldn't be read. The link's lesson was opened in its place."
 
 // What each toast says, without the × that dismisses it.
 pub fn toast_texts(tab: BrowserTab, after: Duration = 0s) -> List<Text> {

@@ -9,6 +9,7 @@ import ./lesson { Lesson }
 import ./link
 import ./notice
 import ./player
+import ./recovery
 import ./studio
 
 // A link that the browser wouldn't copy, which is shown until it's closed.
@@ -38,11 +39,11 @@ pub action copy_link() {
 pub action open(lesson: Lesson, is_from_link: Bool = false) {
   restart if running
 
-  await until studio.recovery != :awaited
-  studio.catch_up()
+  await until recovery.progress != :awaited
+  studio.saved.catch_up()
   is_own_work =
     studio.lesson != lesson and Example.all.all(example => example.lesson() != studio.lesson)
-  if is_own_work or studio.recovery == :overdue {
+  if is_own_work or recovery.progress == :overdue {
     detail = "To keep the one that you have, cancel and copy its link first."
     if not await dialog.confirm("Replace your lesson?", detail: detail, accept: "Replace") {
       return
@@ -52,14 +53,14 @@ pub action open(lesson: Lesson, is_from_link: Bool = false) {
   studio.change(current => current = copy lesson)
   player.stop()
   if is_from_link {
-    studio.save_over_unreadable()
+    studio.saved.keep_stand_in()
     notice.report_link_opened()
   }
 }
 
 // The link stays in the address until it can be opened, so a reload before then doesn't drop it.
 task open_link {
-  run while studio.recovery != :awaited
+  run while recovery.progress != :awaited
   restart on router.fragment()
 
   fragment = router.fragment()

@@ -1,10 +1,11 @@
 import json
 import test_tabs { BrowserTab, TabStorageArea, css, open_blank_tab, open_tab, wait }
+import ./examples { Example }
 import ./helpers {
-  add_phrase, adi, chapu, link_to, open_example, open_lesson, rupaka, store_save, stored_save,
-  toast_texts, verdict,
+  add_phrase, adi, chapu, link_notice, link_to, lost_notice, open_example, open_lesson, rupaka,
+  save_text, store_save, stored_save, toast_texts, verdict,
 }
-import ./phrase { Phrase, written }
+import ./phrase { written }
 
 with test_tabs
 
@@ -31,16 +32,6 @@ test "two tabs build on each other's changes, and neither can undo the other's" 
   expect first.is_disabled("Undo") and second.is_enabled("Undo")
 }
 
-test "a damaged save gives the first lesson" {
-  tab = open_tab("/")
-  store_save(tab, `{"tala":[]}`, area: each(TabStorageArea.local, :unsent), is_heard: true)
-  tab.reload()
-  expect tab.is_visible(adi)
-}
-
-const lost_notice = "Your saved lesson couldn't be read, so this is another lesson. A link to yours would bring it back."
-const link_notice = "Your saved lesson couldn't be read. The link's lesson was opened in its place."
-
 test "a save that was cut short is reported until that's dismissed, and its text is kept" {
   tab = open_tab("/")
   tab.type("Cycle", "4")
@@ -61,52 +52,17 @@ test "a save that was cut short is reported until that's dismissed, and its text
   expect tab.stored(:unsent, "lesson.unread") == cut
 }
 
-// What may be found where a lesson is saved.
-type Save = absent | sound | cut_short | emptied | breaks_a_rule
-
-fn text_of(save: Save, example: Example) -> Text? {
-  whole = json.encode(example.lesson())
-  match save {
-    :absent => none
-    :sound => whole
-    :cut_short => whole.first_bytes(whole.size - 1)
-    :emptied => ""
-    :breaks_a_rule => whole.replace(`"beat":`, `"beat":9`)
-  }
-}
-
-test "the page opens on the newest save, or else says that it couldn't, until there's a new one" {
-  set_time_limit(120s)
-  newer = Save.all[each(0..Save.all.size)]
-  older = each(Save.absent, :sound, :cut_short)
-  tab = open_tab("/")
-  store_save(tab, text_of(newer, :chapu))
-  store_save(tab, text_of(older, :rupaka), area: :local)
-  tab.reload()
-  expect verdict(tab)[0]
-    == if newer == :sound { chapu } else if older == :sound { rupaka } else { adi }
-  newest = if newer == :absent { older } else { newer }
-  expect toast_texts(tab) == if newest is :absent | :sound { [] } else { [lost_notice] }
-
-  tab.type("Cycle", "7")
-  tab.reload()
-  expect tab.value("Cycle") == "6" and toast_texts(tab).is_empty()
-  expect stored_save(tab, area: :local) == text_of(older, :rupaka)
-  expect tab.stored(:unsent, "lesson.unread")
-    == if newer == :sound { none } else { text_of(newer, :chapu) }
-}
-
 test "another tab's save that can't be read is reported too, and this tab keeps what it had" {
   tab = open_tab("/")
   area = each(TabStorageArea.local, :unsent)
   had_save = each(true, false)
   if had_save {
-    store_save(tab, text_of(:sound, :rupaka), area: area, is_heard: true)
+    store_save(tab, save_text(:sound, :rupaka), area: area, is_heard: true)
   }
 
   wait(1s)
   expect toast_texts(tab).is_empty()
-  store_save(tab, text_of(:cut_short, :chapu), area: area, is_heard: true)
+  store_save(tab, save_text(:cut_short, :chapu), area: area, is_heard: true)
   wait(1s)
   expect toast_texts(tab) == [lost_notice]
     and verdict(tab)[0] == if had_save { rupaka } else { adi }
@@ -114,7 +70,7 @@ test "another tab's save that can't be read is reported too, and this tab keeps 
 
 test "a link brings the lesson back, and doesn't hide that a save was lost" {
   tab = open_tab("/")
-  store_save(tab, text_of(:cut_short, :rupaka))
+  store_save(tab, save_text(:cut_short, :rupaka))
   opened = open_lesson(Example.rupaka.lesson())
   expect verdict(opened)[0] == rupaka and toast_texts(opened) == [link_notice]
   opened.reload()
@@ -124,7 +80,7 @@ test "a link brings the lesson back, and doesn't hide that a save was lost" {
 // A tab that has no page yet.
 fn with_damaged_save(area: TabStorageArea = :unsent) -> BrowserTab {
   earlier = open_tab("/")
-  store_save(earlier, text_of(:cut_short, :chapu), area: area)
+  store_save(earlier, save_text(:cut_short, :chapu), area: area)
   earlier.close()
   open_blank_tab()
 }
@@ -138,7 +94,7 @@ test "once a link has opened in place of a damaged save, the one notice says so"
 
   tab.visit(link_to(:rupaka))
   expect toast_texts(tab, after: 1m) == [link_notice] and verdict(tab)[0] == rupaka
-  expect tab.stored(:unsent, "lesson.unread") == text_of(:cut_short, :chapu)
+  expect tab.stored(:unsent, "lesson.unread") == save_text(:cut_short, :chapu)
   expect tab.texts(css(".toast button")) == ["×"]
   tab.click("Dismiss")
   expect toast_texts(tab, after: 1m).is_empty()
@@ -189,7 +145,7 @@ test "the notice speaks of a link just when one has opened since the save was fo
     :example => for target in ["Lessons", Example.rupaka.label] { tab.click(target) }
     :damaged_again => {
       tab.visit(link_to(:rupaka))
-      store_save(tab, text_of(:emptied, :rupaka), is_heard: true)
+      store_save(tab, save_text(:emptied, :rupaka), is_heard: true)
     }
     :dismissed => {
       tab.click("Dismiss")
@@ -198,7 +154,7 @@ test "the notice speaks of a link just when one has opened since the save was fo
   }
 
   expect toast_texts(tab, after: 1m) == [sequel.notice].filter_map(notice => notice)
-  expect tab.stored(:unsent, "lesson.unread") == text_of(:cut_short, :chapu)
+  expect tab.stored(:unsent, "lesson.unread") == save_text(:cut_short, :chapu)
 }
 
 test "someone who comes by a link is never told to open one, then or after a reload" {
@@ -209,9 +165,9 @@ test "someone who comes by a link is never told to open one, then or after a rel
   expect toast_texts(tab, after: 1m) == [link_notice]
   tab.reload()
   expect toast_texts(tab, after: 1m).is_empty()
-  expect stored_save(tab) == text_of(:sound, example)
+  expect stored_save(tab) == save_text(:sound, example)
   expect tab.stored(area, if area == :local { "lesson" } else { "lesson.unread" })
-    == text_of(:cut_short, :chapu)
+    == save_text(:cut_short, :chapu)
 }
 
 test "a link opens in place of a damaged save while storage is full, and the unread text is kept" {
@@ -221,7 +177,7 @@ test "a link opens in place of a damaged save while storage is full, and the unr
   tab.visit(link_to(each(Example.adi, :rupaka)))
   expect toast_texts(tab, after: 1m).filter(text => text.contains("couldn't be read"))
     == [link_notice]
-  expect stored_save(tab) == text_of(:cut_short, :chapu)
+  expect stored_save(tab) == save_text(:cut_short, :chapu)
 }
 
 test "a link that's cut short leaves the first notice, beside its own" {
@@ -229,20 +185,7 @@ test "a link that's cut short leaves the first notice, beside its own" {
   tab.visit(link_to(:rupaka).first_bytes(200))
   expect toast_texts(tab, after: 1m).sorted()
     == ["That link is damaged or cut short. Ask for it again.", lost_notice]
-  expect stored_save(tab) == text_of(:cut_short, :chapu)
-}
-
-test "a lesson that was saved with a phrase from an unchecked link still opens, to be mended" {
-  var earlier = Example.rupaka.lesson()
-  earlier.add_phrase(Phrase { pulses: ["ta;ka"] })
-  tab = open_tab("/")
-  store_save(tab, json.encode(earlier), area: :local, is_heard: true)
-  tab.reload()
-  expect tab.is_visible(rupaka)
-  tab.click("Phrases")
-  tab.click("Reword ta;ka")
-  tab.click("Save")
-  expect tab.is_visible("ta , , ka")
+  expect stored_save(tab) == save_text(:cut_short, :chapu)
 }
 
 test "a tab that missed another's save doesn't write over it" {
@@ -295,7 +238,7 @@ test "whatever a tab does next, a phrase that it hadn't heard of is kept" {
 test "whatever a tab does next, a damaged save that it hadn't heard of is reported once" {
   set_time_limit(120s)
   tab = open_for_any_step()
-  store_save(tab, text_of(:cut_short, :rupaka))
+  store_save(tab, save_text(:cut_short, :rupaka))
   take_step(tab, Step.all[each(0..Step.all.size)])
   wait(1s)
   expect toast_texts(tab) == [lost_notice]
@@ -304,7 +247,7 @@ test "whatever a tab does next, a damaged save that it hadn't heard of is report
 test "a damaged save that a tab finds, and doesn't save over, is reported once" {
   tab = open_tab("/")
   tab.type("Cycle", "4")
-  store_save(tab, text_of(:cut_short, :rupaka))
+  store_save(tab, save_text(:cut_short, :rupaka))
   for target in ["Lessons", "An empty lesson", "Cancel"] { tab.click(target) }
   wait(1s)
   expect toast_texts(tab) == [lost_notice]
@@ -321,33 +264,4 @@ test "a tab that missed a shorter tala changes that one, and Undo goes back to i
   expect tab.is_visible("Your own tala, 8 beats")
   tab.click("Undo")
   expect tab.is_visible("Misra chapu tala, 7 beats")
-}
-
-test "edits build on each other while storage is full, and are all saved once there's room" {
-  tab = open_tab("/")
-  tab.type("Beat", "3 · ring")
-  tab.set_storage_full(true)
-  tab.type("Cycle", "4")
-  tab.type("Past the beat", "+ 3/4")
-  expect verdict(tab)[1].ends_with("to land on cycle 4, beat 3 + 3/4.")
-  tab.set_storage_full(false)
-  tab.click("Undo")
-  tab.reload()
-  expect verdict(tab)[1].ends_with("to land on cycle 4, beat 3 + 1/2.")
-}
-
-test "the lesson is saved where a crash of the browser can't undo it" {
-  tab = open_tab("/")
-  tab.type("Cycle", "4")
-  expect json.try_decode<Lesson>(stored_save(tab) else "")?.landing.cycle == 3
-}
-
-test "a lesson that an earlier version saved is opened, and doesn't come back over later changes" {
-  tab = open_blank_tab()
-  store_save(tab, json.encode(Example.rupaka.lesson()), area: :local, is_heard: true)
-  tab.visit("/")
-  tab.type("Cycle", "6")
-  tab.reload()
-  expect verdict(tab)[0] == rupaka
-  expect verdict(tab)[1].ends_with("to land on cycle 6, beat 1.")
 }
