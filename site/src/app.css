@@ -53,11 +53,6 @@ aside {
   min-height: 0;
 }
 
-/* The notice of a lost save has only its ×. */
-.page :global(.toast button:empty) {
-  display: none;
-}
-
 /* On a wide screen the page fills the window, and the two columns scroll by themselves. */
 @media screen and (width >= 1000px) {
   .page {

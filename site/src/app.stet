@@ -1,9 +1,9 @@
 import site
 import widgets/dialog
-import widgets/toasts
 import widgets/tooltips
 import ./copier { BrowserClipboard, Copier }
 import ./keys
+import ./notice { Toasts }
 import ./player
 import ./speaker { Speaker, WebAudio }
 import ./views/desk { Desk }
@@ -49,7 +49,7 @@ view Page() {
       </aside>
     </main>
     <dialog.ConfirmDialog/>
-    <toasts.ToastList/>
+    <Toasts/>
     <tooltips.Tooltips/>
   </div>
 }

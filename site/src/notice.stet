@@ -1,8 +1,9 @@
-// The one notice that a saved lesson couldn't be read. It stays until it's dismissed.
+// The one notice that a saved lesson couldn't be read.
 import router
 import storage
 import widgets/toasts
 import ./link
+import ./studio
 
 type Notice = lost_save | link_opened
 
@@ -11,21 +12,30 @@ table text_of(notice: Notice) -> Str {
   :link_opened => "Your saved lesson couldn't be read. The link's lesson was opened in its place."
 }
 
-var shown: Notice? = none
+// The count of lost saves when the notice was last dismissed, and when a link last opened.
+var dismissed_at = 0
+var linked_at = 0
+
+// The notice shows from each loss until it's dismissed, and says so if a link has opened since.
+live shown: Notice? = if studio.saved.losses == @dismissed_at {
+  none
+} else if studio.saved.losses == @linked_at {
+  :link_opened
+} else {
+  :lost_save
+}
 
 // A link often opens in a new tab. The others then show its lesson too, and hear of it by this.
-live links_opened =
-  storage.slot("links_opened", 0, shows_notice: false, on.outside_change: reword_for_link())
-
-pub fn report_lost_save() { @shown = :lost_save }
+live links_opened = storage.slot(
+  "links_opened",
+  0,
+  shows_notice: false,
+  on.outside_change: @linked_at = studio.saved.losses,
+)
 
 pub fn report_link_opened() {
   if @shown is not none { @links_opened.change(count => count += 1) }
-  reword_for_link()
-}
-
-fn reword_for_link() {
-  if @shown is not none { @shown = :link_opened }
+  @linked_at = studio.saved.losses
 }
 
 task show {
@@ -36,7 +46,10 @@ task show {
   // Someone who has come by a link isn't told to open one while it's still on its way.
   await until not link.is_lesson(router.fragment())
 
-  // Only a toast with a button goes when its task restarts. app.css hides the empty button.
+  // Only a toast with a button goes when its task restarts, so this has an empty one.
   _ = await toasts.show_with_button(text_of(notice), "", kind: :error, duration: 0s)
-  @shown = none
+  @dismissed_at = studio.saved.losses
 }
+
+// The page's toasts, with the notice's empty button hidden by notice.css.
+pub view Toasts() { <toasts.ToastList class="with-notice"/> }

@@ -3,7 +3,6 @@ import json
 import storage
 import ./examples { Example }
 import ./lesson { Lesson }
-import ./notice
 
 const lesson_key = "lesson"
 
@@ -21,10 +20,13 @@ pub helper saved_lesson(on.outside_change) {
   // What an earlier version saved stops mattering once there's a newer save.
   live is_unreadable = @newer.is_unreadable or (@newer.found is none and @older.is_unreadable)
 
-  task watch_for_unreadable {
+  // This goes up whenever the save turns out to be unreadable, and stays up once that's saved over.
+  pub var losses = 0
+
+  task count_loss {
     run while @is_unreadable
 
-    notice.report_lost_save()
+    @losses += 1
   }
 
   // A tab that was frozen may not have heard of another's save, and mustn't write over it.
@@ -33,7 +35,7 @@ pub helper saved_lesson(on.outside_change) {
     @newer.read_again()
 
     // An edit can find such a save and write over it in one step, which the task wouldn't see.
-    if @is_unreadable and not was_unreadable { notice.report_lost_save() }
+    if @is_unreadable and not was_unreadable { @losses += 1 }
   }
 
   pub fn set(lesson: Lesson) { @newer.set(lesson) }

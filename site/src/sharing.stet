@@ -35,10 +35,9 @@ pub action copy_link() {
   }
 }
 
-// Only one lesson is saved, so this asks before it replaces someone's own work.
-pub action open(lesson: Lesson, is_from_link: Bool = false) {
-  restart if running
-
+// Only one lesson is saved, so this asks before it replaces someone's own work. It returns false if
+// she would rather keep that.
+fn replace_lesson(lesson: Lesson) -> Bool {
   await until recovery.progress != :awaited
   studio.saved.catch_up()
   is_own_work =
@@ -46,20 +45,35 @@ pub action open(lesson: Lesson, is_from_link: Bool = false) {
   if is_own_work or recovery.progress == :overdue {
     detail = "To keep the one that you have, cancel and copy its link first."
     if not await dialog.confirm("Replace your lesson?", detail: detail, accept: "Replace") {
-      return
+      return false
     }
   }
 
   studio.change(current => current = copy lesson)
   player.stop()
-  if is_from_link {
-    studio.saved.keep_stand_in()
-    notice.report_link_opened()
-  }
+  true
+}
+
+pub action open_example(example: Example) {
+  restart if running
+
+  _ = await replace_lesson(example.lesson())
+}
+
+action open_linked(lesson: Lesson) {
+  restart if running
+
+  // An example that was picked while the link waited may be asking its own question by now.
+  open_example.stop()
+  if not await replace_lesson(lesson) { return }
+
+  // The link may hold the very lesson that stood in for a lost save, which is no change.
+  studio.saved.keep_stand_in()
+  notice.report_link_opened()
 }
 
 // The link stays in the address until it can be opened, so a reload before then doesn't drop it.
-task open_link {
+task watch_for_link {
   run while recovery.progress != :awaited
   restart on router.fragment()
 
@@ -72,7 +86,7 @@ task open_link {
   // Otherwise a reload would bring the link's lesson back over later changes.
   router.replace("#")
   if link.lesson_in(fragment) is some(lesson) {
-    open(lesson, is_from_link: true)
+    open_linked(lesson)
   } else {
     toasts.show("That link is damaged or cut short. Ask for it again.", kind: :error, duration: 0s)
   }

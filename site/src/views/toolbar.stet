@@ -32,7 +32,7 @@ pub view Toolbar() {
     <menus.Menu class="ghost">
       view label() { <Icon name={icons.book_open}/> "Lessons" }
       for example in Example.all {
-        <menus.MenuItem on.click={sharing.open(example.lesson())}>{example.label}</menus.MenuItem>
+        <menus.MenuItem on.click={sharing.open_example(example)}>{example.label}</menus.MenuItem>
       }
     </menus.Menu>
     <button class="ghost" on.click={sharing.copy_link()}>
