@@ -8,6 +8,9 @@ pub data Room { from: Int, landing: Int }
 
 pub fn Room.length(self) -> Int { @landing - @from }
 
+// Where the endings have to fit, at what speed, and what their gaps may be.
+pub data Search { room: Room, nadai: Nadai, longest_gap: Gap, gap_phrase: Phrase? = none }
+
 pub data Offer { ending: Ending, start: Int }
 
 // Every way to choose the phrases of three statements.
@@ -54,15 +57,15 @@ spec fn comes_before(trio: Trio, phrases: [Phrase], i: Size, j: Size, k: Size) -
 pub data Statements { trio: Trio, repeats: Pattern } where repeats.suits(trio)
 
 // Each trio with each way to repeat it.
-pub fn statements(choices: [Trio], most_times: Times) -> List<Statements> {
+pub fn statements(all_trios: [Trio], most_times: Times) -> List<Statements> {
   claim every it in result {
-    choices.has(it.trio)
+    all_trios.has(it.trio)
       and it.repeats.first <= most_times
       and it.repeats.second <= most_times
       and it.repeats.third <= most_times
   }
 
-  claim every trio in choices {
+  claim every trio in all_trios {
     every repeats: Pattern {
       if repeats.suits(trio) and repeats.most() <= most_times {
         result.has(Statements { trio, repeats })
@@ -70,11 +73,11 @@ pub fn statements(choices: [Trio], most_times: Times) -> List<Statements> {
     }
   }
 
-  claim if choices.all_distinct(trio => trio) { result.all_distinct(it => it) }
+  claim if all_trios.all_distinct(trio => trio) { result.all_distinct(it => it) }
 
   var found = List<Statements>()
-  for at, trio in choices {
-    invariant every it in found { choices[..at].has(it.trio) }
+  for at, trio in all_trios {
+    invariant every it in found { all_trios[..at].has(it.trio) }
 
     for repeats in Pattern.all {
       if repeats.most() <= most_times and repeats.suits(trio) {
@@ -86,35 +89,32 @@ pub fn statements(choices: [Trio], most_times: Times) -> List<Statements> {
   found
 }
 
-// Each choice of statements with each gap that can hold the gap's phrase.
-fn endings(
-  choices: [Statements],
-  nadai: Nadai,
-  longest_gap: Gap,
-  gap_phrase: read Phrase?,
-) -> List<Ending> {
+// Each of the candidates with each gap that can hold the gap's phrase.
+fn endings(candidates: [Statements], search: Search) -> List<Ending> {
   claim every ending in result {
-    choices.has(Statements { trio: ending.trio, repeats: ending.repeats })
-      and ending.nadai == nadai
-      and ending.gap <= longest_gap
-      and ending.gap_phrase == gap_phrase
+    candidates.has(Statements { trio: ending.trio, repeats: ending.repeats })
+      and ending.nadai == search.nadai
+      and ending.gap <= search.longest_gap
+      and ending.gap_phrase == search.gap_phrase
   }
 
-  claim every it in choices {
+  claim every it in candidates {
+    Search { nadai, longest_gap, gap_phrase, .. } = search
     every gap in shortest_gap(gap_phrase)..=longest_gap {
       result.has(Ending { trio: it.trio, gap, nadai, repeats: it.repeats, gap_phrase })
     }
   }
 
-  claim if choices.all_distinct(it => it) { result.all_distinct(ending => ending) }
+  claim if candidates.all_distinct(it => it) { result.all_distinct(ending => ending) }
 
+  Search { nadai, longest_gap, gap_phrase, .. } = search
   var found = List<Ending>()
-  for at, choice in choices {
+  for at, candidate in candidates {
     invariant every ending in found {
-      choices[..at].has(Statements { trio: ending.trio, repeats: ending.repeats })
+      candidates[..at].has(Statements { trio: ending.trio, repeats: ending.repeats })
     }
 
-    Statements { trio, repeats } = choice
+    Statements { trio, repeats } = candidate
     for gap in shortest_gap(gap_phrase)..=longest_gap {
       found.push(Ending { trio, gap, nadai, repeats, gap_phrase })
     }
@@ -124,14 +124,7 @@ fn endings(
 }
 
 // The endings that fit, beginning with those that leave the least rest after the clips.
-pub fn offers(
-  phrases: [Phrase],
-  nadai: Nadai,
-  longest_gap: Gap,
-  room: Room,
-  most_times: Times = 1,
-  gap_phrase: read Phrase? = none,
-) -> List<Offer> {
+pub fn offers(phrases: [Phrase], search: Search, most_times: Times = 1) -> List<Offer> {
   // Counted forward from its start, pulse by pulse, each offer arrives exactly at the landing
   // point.
   claim every offer in result {
@@ -141,29 +134,24 @@ pub fn offers(
       + repeats.second * trio.second.size()
       + gap
       + repeats.third * trio.third.size()
-    (room.landing - offer.start) * nadai.per_beat == pulses * ticks_per_beat
+    (search.room.landing - offer.start) * search.nadai.per_beat == pulses * ticks_per_beat
   }
 
   // It's made of her phrases, it's what was asked for, and it doesn't talk over the clips.
   claim every offer in result { offer.ending.trio.is_from(phrases) }
   claim every offer in result {
-    offer.ending.nadai == nadai
-      and offer.ending.gap <= longest_gap
+    offer.ending.nadai == search.nadai
+      and offer.ending.gap <= search.longest_gap
       and offer.ending.repeats.most() <= most_times
-      and offer.ending.gap_phrase == gap_phrase
+      and offer.ending.gap_phrase == search.gap_phrase
   }
 
-  claim every offer in result { offer.start >= room.from }
+  claim every offer in result { offer.start >= search.room.from }
 
   // Nothing that fits is left out, since `trios`, `statements` and `endings` leave nothing out.
-  claim every ending in endings(
-    statements(trios(phrases), most_times),
-    nadai,
-    longest_gap,
-    gap_phrase,
-  ) {
-    start = room.landing - ending.length()
-    if start >= room.from { result.has(Offer { ending, start }) }
+  claim every ending in endings(statements(trios(phrases), most_times), search) {
+    start = search.room.landing - ending.length()
+    if start >= search.room.from { result.has(Offer { ending, start }) }
   }
 
   // No ending is offered twice, as long as no phrase is given twice. A lesson's never are.
@@ -178,7 +166,8 @@ pub fn offers(
     }
   }
 
-  var found = endings(statements(trios(phrases), most_times), nadai, longest_gap, gap_phrase)
+  room = search.room
+  var found = endings(statements(trios(phrases), most_times), search)
     .filter(ending => ending.length() <= room.length())
     .map(ending => Offer { ending, start: room.landing - ending.length() })
   found.sort_by(
@@ -193,59 +182,36 @@ pub fn offers(
 }
 
 // Whether one of the gaps makes these fill the room exactly, and so follow on from the clips.
-fn Statements.can_fill(
-  self,
-  nadai: Nadai,
-  longest_gap: Gap,
-  room: Room,
-  gap_phrase: read Phrase?,
-) -> Bool {
-  claim result == any gap in shortest_gap(gap_phrase)..=longest_gap {
-    (@trio.size(@repeats) + 2 * gap) * nadai.pulse == room.length()
+fn Statements.can_fill(self, search: Search) -> Bool {
+  claim result == any gap in shortest_gap(search.gap_phrase)..=search.longest_gap {
+    (@trio.size(@repeats) + 2 * gap) * search.nadai.pulse == search.room.length()
   }
 
+  Search { room, nadai, longest_gap, gap_phrase } = search
   if room.length() % nadai.pulse != 0 { return false }
   for_gaps = room.length() / nadai.pulse - @trio.size(@repeats)
   2 * shortest_gap(gap_phrase) <= for_gaps <= 2 * longest_gap and for_gaps % 2 == 0
 }
 
 // How many of these can fill the room exactly.
-pub fn count_seamless(
-  choices: [Statements],
-  nadai: Nadai,
-  longest_gap: Gap,
-  room: Room,
-  gap_phrase: read Phrase?,
-) -> Int {
-  claim result == choices.count(it => any gap in shortest_gap(gap_phrase)..=longest_gap {
-    (it.trio.size(it.repeats) + 2 * gap) * nadai.pulse == room.length()
-  })
+pub fn count_seamless(candidates: [Statements], search: Search) -> Int {
+  claim result
+    == candidates.count(it => any gap in shortest_gap(search.gap_phrase)..=search.longest_gap {
+      (it.trio.size(it.repeats) + 2 * gap) * search.nadai.pulse == search.room.length()
+    })
 
-  choices.count(it => it.can_fill(nadai, longest_gap, room, gap_phrase))
+  candidates.count(it => it.can_fill(search))
 }
 
 // The lowest limit on repeats under which one of these fills the room.
-pub fn times_to_fill(
-  choices: [Statements],
-  nadai: Nadai,
-  longest_gap: Gap,
-  room: Room,
-  gap_phrase: read Phrase?,
-) -> Times? {
-  claim every it in choices {
-    if it.can_fill(nadai, longest_gap, room, gap_phrase) {
-      result is some(times) and times <= it.repeats.most()
-    }
+pub fn times_to_fill(candidates: [Statements], search: Search) -> Times? {
+  claim every it in candidates {
+    if it.can_fill(search) { result is some(times) and times <= it.repeats.most() }
   }
 
   claim if result is some(times) {
-    any it in choices {
-      it.can_fill(nadai, longest_gap, room, gap_phrase) and it.repeats.most() == times
-    }
+    any it in candidates { it.can_fill(search) and it.repeats.most() == times }
   }
 
-  choices
-    .filter(it => it.can_fill(nadai, longest_gap, room, gap_phrase))
-    .map(it => it.repeats.most())
-    .min()
+  candidates.filter(it => it.can_fill(search)).map(it => it.repeats.most()).min()
 }

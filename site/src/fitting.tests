@@ -10,21 +10,26 @@ fn formulas(found: [Offer]) -> List<Text> { found.map(offer => offer.ending.form
 
 test "seventeen pulses take these endings, the fullest first" {
   room = Room { from: 1260, landing: 1260 + 17 * Nadai.four.pulse }
-  expect formulas(offers(phrases, :four, 2, room)) == [
+  search = Search { room, nadai: :four, longest_gap: 2 }
+  expect formulas(offers(phrases, search)) == [
     "5 (1) 5 (1) 5", "3 (1) 5 (1) 7", "7 (1) 5 (1) 3",
     "5 + 5 + 5", "3 + 5 + 7", "7 + 5 + 3",
     "3 (2) 3 (2) 3", "3 (1) 3 (1) 3", "3 + 3 + 3",
   ]
-  expect count_seamless(statements(trios(phrases), 1), :four, 2, room, none) == 3
+  expect count_seamless(statements(trios(phrases), 1), search) == 3
+}
+
+fn between(from: Int, landing: Int, nadai: Nadai) -> Search {
+  Search { room: Room { from, landing }, nadai, longest_gap: 12 }
 }
 
 test "a room that is one tick too short gets no offer, and no shortened phrase" {
-  expect formulas(offers(phrases, :seven, 12, Room { from: 0, landing: 9 * 360 })) == ["3 + 3 + 3"]
-  expect offers(phrases, :seven, 12, Room { from: 1, landing: 9 * 360 }).is_empty()
+  expect formulas(offers(phrases, between(0, 9 * 360, :seven))) == ["3 + 3 + 3"]
+  expect offers(phrases, between(1, 9 * 360, :seven)).is_empty()
 }
 
-expect offers([], :four, 12, Room { from: 0, landing: 99_999 }).is_empty()
-expect offers(phrases, :four, 12, Room { from: 99_999, landing: 0 }).is_empty()
+expect offers([], between(0, 99_999, :four)).is_empty()
+expect offers(phrases, between(99_999, 0, :four)).is_empty()
 
 test "two phrases of one length are never mixed as if they were the same" {
   twins: List<Phrase> = [written("ta ka di mi"), written("ta ka ju nu")]
@@ -37,9 +42,9 @@ test "the count of seamless endings agrees with the offers" {
   for nadai in Nadai.all {
     for quarters in -4..60 {
       room = Room { from: 2520, landing: 2520 + quarters * 630 }
-      seamless =
-        offers(phrases, nadai, 5, room, most, said).count(offer => offer.start == room.from)
-      expect count_seamless(statements(trios(phrases), most), nadai, 5, room, said) == seamless
+      search = Search { room, nadai, longest_gap: 5, gap_phrase: said }
+      seamless = offers(phrases, search, most).count(offer => offer.start == room.from)
+      expect count_seamless(statements(trios(phrases), most), search) == seamless
     }
   }
 }
@@ -97,7 +102,8 @@ test "the offers, their order and the repeats that would fill the room are as in
   hers = List.filled_by(sizes.size, at => written("ta{at} ".repeat(sizes[at])))
   said: Phrase? = if struck == 0 { none } else { written("tam ".repeat(struck)) }
   room = Room { from: 7, landing: 7 + pulses * nadai.pulse }
-  listed = offers(hers, nadai, longest_gap, room, most, said).map(offer => {
+  search = Search { room, nadai, longest_gap, gap_phrase: said }
+  listed = offers(hers, search, most).map(offer => {
     Ending { trio, gap, repeats, .. } = offer.ending
     places = [trio.first, trio.second, trio.third].map(
       phrase => Int(hers.find(phrase) else panic("it's hers"))
@@ -112,7 +118,5 @@ test "the offers, their order and the repeats that would fill the room are as in
     limit => listed_plainly(sizes, limit, struck, longest_gap, pulses).size
       > listed_plainly(sizes, limit, struck, longest_gap, pulses - 1).size
   )
-  expect times_to_fill(statements(trios(hers), 4), nadai, longest_gap, room, said)
-      .map(it => Int(it))
-    == least
+  expect times_to_fill(statements(trios(hers), 4), search).map(it => Int(it)) == least
 }

@@ -3,7 +3,7 @@
 import ./beats { Nadai }
 import ./ending { Ending, Gap, Times, Trio }
 import ./examples { Example }
-import ./fitting { offers }
+import ./fitting { Search, offers }
 import ./lesson { Cycle, Landing, Lesson, Offset, Repeats }
 import ./phrase { Phrase, Pulse, written }
 import ./score { room_in }
@@ -41,8 +41,8 @@ pub fn Sketch.lesson(self) -> Lesson {
   landing = Landing { cycle: @cycle, beat: @beat % @tala.size, offset }
   var lesson = arranged(@tala, landing, @clips)
   gap_phrase = @gap_wording.map(wording => written(wordings[wording]))
-  found =
-    offers(lesson.closing_phrases(), @nadai, @longest_gap, room_in(lesson), @most_times, gap_phrase)
+  search = Search { room: room_in(lesson), nadai: @nadai, longest_gap: @longest_gap, gap_phrase }
+  found = offers(lesson.closing_phrases(), search, @most_times)
   if not found.is_empty() { lesson.choose(found[@pick % found.size].ending) }
   lesson
 }
@@ -55,7 +55,8 @@ pub fn largest(nadai: Nadai) -> Lesson {
   var clips = List<(Wording, Nadai, Repeats)>()
   for at in 0..40 { clips.push((at % 5, Nadai.all[7 - at % 8], 16 - at % 16)) }
   var lesson = arranged(tala, landing, clips)
-  lesson.choose(offers(lesson.closing_phrases(), nadai, 12, room_in(lesson))[0].ending)
+  search = Search { room: room_in(lesson), nadai, longest_gap: 12 }
+  lesson.choose(offers(lesson.closing_phrases(), search)[0].ending)
   lesson
 }
 
@@ -111,9 +112,8 @@ pub fn longest_ending() -> Lesson {
   var lesson = most_phrases()
   gap_phrase = written("tharikitaa ".repeat(12))
   lesson.reword(lesson.entries[0].phrase, gap_phrase)
-  lesson.choose(
-    offers(lesson.closing_phrases(), :four, 12, room_in(lesson), 4, gap_phrase)[0].ending
-  )
+  search = Search { room: room_in(lesson), nadai: :four, longest_gap: 12, gap_phrase }
+  lesson.choose(offers(lesson.closing_phrases(), search, 4)[0].ending)
   lesson
 }
 

@@ -1,6 +1,6 @@
 import ./beats { Nadai, fraction_text }
 import ./examples { Example }
-import ./fitting { offers }
+import ./fitting { Search, offers }
 import ./lesson { Cycle, Landing }
 import ./phrase { written }
 import ./samples { Said, Sketch, counted_out, hands_of, largest }
@@ -60,7 +60,7 @@ test "any offer, once it's chosen, is heard whole and ends on the landing" (
   for (repeats, speed) in clips { lesson.add_clip(written("ta"), speed, repeats) }
   lesson.set_tala(preset.tala())
   lesson.set_landing(Landing { cycle, beat, offset: between.pulse })
-  found = offers(lesson.closing_phrases(), nadai, 3, room_in(lesson))
+  found = offers(lesson.closing_phrases(), Search { room: room_in(lesson), nadai, longest_gap: 3 })
   if found.is_empty() { return }
   ending = found[pick % found.size].ending
   lesson.choose(ending)

@@ -2,7 +2,7 @@
 import extra/data_table/pagination { Pagination }
 import ../beats { Nadai, length_text }
 import ../ending { Gap, Shape, Times, max_gap, max_times, shortest_gap }
-import ../fitting { Offer, count_seamless, offers, statements, times_to_fill, trios }
+import ../fitting { Offer, Search, count_seamless, offers, statements, times_to_fill, trios }
 import ../phrase { Phrase }
 import ../studio
 import ./landing { LandingFields }
@@ -44,18 +44,24 @@ pub fn follow_rewording(before: Phrase, after: Phrase) {
 
 live phrases = studio.lesson.closing_phrases()
 
-live choices_at_most =
+live candidates_at_most =
   statements(trios(@phrases), max_times).filter(it => is_wanted(it.trio.shape(it.repeats)))
 
-live choices = @choices_at_most.filter(it => it.repeats.most() <= @most_times)
+live candidates = @candidates_at_most.filter(it => it.repeats.most() <= @most_times)
 
-live found = offers(@phrases, @nadai, @longest_gap, studio.room, @most_times, @gap_phrase)
-  .filter(offer => is_wanted(offer.ending.shape()))
+live search = Search {
+  room: studio.room,
+  nadai: @nadai,
+  longest_gap: @longest_gap,
+  gap_phrase: @gap_phrase,
+}
+
+live found = offers(@phrases, @search, @most_times).filter(offer => is_wanted(offer.ending.shape()))
 
 fn is_wanted(candidate: Shape) -> Bool { @shape is none or @shape == candidate }
 
 fn seamless_in(speed: Nadai) -> Int {
-  count_seamless(@choices, speed, @longest_gap, studio.room, @gap_phrase)
+  count_seamless(@candidates, Search { ..@search, nadai: speed })
 }
 
 fn gap_choice() -> Text { @gap_phrase?.text() else "" }
@@ -100,7 +106,7 @@ fn why_none() -> Text {
     return "“{gap_choice()}” needs a gap of {shortest_gap(@gap_phrase)}. Allow longer gaps, or change what they say."
   }
 
-  if @choices.is_empty() {
+  if @candidates.is_empty() {
     return "No three of your closing phrases step evenly in length, as 5, 7 and 9 do."
   }
 
@@ -108,7 +114,7 @@ fn why_none() -> Text {
 }
 
 view RepeatsHint() {
-  live needed = times_to_fill(@choices_at_most, @nadai, @longest_gap, studio.room, @gap_phrase)
+  live needed = times_to_fill(@candidates_at_most, @search)
 
   if @needed is some(times) and times > @most_times {
     <p class="hint">"{times} repeats would fill the room."</p>
