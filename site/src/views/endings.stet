@@ -1,6 +1,7 @@
-// The endings on offer, and the choices that narrow them down.
+// The endings on offer, and the controls for the choices that narrow them down.
 import extra/data_table/pagination { Pagination }
 import ../beats { Nadai, length_text }
+import ../choices
 import ../ending { Gap, Shape, Times, max_gap, max_times, shortest_gap }
 import ../fitting { Offer, Search, count_seamless, offers, statements, times_to_fill, trios }
 import ../phrase { Phrase }
@@ -10,37 +11,10 @@ import ./offer_card { OfferCard }
 
 const page_size = 8
 
-var nadai = Nadai.four
-var shape: Shape? = none
-var longest_gap: Gap = 6
-var most_times: Times = 1
-var gap_phrase: Phrase? = none
-
-live has_gap_phrase = studio.lesson.allows_in_gaps(studio.lesson.ending?.gap_phrase)
-
-// After an Undo, or when another lesson is opened, the list goes to where its ending is. An ending
-// doesn't change when its gap's phrase goes or comes back, so that has to be watched too.
-task follow_chosen {
-  restart on studio.lesson.ending, @has_gap_phrase
-
-  ending = studio.lesson.ending else return
-  @nadai = ending.nadai
-  @longest_gap = max(@longest_gap, ending.gap)
-  @most_times = max(@most_times, ending.repeats.most())
-  if @shape != ending.shape() { @shape = none }
-  if @has_gap_phrase { @gap_phrase = ending.gap_phrase }
-}
-
-task forget_lost_gap_phrase {
-  restart on studio.lesson.entries, @gap_phrase
-
-  if not studio.lesson.allows_in_gaps(@gap_phrase) { @gap_phrase = none }
-}
-
-// A phrase is known by its words, so the choice has to be told of new ones.
-pub fn follow_rewording(before: Phrase, after: Phrase) {
-  if @gap_phrase == before { @gap_phrase = after }
-}
+// The lists below take a while to make, so each reads only the choices that it depends on.
+live shape = choices.picked.shape
+live most_times = choices.picked.most_times
+live search = choices.picked.search_in(studio.room)
 
 live phrases = studio.lesson.closing_phrases()
 
@@ -49,22 +23,15 @@ live candidates_at_most =
 
 live candidates = @candidates_at_most.filter(it => it.repeats.most() <= @most_times)
 
-live search = Search {
-  room: studio.room,
-  nadai: @nadai,
-  longest_gap: @longest_gap,
-  gap_phrase: @gap_phrase,
-}
-
 live found = offers(@phrases, @search, @most_times).filter(offer => is_wanted(offer.ending.shape()))
 
-fn is_wanted(candidate: Shape) -> Bool { @shape is none or @shape == candidate }
+fn is_wanted(its_shape: Shape) -> Bool { @shape is none or @shape == its_shape }
 
 fn seamless_in(speed: Nadai) -> Int {
   count_seamless(@candidates, Search { ..@search, nadai: speed })
 }
 
-fn gap_choice() -> Text { @gap_phrase?.text() else "" }
+fn gap_choice() -> Text { choices.picked.gap_phrase?.text() else "" }
 
 pub view EndingsPanel() {
   <LandingFields/>
@@ -77,19 +44,16 @@ pub view EndingsPanel() {
   } else {
     <p class="summary">{summary()}</p>
     <RepeatsHint/>
-    <OfferList
-      key={
-        "{@nadai.name} {@shape?.name else ""} {@longest_gap} {@most_times} {gap_choice()} {studio.room.length()}"
-      }
-      found={@found}
-    />
+
+    // A new key takes the list back to its first page.
+    <OfferList key={(choices.picked, studio.room.length())} found={@found}/>
   }
 }
 
 fn summary() -> Text {
   fit =
     "{@found.size.with_noun("ending fits", "endings fit")} in {length_text(studio.room.length())}"
-  seamless = seamless_in(@nadai)
+  seamless = seamless_in(choices.picked.nadai)
   if seamless == 0 { "{fit}, after a rest." } else { "{fit}, {seamless} with no rest." }
 }
 
@@ -102,8 +66,8 @@ fn why_none() -> Text {
     return "There's no room before the landing. Land later, or shorten the clips."
   }
 
-  if shortest_gap(@gap_phrase) > @longest_gap {
-    return "“{gap_choice()}” needs a gap of {shortest_gap(@gap_phrase)}. Allow longer gaps, or change what they say."
+  if shortest_gap(choices.picked.gap_phrase) > choices.picked.longest_gap {
+    return "“{gap_choice()}” needs a gap of {shortest_gap(choices.picked.gap_phrase)}. Allow longer gaps, or change what they say."
   }
 
   if @candidates.is_empty() {
@@ -124,15 +88,15 @@ view RepeatsHint() {
 view NadaiPicker() {
   <div class="nadais" role="group" aria-labelledby="nadai-title">
     <p id="nadai-title">
-      <b>"Pulses to a beat: {@nadai.label}"</b>
+      <b>"Pulses to a beat: {choices.picked.nadai.label}"</b>
       <small><i></i>"has a fit with no rest"</small>
     </p>
     for choice in Nadai.all {
       <button
         aria-label={choice.title()}
-        aria-pressed={choice == @nadai}
+        aria-pressed={choice == choices.picked.nadai}
         class.seamless={seamless_in(choice) > 0}
-        on.click={@nadai = choice}
+        on.click={choices.change(it => it.nadai = choice)}
       >
         "{choice.per_beat}"
       </button>
@@ -143,15 +107,19 @@ view NadaiPicker() {
 view Filters() {
   <div class="filters">
     <div class="segmented" role="group" aria-label="Shape">
-      <button aria-pressed={@shape is none} on.click={@shape = none}>"All"</button>
+      <button aria-pressed={@shape is none} on.click={choices.change(it => it.shape = none)}>
+        "All"
+      </button>
       for choice in Shape.all {
-        <button aria-pressed={@shape == choice} on.click={@shape = choice}>{choice.label}</button>
+        <button aria-pressed={@shape == choice} on.click={choices.change(it => it.shape = choice)}>
+          {choice.label}
+        </button>
       }
     </div>
     <select
       aria-label="Longest gap"
-      value={Int(@longest_gap)}
-      on.change={@longest_gap = Gap.of(value) else return}
+      value={Int(choices.picked.longest_gap)}
+      on.change={choices.change(it => it.longest_gap = Gap.of(value) else return)}
     >
       for gap in 0..=max_gap {
         <option value="{gap}">
@@ -165,10 +133,18 @@ view Filters() {
 view Wording() {
   live sayable = studio.lesson.gap_phrases()
 
+  fn pick_gap_phrase(words: Str) {
+    gap_phrase: read Phrase? = @sayable.first_where(phrase => phrase.text() == words)
+    choices.change(it => it.gap_phrase = copy gap_phrase)
+  }
+
   <div class="wording">
     <label>
       "Repeats"
-      <select value={Int(@most_times)} on.change={@most_times = Times.of(value) else return}>
+      <select
+        value={Int(@most_times)}
+        on.change={choices.change(it => it.most_times = Times.of(value) else return)}
+      >
         for times in 1..=max_times {
           <option value="{times}">
             if times == 1 { "1" } else { "Up to {times}" }
@@ -178,10 +154,7 @@ view Wording() {
     </label>
     <label>
       "Gaps say"
-      <select
-        value={gap_choice()}
-        on.change={@gap_phrase = @sayable.first_where(phrase => phrase.text() == value)}
-      >
+      <select value={gap_choice()} on.change={pick_gap_phrase(value)}>
         <option value="">"Nothing"</option>
         for phrase in @sayable key phrase.text() {
           <option value={phrase.text()}>{phrase.text()}</option>

@@ -1,11 +1,11 @@
 // The teacher's phrases, which clips and endings are made from.
 import icons { Icon }
 import widgets/toasts
+import ../choices
 import ../lesson { Entry, Refusal }
 import ../phrase { Misspelling, Phrase, parse }
 import ../studio
 import ../typing
-import ./endings
 
 pub view PhrasesPanel() {
   <PhraseForm label="New phrase" before={none}/>
@@ -76,7 +76,7 @@ view PhraseForm(label: Str, before: Phrase?, takes_focus: Bool = false) {
       lesson.add_phrase(after)
     })
 
-    if before is some(phrase) { endings.follow_rewording(phrase, after) }
+    if before is some(phrase) { choices.follow_rewording(phrase, after) }
     typing.discard(before)
   }
 
