@@ -1,17 +1,7 @@
 // Breaks a score into lines, as music is printed. A cycle always begins a new line.
 import ./beats { length_text, ticks_per_beat }
-import ./lettering
 import ./passage { Note, Passage, Role }
 import ./score { Score }
-
-// Roughly what a letter of a syllable takes, and what a beat's hand count does, in pixels.
-const letter_width = 8
-const count_width = 76
-
-// In pixels too: what A4 leaves for a line inside margins of half an inch, and the smallest letters
-// that can be read, which timeline.css also has.
-const printed_width = 600.0
-const smallest_font = 8.8
 
 // A stretch of a line, in ticks from the line's start.
 pub data Span { from: Int, to: Int }
@@ -26,38 +16,6 @@ pub type Stretch = passage(Role) | rest | song
 pub data Band { span: Span, stretch: Stretch, caption: Text, opens_repeat: Bool = false }
 
 pub data Line { key start: Int, end: Int, tiles: List<Tile>, bands: List<Band> }
-
-// As many beats as can be read in this width and on paper, evened out so that Adi breaks as 4
-// and 4.
-pub fn beats_per_line(score: Score, width: Int) -> Int {
-  claim 1 <= result <= score.tala.size
-
-  widest = score.passages.map(beat_width).max() else 0
-  most = max(1, min(width / max(count_width, widest), beats_on_paper(score)))
-  score.tala.size.ceil_div(score.tala.size.ceil_div(most))
-}
-
-// The width that a beat needs for this passage's longest syllable to fit in a pulse.
-fn beat_width(passage: Passage) -> Int {
-  letters = passage.pulses.map(pulse => pulse?.char_count() else 1).max() else 0
-  passage.nadai.per_beat * (max(letters, 2) * letter_width + 2)
-}
-
-// The most beats that print with every syllable on one line, in the smallest letters.
-fn beats_on_paper(score: Score) -> Int {
-  widest = score.passages.map(least_beat_width).max() else return score.tala.size
-
-  // A tile may hang over the end of a line, and the paper has to hold that too.
-  overhang = score.notes.map(note => note.end - (note.start / ticks_per_beat + 1) * ticks_per_beat)
-  hanging = F64(max(0, overhang.max() else 0)) / F64(ticks_per_beat)
-  (printed_width / widest - hanging).floor().to_int_clamped(0, score.tala.size)
-}
-
-// A tile has a border of one pixel.
-fn least_beat_width(passage: Passage) -> F64 {
-  ems = passage.pulses.map(pulse => lettering.width_of(pulse)).max() else 0.0
-  F64(passage.nadai.per_beat) * (ems * smallest_font + 1.0)
-}
 
 // The line has a tile for each note that sounds during it, in order, and for nothing else.
 spec fn draws(line: Line, notes: [Note]) -> Bool {

@@ -71,7 +71,7 @@ h2 b {
 
 /* A crowded syllable is made smaller. If that isn't enough on a screen, it wraps. */
 .tile {
-  --fitting-size: calc((var(--share) * var(--lines-width) - 1px) / var(--ems));
+  --fitting-size: calc((var(--share) * var(--line-width) - 1px) / var(--ems));
   top: 1.6rem;
   display: flex;
   align-items: center;
@@ -90,7 +90,7 @@ h2 b {
 /* The page isn't told how wide the paper is, so this asks the line. */
 @media print {
   .staff {
-    --lines-width: 100cqi;
+    --line-width: 100cqi;
     container-type: inline-size;
   }
 

@@ -3,11 +3,9 @@ import ../beats { position_text, ticks_per_beat }
 import ../lettering
 import ../player
 import ../sheet { Band, Line, Tile }
+import ../spacing
 import ../studio
 import ./symbols { HandSign, Lamp, tone_of }
-
-// A line never holds more than would print. A wider window draws it larger.
-const paper_width = 760
 
 var window_width = Window.size().0
 
@@ -18,14 +16,10 @@ task follow_window {
   }
 }
 
-// These follow the columns in app.css, so that nothing has to be measured.
-pub live is_beside_desk = @window_width >= 1000
+pub live is_beside_desk = spacing.layout_in(@window_width) == :two_columns
 
-live beside_lines = if @is_beside_desk { 540 } else if @window_width >= 600 { 100 } else { 50 }
-
-live lines_width = min(@window_width - @beside_lines, paper_width)
-
-live beats_per_line = sheet.beats_per_line(studio.score, @lines_width)
+live line_width = spacing.line_width_in(@window_width)
+live beats_per_line = spacing.beats_per_line(studio.score, @line_width)
 live lines = sheet.lines_of(studio.score, @beats_per_line)
 live ticks_across = sheet.ticks_across(@lines)
 
@@ -34,7 +28,7 @@ fn across(ticks: Int) -> F64 { 100.0 * F64(ticks) / F64(@ticks_across) }
 
 pub view Timeline() {
   // This is in pixels, since container units make a long lesson slow to play.
-  <section class="timeline" aria-label="Timeline" style.--lines-width="{@lines_width}px">
+  <section class="timeline" aria-label="Timeline" style.--line-width="{@line_width}px">
     for line in @lines { <LineView line={line}/> }
   </section>
 }
