@@ -35,7 +35,7 @@ task follow_ending {
     nadai: ending.nadai,
     shape: if @picked.shape == ending.shape() { @picked.shape } else { none },
     longest_gap: max(@picked.longest_gap, ending.gap),
-    most_times: max(@picked.most_times, ending.repeats.most()),
+    most_times: max(@picked.most_times, ending.pattern.most()),
     gap_phrase: if @has_gap_phrase { ending.gap_phrase } else { @picked.gap_phrase },
   }
 }

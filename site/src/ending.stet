@@ -2,7 +2,7 @@
 // own: it's always laid out backward from the landing point, so it can't miss.
 import json { Json }
 import ./beats { Nadai }
-import ./passage { Passage, Repeat, Role, take_turns }
+import ./passage { Passage, Role, Saying, take_turns }
 import ./phrase { Phrase, Pulse }
 
 pub const max_gap = 12
@@ -91,22 +91,22 @@ pub fn Pattern.suits(self, trio: Trio) -> Bool {
 }
 
 // The pulses in all three statements.
-pub fn Trio.size(self, repeats: Pattern) -> Int {
-  repeats.first * @first.size() + repeats.second * @second.size() + repeats.third * @third.size()
+pub fn Trio.size(self, pattern: Pattern) -> Int {
+  pattern.first * @first.size() + pattern.second * @second.size() + pattern.third * @third.size()
 }
 
-pub fn Trio.shape(self, repeats: Pattern) -> Shape {
-  proved require repeats.suits(self)
+pub fn Trio.shape(self, pattern: Pattern) -> Shape {
+  proved require pattern.suits(self)
 
   // It goes by the statements' whole lengths.
-  spec a = repeats.first * @first.pulses.size
-  spec b = repeats.second * @second.pulses.size
-  spec c = repeats.third * @third.pulses.size
+  spec a = pattern.first * @first.pulses.size
+  spec b = pattern.second * @second.pulses.size
+  spec c = pattern.third * @third.pulses.size
   claim (result == :same) == (@first == @second and @second == @third and a == b and b == c)
   claim (result == :growing) == (a < b < c)
   claim (result == :shrinking) == (a > b > c)
 
-  step = repeats.second * @second.size() - repeats.first * @first.size()
+  step = pattern.second * @second.size() - pattern.first * @first.size()
   if step > 0 { return :growing }
   if step < 0 { :shrinking } else { :same }
 }
@@ -122,17 +122,21 @@ pub data Ending {
   trio: Trio,
   gap: Gap,
   nadai: Nadai,
-  repeats: Pattern = :once,
+  pattern: Pattern = :once,
   gap_phrase: Phrase? = none,
-} where repeats.suits(trio) and shortest_gap(gap_phrase) <= gap
+} where pattern.suits(trio) and shortest_gap(gap_phrase) <= gap
 
 // An ending with no repeats and silent gaps is written just as it was before there were others.
-pub Ending is Json { omits_defaults = true }
+// Saves and links have their own name for the pattern.
+pub Ending is Json {
+  omits_defaults = true
+  pattern as "repeats"
+}
 
 // The statements keep their old words if the new would be uneven, and the gaps keep theirs if the
 // new wouldn't fit. The ending has then lost a phrase, and isn't cut or stretched.
 pub fn Ending.reworded(self, before: Phrase, after: Phrase) -> Ending {
-  claim result.gap == @gap and result.nadai == @nadai and result.repeats == @repeats
+  claim result.gap == @gap and result.nadai == @nadai and result.pattern == @pattern
   claim result.trio == (@trio.reworded(before, after) else @trio)
   claim if @gap_phrase == before and after.pulses.size <= @gap {
     result.gap_phrase == after
@@ -147,20 +151,20 @@ pub fn Ending.reworded(self, before: Phrase, after: Phrase) -> Ending {
   }
 }
 
-pub fn Ending.size(self) -> Int { @trio.size(@repeats) + 2 * @gap }
+pub fn Ending.size(self) -> Int { @trio.size(@pattern) + 2 * @gap }
 
 pub fn Ending.length(self) -> Int { @size() * @nadai.pulse }
 
-pub fn Ending.shape(self) -> Shape { @trio.shape(@repeats) }
+pub fn Ending.shape(self) -> Shape { @trio.shape(@pattern) }
 
 // Each statement's phrase, and how many times it's said.
-pub fn Ending.sayings(self) -> List<(Phrase, Times)> {
-  [(@trio.first, @repeats.first), (@trio.second, @repeats.second), (@trio.third, @repeats.third)]
+pub fn Ending.phrases_and_times(self) -> List<(Phrase, Times)> {
+  [(@trio.first, @pattern.first), (@trio.second, @pattern.second), (@trio.third, @pattern.third)]
 }
 
 // The lengths in pulses, with the gaps in brackets, as in "5 (2) 5×2 (2) 5×3".
 pub fn Ending.formula(self) -> Text {
-  @sayings()
+  @phrases_and_times()
     .map(((phrase, times)) => if times == 1 {
       "{phrase.size()}"
     } else {
@@ -188,8 +192,8 @@ spec fn are_statement(passages: [Passage], number: Int, phrase: Phrase, times: I
   passages.size == times and every done, passage in passages {
     passage.role == :statement(number)
       and passage.pulses == phrase.pulses
-      and if passage.repeat is some(repeat) {
-        times > 1 and repeat.number == done + 1 and repeat.out_of == times
+      and if passage.saying is some(saying) {
+        times > 1 and saying.number == done + 1 and saying.out_of == times
       } else {
         times == 1
       }
@@ -198,7 +202,7 @@ spec fn are_statement(passages: [Passage], number: Int, phrase: Phrase, times: I
 
 // There's a passage for each repeat and for each gap.
 pub fn Ending.passages(self, landing: Int) -> List<Passage> {
-  claim result.size == @repeats.total() + 2
+  claim result.size == @pattern.total() + 2
 
   // It runs without a break, at one speed, and its last pulse ends exactly on the landing point.
   claim result[0].start == landing - @length()
@@ -213,11 +217,11 @@ pub fn Ending.passages(self, landing: Int) -> List<Passage> {
   }
 
   // Every repeat is there whole.
-  spec early = @repeats.first
-  spec late = early + 1 + @repeats.second
-  claim are_statement(result[..early], 1, @trio.first, @repeats.first)
-  claim are_statement(result[early + 1..late], 2, @trio.second, @repeats.second)
-  claim are_statement(result[late + 1..], 3, @trio.third, @repeats.third)
+  spec early = @pattern.first
+  spec late = early + 1 + @pattern.second
+  claim are_statement(result[..early], 1, @trio.first, @pattern.first)
+  claim are_statement(result[early + 1..late], 2, @trio.second, @pattern.second)
+  claim are_statement(result[late + 1..], 3, @trio.third, @pattern.third)
 
   // The gaps are equal. Each has the whole of its phrase, if there is one, and then only silence.
   claim result[early].role == :gap and result[late].role == :gap
@@ -230,15 +234,15 @@ pub fn Ending.passages(self, landing: Int) -> List<Passage> {
   }
 
   gap = @gap_pulses()
-  third = statement_ending_at(landing, 3, @nadai, @trio.third, @repeats.third)
-  second_gap = ending_at(third[0].start, :gap, @nadai, gap)
-  second = statement_ending_at(second_gap.start, 2, @nadai, @trio.second, @repeats.second)
-  first_gap = ending_at(second[0].start, :gap, @nadai, gap)
-  first = statement_ending_at(first_gap.start, 1, @nadai, @trio.first, @repeats.first)
+  third = statement_up_to(landing, 3, @nadai, @trio.third, @pattern.third)
+  second_gap = passage_up_to(third[0].start, :gap, @nadai, gap)
+  second = statement_up_to(second_gap.start, 2, @nadai, @trio.second, @pattern.second)
+  first_gap = passage_up_to(second[0].start, :gap, @nadai, gap)
+  first = statement_up_to(first_gap.start, 1, @nadai, @trio.first, @pattern.first)
   first + [first_gap] + second + [second_gap] + third
 }
 
-fn statement_ending_at(
+fn statement_up_to(
   end: Int,
   number: Int,
   nadai: Nadai,
@@ -250,10 +254,10 @@ fn statement_ending_at(
     start: end - (times - done) * phrase.size() * nadai.pulse,
     nadai,
     pulses: phrase.pulses,
-    repeat: if times == 1 { none } else { Repeat { number: done + 1, out_of: times } },
+    saying: if times == 1 { none } else { Saying { number: done + 1, out_of: times } },
   })
 }
 
-fn ending_at(end: Int, role: Role, nadai: Nadai, pulses: [Pulse]) -> Passage {
+fn passage_up_to(end: Int, role: Role, nadai: Nadai, pulses: [Pulse]) -> Passage {
   Passage { role, start: end - pulses.size * nadai.pulse, nadai, pulses }
 }

@@ -29,7 +29,7 @@ const fives = Trio { first: five, second: five, third: five }
 const rising = Trio { first: three, second: four, third: five }
 
 test "a formula gives each statement's repeats, and its shape goes by their whole lengths" {
-  endings = Pattern.all.map(repeats => Ending { trio: fives, gap: 3, nadai: :four, repeats })
+  endings = Pattern.all.map(pattern => Ending { trio: fives, gap: 3, nadai: :four, pattern })
   expect endings.map(ending => (ending.formula(), ending.size(), ending.shape())) == [
     ("5 (3) 5 (3) 5", 21, :same),
     ("5×2 (3) 5×2 (3) 5×2", 36, :same),
@@ -40,21 +40,21 @@ test "a formula gives each statement's repeats, and its shape goes by their whol
     ("5×3 (3) 5×2 (3) 5", 36, :shrinking),
     ("5×4 (3) 5×3 (3) 5×2", 51, :shrinking),
   ]
-  expect Ending { trio: rising, gap: 0, nadai: :four, repeats: :twice }.formula()
+  expect Ending { trio: rising, gap: 0, nadai: :four, pattern: :twice }.formula()
     == "3×2 + 4×2 + 5×2"
 }
 
 test "repeats follow one another with no gap, and are counted" {
-  ending = Ending { trio: fives, gap: 2, nadai: :four, repeats: :one_two_three }
+  ending = Ending { trio: fives, gap: 2, nadai: :four, pattern: :one_two_three }
   passages = ending.passages(34 * 630)
   expect passages.map(passage => passage.start / 630) == [0, 5, 7, 12, 17, 19, 24, 29]
-  expect passages.map(passage => passage.repeat.map(it => "{it.number}/{it.out_of}") else "-")
+  expect passages.map(passage => passage.saying.map(it => "{it.number}/{it.out_of}") else "-")
     == ["-", "-", "1/2", "2/2", "-", "1/3", "2/3", "3/3"]
 }
 
 test "three different phrases can't be read with times that step" {
-  saved = json.encode(Ending { trio: rising, gap: 0, nadai: :four, repeats: :twice })
-  expect json.try_decode<Ending>(saved.replace("twice", "thrice"))?.repeats == :thrice
+  saved = json.encode(Ending { trio: rising, gap: 0, nadai: :four, pattern: :twice })
+  expect json.try_decode<Ending>(saved.replace("twice", "thrice"))?.pattern == :thrice
   expect json.try_decode<Ending>(saved.replace("twice", "one_two_three")) is none
 }
 

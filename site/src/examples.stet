@@ -1,7 +1,7 @@
 // Lessons to start from. The first one is what a new visitor sees.
 import ./beats { Nadai }
 import ./ending { Ending, Gap, Trio }
-import ./lesson { Landing, Lesson, Repeats }
+import ./lesson { ClipRepeats, Landing, Lesson }
 import ./phrase { written }
 import ./tala { Preset }
 
@@ -60,7 +60,7 @@ fn struck_gaps() -> Lesson {
   lesson.add_phrase(tam, is_closing: false)
   lesson.choose(Ending {
     ..mora(five, five, five, 2, :four),
-    repeats: :one_two_three,
+    pattern: :one_two_three,
     gap_phrase: tam,
   })
 
@@ -75,7 +75,7 @@ fn mora(first: Str, second: Str, third: Str, gap: Gap, nadai: Nadai) -> Ending {
 fn arranged(
   preset: Preset,
   landing: Landing,
-  clips: [(Str, Nadai, Repeats)],
+  clips: [(Str, Nadai, ClipRepeats)],
   ending: Ending,
 ) -> Lesson {
   var lesson = Lesson(preset.tala())

@@ -1,6 +1,6 @@
 // Fills the rest between the clips and the ending with one phrase, said over and over.
 import ./beats { Nadai, length_text }
-import ./lesson { Clip, Lesson, max_clips, max_repeats }
+import ./lesson { Clip, Lesson, max_clip_repeats, max_clips }
 import ./phrase { Phrase }
 import ./score { room_in, standing_in }
 
@@ -72,14 +72,14 @@ pub fn fill_rest(edit lesson: Lesson, phrase: Phrase) -> List<Clip> {
   if pulses % phrase.size() != 0 { fail Obstacle.cuts_phrase(pulses) }
   times = pulses / phrase.size()
   had = lesson.clips.size
-  total = had + times.ceil_div(max_repeats)
+  total = had + times.ceil_div(max_clip_repeats)
   if total > max_clips { fail Obstacle.too_many_clips(total) }
   add_repeats(edit lesson, phrase, rest.nadai, times)
   lesson.clips[had..].list()
 }
 
 fn add_repeats(edit lesson: Lesson, phrase: Phrase, nadai: Nadai, times: Int) {
-  proved require 0 < times <= max_repeats * (max_clips - lesson.clips.size)
+  proved require 0 < times <= max_clip_repeats * (max_clips - lesson.clips.size)
   claim length_of(lesson.clips)
     == length_of((old lesson).clips) + times * phrase.size() * nadai.pulse
 
@@ -96,7 +96,7 @@ fn add_repeats(edit lesson: Lesson, phrase: Phrase, nadai: Nadai, times: Int) {
 
   var left = times
   while left > 0 {
-    invariant left == max(0, times - max_repeats * (lesson.clips.size - had))
+    invariant left == max(0, times - max_clip_repeats * (lesson.clips.size - had))
     invariant length_of(lesson.clips)
       == length_of((old lesson).clips) + (times - left) * phrase.size() * nadai.pulse
     invariant every at in had..lesson.clips.size {
@@ -106,7 +106,7 @@ fn add_repeats(edit lesson: Lesson, phrase: Phrase, nadai: Nadai, times: Int) {
         and (clip.repeats == 16 or (left == 0 and at == lesson.clips.size - 1))
     }
 
-    repeats = min(max_repeats, left)
+    repeats = min(max_clip_repeats, left)
     spec earlier = lesson.clips
     lesson.add_clip(phrase, nadai, repeats) catch _ {
       // This is never reached, so a fill can't stop halfway.

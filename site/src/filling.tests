@@ -1,5 +1,5 @@
 import ./ending { Ending, Trio }
-import ./lesson { Landing, Repeats }
+import ./lesson { ClipRepeats, Landing }
 import ./phrase { written }
 import ./samples { Sketch, counted_out, small_lesson }
 import ./score { score_of }
@@ -19,7 +19,7 @@ fn with_rest_of(pulses: Int) -> Lesson {
   lesson
 }
 
-fn repeats_to_fill(pulses: Int) -> List<Repeats> {
+fn repeats_to_fill(pulses: Int) -> List<ClipRepeats> {
   var lesson = with_rest_of(pulses)
   fill_rest(edit lesson, tam).map(clip => clip.repeats)
 }
@@ -30,7 +30,7 @@ test "every clip but the last has 16 repeats, and there may be 40 of them" {
   expect repeats_to_fill(16) == [16]
   expect repeats_to_fill(17) == [16, 1]
   expect repeats_to_fill(32) == [16, 16]
-  expect repeats_to_fill(640) == List.filled(40, Repeats(16))
+  expect repeats_to_fill(640) == List.filled(40, ClipRepeats(16))
   expect repeats_to_fill(641) fails :too_many_clips(41)
 }
 

@@ -54,21 +54,21 @@ spec fn comes_before(trio: Trio, phrases: [Phrase], i: Size, j: Size, k: Size) -
 }
 
 // An ending without its gaps or its speed.
-pub data Statements { trio: Trio, repeats: Pattern } where repeats.suits(trio)
+pub data Statements { trio: Trio, pattern: Pattern } where pattern.suits(trio)
 
 // Each trio with each way to repeat it.
 pub fn statements(all_trios: [Trio], most_times: Times) -> List<Statements> {
   claim every it in result {
     all_trios.has(it.trio)
-      and it.repeats.first <= most_times
-      and it.repeats.second <= most_times
-      and it.repeats.third <= most_times
+      and it.pattern.first <= most_times
+      and it.pattern.second <= most_times
+      and it.pattern.third <= most_times
   }
 
   claim every trio in all_trios {
-    every repeats: Pattern {
-      if repeats.suits(trio) and repeats.most() <= most_times {
-        result.has(Statements { trio, repeats })
+    every pattern: Pattern {
+      if pattern.suits(trio) and pattern.most() <= most_times {
+        result.has(Statements { trio, pattern })
       }
     }
   }
@@ -79,9 +79,9 @@ pub fn statements(all_trios: [Trio], most_times: Times) -> List<Statements> {
   for at, trio in all_trios {
     invariant every it in found { all_trios[..at].has(it.trio) }
 
-    for repeats in Pattern.all {
-      if repeats.most() <= most_times and repeats.suits(trio) {
-        found.push(Statements { trio, repeats })
+    for pattern in Pattern.all {
+      if pattern.most() <= most_times and pattern.suits(trio) {
+        found.push(Statements { trio, pattern })
       }
     }
   }
@@ -92,7 +92,7 @@ pub fn statements(all_trios: [Trio], most_times: Times) -> List<Statements> {
 // Each of the candidates with each gap that can hold the gap's phrase.
 fn endings(candidates: [Statements], search: Search) -> List<Ending> {
   claim every ending in result {
-    candidates.has(Statements { trio: ending.trio, repeats: ending.repeats })
+    candidates.has(Statements { trio: ending.trio, pattern: ending.pattern })
       and ending.nadai == search.nadai
       and ending.gap <= search.longest_gap
       and ending.gap_phrase == search.gap_phrase
@@ -101,7 +101,7 @@ fn endings(candidates: [Statements], search: Search) -> List<Ending> {
   claim every it in candidates {
     Search { nadai, longest_gap, gap_phrase, .. } = search
     every gap in shortest_gap(gap_phrase)..=longest_gap {
-      result.has(Ending { trio: it.trio, gap, nadai, repeats: it.repeats, gap_phrase })
+      result.has(Ending { trio: it.trio, gap, nadai, pattern: it.pattern, gap_phrase })
     }
   }
 
@@ -111,12 +111,12 @@ fn endings(candidates: [Statements], search: Search) -> List<Ending> {
   var found = List<Ending>()
   for at, candidate in candidates {
     invariant every ending in found {
-      candidates[..at].has(Statements { trio: ending.trio, repeats: ending.repeats })
+      candidates[..at].has(Statements { trio: ending.trio, pattern: ending.pattern })
     }
 
-    Statements { trio, repeats } = candidate
+    Statements { trio, pattern } = candidate
     for gap in shortest_gap(gap_phrase)..=longest_gap {
-      found.push(Ending { trio, gap, nadai, repeats, gap_phrase })
+      found.push(Ending { trio, gap, nadai, pattern, gap_phrase })
     }
   }
 
@@ -128,12 +128,12 @@ pub fn offers(phrases: [Phrase], search: Search, most_times: Times = 1) -> List<
   // Counted forward from its start, pulse by pulse, each offer arrives exactly at the landing
   // point.
   claim every offer in result {
-    Ending { trio, gap, repeats, .. } = offer.ending
-    pulses = repeats.first * trio.first.size()
+    Ending { trio, gap, pattern, .. } = offer.ending
+    pulses = pattern.first * trio.first.size()
       + gap
-      + repeats.second * trio.second.size()
+      + pattern.second * trio.second.size()
       + gap
-      + repeats.third * trio.third.size()
+      + pattern.third * trio.third.size()
     (search.room.landing - offer.start) * search.nadai.per_beat == pulses * ticks_per_beat
   }
 
@@ -142,7 +142,7 @@ pub fn offers(phrases: [Phrase], search: Search, most_times: Times = 1) -> List<
   claim every offer in result {
     offer.ending.nadai == search.nadai
       and offer.ending.gap <= search.longest_gap
-      and offer.ending.repeats.most() <= most_times
+      and offer.ending.pattern.most() <= most_times
       and offer.ending.gap_phrase == search.gap_phrase
   }
 
@@ -161,7 +161,7 @@ pub fn offers(phrases: [Phrase], search: Search, most_times: Times = 1) -> List<
   claim every i in 1..result.size { result[i - 1].start <= result[i].start }
   claim every i in 1..result.size {
     if result[i - 1].start == result[i].start {
-      (a, b) = (result[i - 1].ending.repeats, result[i].ending.repeats)
+      (a, b) = (result[i - 1].ending.pattern, result[i].ending.pattern)
       a.first + a.second + a.third <= b.first + b.second + b.third
     }
   }
@@ -173,7 +173,7 @@ pub fn offers(phrases: [Phrase], search: Search, most_times: Times = 1) -> List<
   found.sort_by(
     offer => (
       offer.start,
-      offer.ending.repeats.total(),
+      offer.ending.pattern.total(),
       Int(offer.ending.shape()),
       offer.ending.gap,
     )
@@ -182,14 +182,14 @@ pub fn offers(phrases: [Phrase], search: Search, most_times: Times = 1) -> List<
 }
 
 // Whether one of the gaps makes these fill the room exactly, and so follow on from the clips.
-fn Statements.can_fill(self, search: Search) -> Bool {
+fn Statements.is_seamless(self, search: Search) -> Bool {
   claim result == any gap in shortest_gap(search.gap_phrase)..=search.longest_gap {
-    (@trio.size(@repeats) + 2 * gap) * search.nadai.pulse == search.room.length()
+    (@trio.size(@pattern) + 2 * gap) * search.nadai.pulse == search.room.length()
   }
 
   Search { room, nadai, longest_gap, gap_phrase } = search
   if room.length() % nadai.pulse != 0 { return false }
-  for_gaps = room.length() / nadai.pulse - @trio.size(@repeats)
+  for_gaps = room.length() / nadai.pulse - @trio.size(@pattern)
   2 * shortest_gap(gap_phrase) <= for_gaps <= 2 * longest_gap and for_gaps % 2 == 0
 }
 
@@ -197,21 +197,21 @@ fn Statements.can_fill(self, search: Search) -> Bool {
 pub fn count_seamless(candidates: [Statements], search: Search) -> Int {
   claim result
     == candidates.count(it => any gap in shortest_gap(search.gap_phrase)..=search.longest_gap {
-      (it.trio.size(it.repeats) + 2 * gap) * search.nadai.pulse == search.room.length()
+      (it.trio.size(it.pattern) + 2 * gap) * search.nadai.pulse == search.room.length()
     })
 
-  candidates.count(it => it.can_fill(search))
+  candidates.count(it => it.is_seamless(search))
 }
 
 // The lowest limit on repeats under which one of these fills the room.
-pub fn times_to_fill(candidates: [Statements], search: Search) -> Times? {
+pub fn least_seamless_times(candidates: [Statements], search: Search) -> Times? {
   claim every it in candidates {
-    if it.can_fill(search) { result is some(times) and times <= it.repeats.most() }
+    if it.is_seamless(search) { result is some(times) and times <= it.pattern.most() }
   }
 
   claim if result is some(times) {
-    any it in candidates { it.can_fill(search) and it.repeats.most() == times }
+    any it in candidates { it.is_seamless(search) and it.pattern.most() == times }
   }
 
-  candidates.filter(it => it.can_fill(search)).map(it => it.repeats.most()).min()
+  candidates.filter(it => it.is_seamless(search)).map(it => it.pattern.most()).min()
 }

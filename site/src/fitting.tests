@@ -104,11 +104,11 @@ test "the offers, their order and the repeats that would fill the room are as in
   room = Room { from: 7, landing: 7 + pulses * nadai.pulse }
   search = Search { room, nadai, longest_gap, gap_phrase: said }
   listed = offers(hers, search, most).map(offer => {
-    Ending { trio, gap, repeats, .. } = offer.ending
+    Ending { trio, gap, pattern, .. } = offer.ending
     places = [trio.first, trio.second, trio.third].map(
       phrase => Int(hers.find(phrase) else panic("it's hers"))
     )
-    Plain { places, times: [repeats.first, repeats.second, repeats.third], gap }
+    Plain { places, times: [pattern.first, pattern.second, pattern.third], gap }
   })
 
   expect listed == listed_plainly(sizes, most, struck, longest_gap, pulses)
@@ -118,5 +118,5 @@ test "the offers, their order and the repeats that would fill the room are as in
     limit => listed_plainly(sizes, limit, struck, longest_gap, pulses).size
       > listed_plainly(sizes, limit, struck, longest_gap, pulses - 1).size
   )
-  expect times_to_fill(statements(trios(hers), 4), search).map(it => Int(it)) == least
+  expect least_seamless_times(statements(trios(hers), 4), search).map(it => Int(it)) == least
 }

@@ -9,11 +9,13 @@ import ./tala { Tala }
 pub const max_cycles = 8
 pub const max_phrases = 20
 pub const max_clips = 40
-pub const max_repeats = 16
+pub const max_clip_repeats = 16
 
 pub type Cycle = Int where 0 <= it < max_cycles
 pub type ClipId = Int where 0 <= it < max_clips
-pub type Repeats = Int where 1 <= it <= max_repeats
+
+// How many times a clip says its phrase. For a statement, that's `ending.Times`.
+pub type ClipRepeats = Int where 1 <= it <= max_clip_repeats
 
 // A landing may fall on any pulse of any subdivision.
 pub type Offset = Int
@@ -25,7 +27,7 @@ pub data Landing { cycle: Cycle, beat: Size, offset: Offset }
 // An ending's statements are made only of the phrases that are marked as closing ones.
 pub data Entry { phrase: Phrase, is_closing: Bool }
 
-pub data Clip { key id: ClipId, phrase: Phrase, nadai: Nadai, repeats: Repeats }
+pub data Clip { key id: ClipId, phrase: Phrase, nadai: Nadai, repeats: ClipRepeats }
 
 pub fn Clip.length(self) -> Int {
   claim result * @nadai.per_beat == @repeats * @phrase.pulses.size * ticks_per_beat
@@ -190,7 +192,7 @@ pub fn Lesson.reword(edit self, before: Phrase, after: Phrase) {
   @ending = @ending.map(ending => ending.reworded(before, after))
 }
 
-pub fn Lesson.add_clip(edit self, take phrase: Phrase, nadai: Nadai, repeats: Repeats = 1) {
+pub fn Lesson.add_clip(edit self, take phrase: Phrase, nadai: Nadai, repeats: ClipRepeats = 1) {
   claim self == Lesson { ..old self, clips: @clips }
   claim succeeds == (old @clips.size < max_clips)
   claim if fails {
@@ -214,7 +216,7 @@ pub fn Lesson.add_clip(edit self, take phrase: Phrase, nadai: Nadai, repeats: Re
   fail Refusal.clips_full
 }
 
-pub fn Lesson.adjust_clip(edit self, id: ClipId, nadai: Nadai, repeats: Repeats) {
+pub fn Lesson.adjust_clip(edit self, id: ClipId, nadai: Nadai, repeats: ClipRepeats) {
   claim self == Lesson { ..old self, clips: @clips }
   claim @clips
     == (old @clips).map(clip => if clip.id == id { Clip { ..clip, nadai, repeats } } else { clip })

@@ -3,7 +3,7 @@ import codec
 import json
 import ./ending { Ending, Trio }
 import ./lesson { Lesson }
-import ./phrase { Phrase, rest }
+import ./phrase { Phrase, one_pause }
 
 const prefix = "lesson="
 
@@ -16,7 +16,7 @@ pub fn lesson_in(fragment: Str) -> Lesson? {
   // It brings in no phrase that the teacher couldn't have entered herself, then or now.
   claim if result is some(lesson) {
     every entry in lesson.entries { entry.phrase.can_be_linked() }
-      and every clip in lesson.clips { clip.phrase == rest or clip.phrase.can_be_linked() }
+      and every clip in lesson.clips { clip.phrase == one_pause or clip.phrase.can_be_linked() }
       and if lesson.ending is some(ending) {
         Trio { first, second, third } = ending.trio
         first.can_be_linked()
@@ -47,7 +47,7 @@ pub fn odd_phrase_in(lesson: Lesson) -> Phrase? {
   }
 
   for clip in lesson.clips {
-    if clip.phrase != rest and not clip.phrase.can_be_linked() { return clip.phrase }
+    if clip.phrase != one_pause and not clip.phrase.can_be_linked() { return clip.phrase }
   }
 
   Ending { trio, gap_phrase, .. } = try lesson.ending

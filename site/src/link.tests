@@ -10,7 +10,7 @@ test "a lesson comes through a link unchanged, in any script" {
 
 test "a link takes any lesson that the teacher could have entered" (sketch: Sketch, typed: Text) {
   var lesson = sketch.lesson()
-  lesson.add_clip(rest, sketch.nadai)
+  lesson.add_clip(one_pause, sketch.nadai)
   lesson.reword(written("ta"), parse(typed) catch _ { written("tom") }) catch _ {}
   expect lesson_in(fragment_for(lesson)) == lesson
 }
@@ -28,7 +28,8 @@ test "a link that has already been sent still opens" {
   ].join("")
   lesson = lesson_in(sent) else panic("the link was refused")
   expect lesson.tala == [:clap, :wave] and lesson.closing_phrases() == [written("தோம் ,")]
-  expect lesson.clips.map(clip => (clip.phrase, clip.nadai, clip.repeats)) == [(rest, :seven, 3)]
+  expect lesson.clips.map(clip => (clip.phrase, clip.nadai, clip.repeats))
+    == [(one_pause, :seven, 3)]
   expect lesson.ending?.formula() == "2 (1) 2 (1) 2" and lesson.ending?.nadai == :nine
 }
 

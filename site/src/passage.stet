@@ -6,17 +6,17 @@ import ./phrase { Pulse }
 pub type Role = clip(id: Int) | statement(number: Int) | gap
 
 // Which saying of its phrase a statement has reached, counted from 1.
-pub data Repeat { number: Int, out_of: Int }
+pub data Saying { number: Int, out_of: Int }
 
-pub fn Repeat.text(self) -> Text { "{@number} of {@out_of}" }
+pub fn Saying.text(self) -> Text { "{@number} of {@out_of}" }
 
-// Only a statement that says its phrase more than once has its repeats counted.
+// Only a statement that says its phrase more than once has its sayings numbered.
 pub data Passage {
   role: Role,
   start: Int,
   nadai: Nadai,
   pulses: List<Pulse>,
-  repeat: Repeat? = none,
+  saying: Saying? = none,
 }
 
 pub fn Passage.end(self) -> Int { @start + @pulses.size * @nadai.pulse }

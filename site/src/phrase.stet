@@ -15,8 +15,8 @@ pub data Phrase { pulses: List<Pulse> } where 1 <= pulses.size <= max_pulses
 
 pub Phrase is Json
 
-// A clip of silence. It's the only phrase that isn't typed.
-pub const rest = Phrase { pulses: [none] }
+// What a silent clip says, which the Clips tab calls "Rest". It's the only phrase that isn't typed.
+pub const one_pause = Phrase { pulses: [none] }
 
 pub type Misspelling = no_syllables | too_many_pulses(Int) | long_syllable(Text) | no_letter(Text)
 

@@ -4,7 +4,7 @@ import ./beats { Nadai }
 import ./ending { Ending, Gap, Times, Trio }
 import ./examples { Example }
 import ./fitting { Search, offers }
-import ./lesson { Cycle, Landing, Lesson, Offset, Repeats }
+import ./lesson { ClipRepeats, Cycle, Landing, Lesson, Offset }
 import ./phrase { Phrase, Pulse, written }
 import ./score { room_in }
 import ./tala { Hand, Preset, Tala }
@@ -19,7 +19,7 @@ const wordings: List<Text> = [
 ]
 
 pub type Wording = Int where 0 <= it < wordings.size
-pub type Clips = List<(Wording, Nadai, Repeats)> where it.size <= 5
+pub type Clips = List<(Wording, Nadai, ClipRepeats)> where it.size <= 5
 
 // What a generated lesson is made from. A Lesson that was generated whole would seldom land.
 pub data Sketch {
@@ -52,7 +52,7 @@ pub fn Sketch.lesson(self) -> Lesson {
 pub fn largest(nadai: Nadai) -> Lesson {
   tala = List.filled_by(32, beat => Hand.all[(beat + beat / 8) % 8])
   landing = Landing { cycle: 7, beat: 31, offset: 8 * Nadai.nine.pulse }
-  var clips = List<(Wording, Nadai, Repeats)>()
+  var clips = List<(Wording, Nadai, ClipRepeats)>()
   for at in 0..40 { clips.push((at % 5, Nadai.all[7 - at % 8], 16 - at % 16)) }
   var lesson = arranged(tala, landing, clips)
   search = Search { room: room_in(lesson), nadai, longest_gap: 12 }
@@ -60,7 +60,7 @@ pub fn largest(nadai: Nadai) -> Lesson {
   lesson
 }
 
-fn arranged(tala: Tala, landing: Landing, clips: [(Wording, Nadai, Repeats)]) -> Lesson {
+fn arranged(tala: Tala, landing: Landing, clips: [(Wording, Nadai, ClipRepeats)]) -> Lesson {
   var lesson = Lesson(tala)
   lesson.set_landing(landing)
   for words in wordings { lesson.add_phrase(written(words)) }
@@ -89,7 +89,7 @@ pub fn struck_lesson() -> Lesson {
     trio,
     gap: 2,
     nadai: :four,
-    repeats: :one_two_three,
+    pattern: :one_two_three,
     gap_phrase: written("tam"),
   })
 
@@ -153,11 +153,11 @@ pub fn counted_out(lesson: Lesson) -> List<Said> {
     if ending.gap_phrase is some(phrase) { gap.extend(phrase.pulses) }
     while gap.size < ending.gap { gap.push(none) }
     var pulses = List<Pulse>()
-    for _ in 0..ending.repeats.first { pulses.extend(ending.trio.first.pulses) }
+    for _ in 0..ending.pattern.first { pulses.extend(ending.trio.first.pulses) }
     pulses.extend(gap)
-    for _ in 0..ending.repeats.second { pulses.extend(ending.trio.second.pulses) }
+    for _ in 0..ending.pattern.second { pulses.extend(ending.trio.second.pulses) }
     pulses.extend(gap)
-    for _ in 0..ending.repeats.third { pulses.extend(ending.trio.third.pulses) }
+    for _ in 0..ending.pattern.third { pulses.extend(ending.trio.third.pulses) }
     now = (cycle * lesson.tala.size + beat) * 2520
       + offset
       - pulses.size * 2520 / ending.nadai.per_beat
@@ -169,13 +169,13 @@ pub fn counted_out(lesson: Lesson) -> List<Said> {
 
 // Where each repeat begins, in the statements that have more than one. It's counted from the end.
 pub fn repeats_begun(lesson: Lesson) -> List<Int> {
-  Ending { trio, gap, nadai, repeats, .. } = lesson.ending else return []
+  Ending { trio, gap, nadai, pattern, .. } = lesson.ending else return []
   Landing { cycle, beat, offset } = lesson.landing
   var now = (cycle * lesson.tala.size + beat) * 2520 + offset, starts = List<Int>()
   for (phrase, times) in [
-    (trio.third, repeats.third),
-    (trio.second, repeats.second),
-    (trio.first, repeats.first),
+    (trio.third, pattern.third),
+    (trio.second, pattern.second),
+    (trio.first, pattern.first),
   ] {
     for _ in 0..times {
       now -= phrase.pulses.size * 2520 / nadai.per_beat

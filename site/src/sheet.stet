@@ -132,7 +132,7 @@ fn bands_of(score: Score) -> List<Band> {
       span,
       stretch: :passage(passage.role),
       caption: caption_of(passage),
-      opens_repeat: passage.repeat is not none,
+      opens_repeat: passage.saying is not none,
     })
   }
 
@@ -153,7 +153,7 @@ fn caption_of(passage: Passage) -> Text {
     :clip(_) => passage.nadai.label
     :statement(number) => {
       caption = "{["1st", "2nd", "3rd"][number - 1]} · {passage.pulses.size}"
-      if passage.repeat is some(repeat) { "{caption} · {repeat.text()}" } else { caption }
+      if passage.saying is some(saying) { "{caption} · {saying.text()}" } else { caption }
     }
     :gap => "({passage.pulses.size})"
   }

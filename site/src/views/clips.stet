@@ -3,14 +3,14 @@ import icons { Icon }
 import extra/sortable { Sortable }
 import widgets/toasts
 import ../beats { Nadai, length_text }
-import ../lesson { Clip, Repeats, max_repeats }
-import ../phrase { Phrase, rest }
+import ../lesson { Clip, ClipRepeats, max_clip_repeats }
+import ../phrase { Phrase, one_pause }
 import ../studio
 import ./fill { FillOffer }
 import ./symbols { tone_of }
 
 fn name_of(phrase: Phrase) -> Text {
-  if phrase == rest { "Rest" } else { phrase.text() }
+  if phrase == one_pause { "Rest" } else { phrase.text() }
 }
 
 // A new clip carries on at the speed of the one before it.
@@ -26,7 +26,7 @@ pub view ClipsPanel() {
 
   <div class="palette" role="group" aria-label="Add a clip">
     <p class="muted">"Add a clip from your phrases:"</p>
-    for i, phrase in studio.lesson.entries.map(entry => entry.phrase) + [rest] key i {
+    for i, phrase in studio.lesson.entries.map(entry => entry.phrase) + [one_pause] key i {
       <button class="small" aria-label="Add {name_of(phrase)}" on.click={add(phrase)}>
         {name_of(phrase)}
       </button>
@@ -60,7 +60,7 @@ pub view ClipsPanel() {
 view ClipRow(clip: Clip) {
   live number = (studio.lesson.clips.find_where(other => other.id == clip.id) else 0) + 1
 
-  fn adjust(nadai: Nadai, repeats: Repeats) {
+  fn adjust(nadai: Nadai, repeats: ClipRepeats) {
     studio.change(lesson => lesson.adjust_clip(clip.id, nadai, repeats))
   }
 
@@ -78,9 +78,9 @@ view ClipRow(clip: Clip) {
       <select
         aria-label="Repeats of clip {@number}"
         value={Int(clip.repeats)}
-        on.change={adjust(clip.nadai, Repeats.of(value) else return)}
+        on.change={adjust(clip.nadai, ClipRepeats.of(value) else return)}
       >
-        for repeats in 1..=max_repeats { <option value="{repeats}">"× {repeats}"</option> }
+        for repeats in 1..=max_clip_repeats { <option value="{repeats}">"× {repeats}"</option> }
       </select>
       <button
         class="ghost icon"

@@ -3,7 +3,7 @@ import extra/data_table/pagination { Pagination }
 import ../beats { Nadai, length_text }
 import ../choices
 import ../ending { Gap, Shape, Times, max_gap, max_times, shortest_gap }
-import ../fitting { Offer, Search, count_seamless, offers, statements, times_to_fill, trios }
+import ../fitting { Offer, Search, count_seamless, least_seamless_times, offers, statements, trios }
 import ../phrase { Phrase }
 import ../studio
 import ./landing { LandingFields }
@@ -19,9 +19,9 @@ live search = choices.picked.search_in(studio.room)
 live phrases = studio.lesson.closing_phrases()
 
 live candidates_at_most =
-  statements(trios(@phrases), max_times).filter(it => is_wanted(it.trio.shape(it.repeats)))
+  statements(trios(@phrases), max_times).filter(it => is_wanted(it.trio.shape(it.pattern)))
 
-live candidates = @candidates_at_most.filter(it => it.repeats.most() <= @most_times)
+live candidates = @candidates_at_most.filter(it => it.pattern.most() <= @most_times)
 
 live found = offers(@phrases, @search, @most_times).filter(offer => is_wanted(offer.ending.shape()))
 
@@ -78,7 +78,7 @@ fn why_none() -> Text {
 }
 
 view RepeatsHint() {
-  live needed = times_to_fill(@candidates_at_most, @search)
+  live needed = least_seamless_times(@candidates_at_most, @search)
 
   if @needed is some(times) and times > @most_times {
     <p class="hint">"{times} repeats would fill the room."</p>

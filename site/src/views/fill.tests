@@ -187,7 +187,7 @@ test "one fill can add all 40 clips to the longest lesson, and each pulse is on 
   lesson.reword(lesson.entries[0].phrase, written("ta ki ta"))
   long = lesson.entries[1].phrase
   trio = Trio { first: long, second: long, third: long }
-  lesson.choose(Ending { trio, gap: 8, nadai: :nine, repeats: :four_times })
+  lesson.choose(Ending { trio, gap: 8, nadai: :nine, pattern: :four_times })
   lesson.set_landing(Landing { cycle: 7, beat: 31, offset: 280 })
   tab = open_lesson(lesson)
   tab.click("Clips")

@@ -11,11 +11,11 @@ fn toggle(ending: Ending) {
 }
 
 fn words_of(ending: Ending) -> Text {
-  if ending.shape() == :same and ending.repeats == :once {
+  if ending.shape() == :same and ending.pattern == :once {
     return "Each statement: {ending.trio.first.text()}"
   }
 
-  ending.sayings()
+  ending.phrases_and_times()
     .map(((phrase, times)) => if times == 1 { phrase.text() } else { "{phrase.text()} ×{times}" })
     .join("  →  ")
 }

@@ -73,7 +73,7 @@ fn describe(passage: Passage) -> Text {
     :gap => "Gap"
   }
 
-  repeat = passage.repeat.map(it => ", repeat {it.text()}") else ""
+  repeat = passage.saying.map(it => ", repeat {it.text()}") else ""
   "{part}{repeat} · {passage.nadai.title()}"
 }
 

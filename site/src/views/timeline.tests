@@ -3,7 +3,7 @@ import ../beats { Nadai }
 import ../examples { Example }
 import ../helpers { open_example, open_lesson, spoken, verdict }
 import ../lesson { Lesson }
-import ../phrase { rest, written }
+import ../phrase { one_pause, written }
 import ../samples { counted_out, hands_of, largest, small_lesson }
 import ../tala { Preset }
 
@@ -127,9 +127,9 @@ test "at any subdivision, spelling and width, each syllable is inside its tile a
   set_time_limit(120s)
   words = each("ta ki nam", "thom dheem gum", "tadiginato mmmmmmmmmm ta", "த ணி தோம்")
 
-  // The rest sets every later pulse off the beat, so each line breaks in the middle of one.
+  // The pause sets every later pulse off the beat, so each line breaks in the middle of one.
   var lesson = Lesson(Preset.adi.tala())
-  lesson.add_clip(rest, :nine)
+  lesson.add_clip(one_pause, :nine)
   for nadai in Nadai.all { lesson.add_clip(written(words), nadai, nadai.per_beat / 2) }
   tab = open_lesson(lesson)
   for (width, is_printing) in [
