@@ -7,6 +7,7 @@
   --font-heading: "Iowan Old Style", "Palatino Linotype", Palatino, Georgia, "Liberation Serif", serif;
   --maroon: #430f1a;
   --cream: #fdf1d8;
+  --gold: #ffc845;
   --brass: light-dark(#c08a1e, #e2b04a);
   --kumkum: light-dark(#b3202f, #ff8a73);
   --skin: light-dark(#d9b48c, #8a705a);
@@ -34,7 +35,7 @@ body {
 [data-tone="clip-0"] { --hue: 195 }
 [data-tone="clip-1"] { --hue: 150 }
 [data-tone="clip-2"] { --hue: 250 }
-[data-tone="statement-1"] { --hue: 70; --tone-glow: #ffc845 }
+[data-tone="statement-1"] { --hue: 70; --tone-glow: var(--gold) }
 [data-tone="statement-2"] { --hue: 45; --tone-glow: #ff9a4d }
 [data-tone="statement-3"] { --hue: 10; --tone-glow: #ff7d8f }
 

@@ -50,10 +50,15 @@ pub fn length_text(ticks: Int) -> Text {
   "{fraction_text(ticks)} {unit}"
 }
 
+// Which beat of its cycle a moment is in, counted from 1.
+pub fn beat_number(at: Int, beats_per_cycle: Int) -> Int {
+  at / ticks_per_beat % beats_per_cycle + 1
+}
+
 // Names a moment as a musician would, counting cycles and beats from 1.
 pub fn position_text(at: Int, beats_per_cycle: Int) -> Text {
-  beat = at / ticks_per_beat
+  cycle = at / ticks_per_beat / beats_per_cycle + 1
   past = at % ticks_per_beat
-  on_beat = "cycle {beat / beats_per_cycle + 1}, beat {beat % beats_per_cycle + 1}"
+  on_beat = "cycle {cycle}, beat {beat_number(at, beats_per_cycle)}"
   if past == 0 { on_beat } else { "{on_beat} + {fraction_text(past)}" }
 }

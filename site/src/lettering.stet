@@ -1,12 +1,12 @@
 // How much room a syllable's letters need. Nothing is measured, and devices have different fonts,
 // so these widths are generous ones for bold letters.
 import unicode
-import ./phrase { Pulse }
+import ./phrase { Pulse, spelling_of }
 
-// In ems, so multiply by a font's size. A pause is written as a comma.
+// In ems, so multiply by a font's size.
 pub fn width_of(pulse: read Pulse) -> F64 {
   var hundredths = 0
-  for letter in (pulse else ",").chars { hundredths += hundredths_for(letter) }
+  for letter in spelling_of(pulse).chars { hundredths += hundredths_for(letter) }
   F64(hundredths) / 100.0
 }
 

@@ -11,6 +11,9 @@ pub type Syllable = Text
 // A pause is none.
 pub type Pulse = Syllable?
 
+// How a pulse is written, wherever it's shown.
+pub fn spelling_of(pulse: read Pulse) -> Str { pulse else "," }
+
 pub data Phrase { pulses: List<Pulse> } where 1 <= pulses.size <= max_pulses
 
 pub Phrase is Json
@@ -131,7 +134,7 @@ pub fn written(text: Str) -> Phrase {
 
 pub fn Phrase.size(self) -> Int { @pulses.size }
 
-pub fn Phrase.text(self) -> Text { @pulses.map(pulse => pulse else ",").join(" ") }
+pub fn Phrase.text(self) -> Text { @pulses.map(pulse => spelling_of(pulse)).join(" ") }
 
 // Whether typing has ever given this phrase, in any version of the page. One that came from outside
 // may not pass.

@@ -46,7 +46,8 @@ pub view FillOffer() {
       }
     </select>
     <button aria-describedby="rest-to-fill">"Fill the rest"</button>
-    // With this above it, a double click on the button could go on to remove the first clip.
+    // This sentence goes under the button to keep the button high. A fill takes the form away and
+    // the clips move up, so a double click on a lower button could remove the first clip.
     <p id="rest-to-fill">
       <b>"{length_text(rest.length)} of rest"</b>
       " before the ending, at {rest.nadai.per_beat} to a beat."

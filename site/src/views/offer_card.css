@@ -15,7 +15,7 @@
 
 .offer[aria-pressed="true"] {
   border-color: var(--brass);
-  background: color-mix(in srgb, #ffc845 16%, var(--card));
+  background: color-mix(in srgb, var(--gold) 16%, var(--card));
   box-shadow: 0 0 0 1px var(--brass);
 }
 

@@ -35,7 +35,7 @@ form p {
   min-width: 1.6rem;
   padding: 0.1rem 0.3rem;
   border-radius: 4px;
-  background: #ffc845;
+  background: var(--gold);
   color: #34090f;
   font-style: normal;
   text-align: center;

@@ -3,7 +3,7 @@ import icons { Icon }
 import widgets/toasts
 import ../choices
 import ../lesson { Entry, Refusal }
-import ../phrase { Misspelling, Phrase, parse }
+import ../phrase { Misspelling, Phrase, parse, spelling_of }
 import ../studio
 import ../typing
 
@@ -114,7 +114,7 @@ view PhraseForm(label: Str, before: Phrase?, takes_focus: Bool = false) {
       <p class="danger" role="alert">{advice}</p>
     } else if @preview is some(phrase) {
       <p class="preview">
-        for i, pulse in phrase.pulses key i { <i>"{pulse else ","} "</i> }
+        for i, pulse in phrase.pulses key i { <i>"{spelling_of(pulse)} "</i> }
         "= {phrase.size().with_noun("pulse", "pulses")}"
       </p>
     } else {

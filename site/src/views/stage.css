@@ -1,6 +1,6 @@
 .stage {
   --hand: #c99c78;
-  --hand-lit: #ffc845;
+  --hand-lit: var(--gold);
   display: grid;
   grid-template: "dial speech" 1fr "dial controls" auto / 13rem minmax(0, 1fr);
   gap: 0.5rem 1.25rem;
@@ -132,15 +132,15 @@ button:hover {
 }
 
 button[aria-pressed="true"] {
-  border-color: #ffc845;
-  background: #ffc8452b;
+  border-color: var(--gold);
+  background: color-mix(in srgb, var(--gold) 16.9%, transparent);
   color: #ffd977;
 }
 
 button.play {
   width: 5.75rem;
   border-color: transparent;
-  background: #ffc845;
+  background: var(--gold);
   color: #34090f;
   font-weight: 700;
 }
@@ -160,8 +160,8 @@ button.play {
   flex: 1;
   width: 0;
   min-width: 0;
-  --primary: #ffc845;
-  --ring: #ffc845;
+  --primary: var(--gold);
+  --ring: var(--gold);
 }
 
 .tempo span {

@@ -1,8 +1,9 @@
 // What's being counted and spoken at the playhead, and the controls that move it.
 import icons { Icon }
-import ../beats { position_text, ticks_per_beat }
+import ../beats { beat_number, position_text }
 import ../lettering
 import ../passage { Passage }
+import ../phrase { spelling_of }
 import ../player { Settings }
 import ../studio
 import ../transport { Tempo, max_tempo, min_tempo }
@@ -22,7 +23,7 @@ view HandCount() {
 
   <div class="hand-count" key={player.beat_start}>
     <HandSign hand={@hand}/>
-    <p>"{player.beat_start / ticks_per_beat % studio.score.tala.size + 1} · {@hand.short}"</p>
+    <p>"{beat_number(player.beat_start, studio.score.tala.size)} · {@hand.short}"</p>
   </div>
 }
 
@@ -35,7 +36,7 @@ view Speech() {
       if player.has_landed and player.note is none {
         <Lamp/>
       } else {
-        {player.note?.syllable else ","}
+        {spelling_of(player.note?.syllable)}
       }
     </p>
     <div class="context">
@@ -48,7 +49,7 @@ view Speech() {
               class.now={note.start == @moment}
               style.--ems="{lettering.width_of(note.syllable)}"
             >
-              {note.syllable else ","}
+              {spelling_of(note.syllable)}
             </span>
             " "
           }

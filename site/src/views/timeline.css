@@ -118,7 +118,8 @@ h2 b {
 
 @media screen {
   .count.now {
-    background: linear-gradient(to right, #ffc84555, transparent);
+    --glow: color-mix(in srgb, var(--gold) 33.3%, transparent);
+    background: linear-gradient(to right in srgb, var(--glow), transparent);
     color: var(--foreground);
   }
 

@@ -1,6 +1,7 @@
 // The score as lines of syllables under the hand counts.
-import ../beats { position_text, ticks_per_beat }
+import ../beats { beat_number, position_text, ticks_per_beat }
 import ../lettering
+import ../phrase { spelling_of }
 import ../player
 import ../sheet { Band, Line, Tile }
 import ../spacing
@@ -84,7 +85,7 @@ view Count(start: Int, line_start: Int) {
     style.left="{across(start - line_start)}%"
     style.width="{across(ticks_per_beat)}%"
   >
-    <b>"{start / ticks_per_beat % studio.score.tala.size + 1} "</b>
+    <b>"{beat_number(start, studio.score.tala.size)} "</b>
     <HandSign hand={@hand}/>
     <span>{@hand.short}</span>
   </div>
@@ -107,7 +108,7 @@ view TileView(tile: Tile) {
     style.--share="{@width / 100.0}"
     style.--ems="{lettering.width_of(tile.note.syllable)}"
   >
-    if not tile.is_continued { {tile.note.syllable else ","} }
+    if not tile.is_continued { {spelling_of(tile.note.syllable)} }
   </div>
 }
 

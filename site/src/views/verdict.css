@@ -4,7 +4,7 @@
   padding: 0.7rem 1rem;
   border: 1px solid color-mix(in srgb, var(--brass) 55%, transparent);
   border-radius: 14px;
-  background: color-mix(in srgb, #ffc845 20%, var(--card));
+  background: color-mix(in srgb, var(--gold) 20%, var(--card));
 }
 
 .verdict.trouble {

@@ -39,7 +39,7 @@ polyline {
 }
 
 .spoke.now circle {
-  fill: #ffc845;
+  fill: var(--gold);
 }
 
 .spoke.now text {
