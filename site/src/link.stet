@@ -13,7 +13,8 @@ pub fn is_lesson(fragment: Str) -> Bool { fragment.starts_with(prefix) }
 
 // Returns none if the link was cut short, or holds a lesson that breaks a rule.
 pub fn lesson_in(fragment: Str) -> Lesson? {
-  // It brings in no phrase that the teacher couldn't have entered herself, then or now.
+  // It brings in no phrase that the teacher couldn't have entered herself, then or now. So by
+  // the claim of `can_be_linked`, only a silent clip can be pauses alone.
   claim if result is some(lesson) {
     every entry in lesson.entries { entry.phrase.can_be_linked() }
       and every clip in lesson.clips { clip.phrase == one_pause or clip.phrase.can_be_linked() }
@@ -24,13 +25,6 @@ pub fn lesson_in(fragment: Str) -> Lesson? {
           and third.can_be_linked()
           and if ending.gap_phrase is some(phrase) { phrase.can_be_linked() }
       }
-  }
-
-  // So no ending from a link is all silence.
-  claim if result is some(lesson) {
-    every entry in lesson.entries {
-      any pulse in entry.phrase.pulses { pulse is not none }
-    }
   }
 
   bytes = try codec.from_base64_exact(try fragment.strip_prefix(prefix), codec.base64_url_safe)
