@@ -118,7 +118,7 @@ h2 b {
 
 @media screen {
   .count.now {
-    --glow: color-mix(in srgb, var(--gold) 33.3%, transparent);
+    --glow: color-mix(in srgb, var(--gold) 33.33%, transparent);
     background: linear-gradient(to right in srgb, var(--glow), transparent);
     color: var(--foreground);
   }
